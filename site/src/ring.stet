@@ -1,0 +1,97 @@
+// The ring: four colors of ice that share one grid, and spread from crowded cells to emptier ones.
+import ./grid { Border, Cell, Lane, Sector, cell, lane_count, sector_count }
+import ./layer { Drift, Drifts, Grains, Layer, fastest_drift, grains_in }
+import ./orbit
+
+pub const steps_per_second = 12
+
+// A cell with this many grains is as thick as an ordinary part of the ring.
+pub const usual_depth = 100_000
+
+// Each time one cell has this many more grains than the next, its ice drifts a little faster.
+const grains_per_drift = 15
+
+pub table Ice | title: Str | color: u32 {
+  frost       | "Frost"    | 0xe8f0ff
+  amber       | "Amber"    | 0xffb454
+  rose        | "Rose"     | 0xff5f8a
+  aqua        | "Aqua"     | 0x36c8e8
+}
+
+pub type Ring { pub readonly layers: [Layer; 4] }
+
+pub fn Ring.new() -> Ring { Ring { layers: [Layer(), Layer(), Layer(), Layer()] } }
+
+// The grains of all colors in a cell.
+pub fn Ring.depth(self, at: Cell) -> Int {
+  Int(@layers[0].cells[at]) + @layers[1].cells[at] + @layers[2].cells[at] + @layers[3].cells[at]
+}
+
+// The grains of one color in a whole lane.
+pub fn Ring.lane_grains(self, ice: Ice, lane: Lane) -> Int {
+  first = cell(lane, 0)
+  @layers[Int(ice)].cells[first..first + sector_count].sum(grains => Int(grains))
+}
+
+pub fn Ring.pour(edit self, ice: Ice, lane: Lane, sector: Sector, grains: Grains) {
+  @layers[Int(ice)].pour(lane, sector, grains)
+}
+
+// Every lane trades ice with its neighbors. The even borders go first and then the odd ones, since
+// a single sweep would carry ice farther outward than inward.
+pub fn Ring.step(edit self, time: F64) {
+  for border in 0..=lane_count by 2 { @trade(border, time) }
+  for border in 1..=lane_count by 2 { @trade(border, time) }
+}
+
+// All the colors in a cell drift together, so a band of one color moves aside for another, and only
+// slowly blends with it.
+fn Ring.trade(edit self, border: Border, time: F64) {
+  shift = shift_across(border, time)
+  var drifts: Drifts = [0; sector_count]
+  for sector in 0..sector_count {
+    drifts[sector] = as_drift(@crowding(border, sector, shift) / grains_per_drift)
+  }
+
+  for edit layer in @layers { layer.trade(border, shift, drifts) }
+}
+
+// How many more grains there are just inside a border than just outside it.
+fn Ring.crowding(self, border: Border, sector: Sector, shift: Sector) -> Int {
+  inside = if border == 0 { 0 } else { @depth(cell(border - 1, sector)) }
+  facing = (sector + shift) % sector_count
+  outside = if border == lane_count { 0 } else { @depth(cell(border, facing)) }
+  inside - outside
+}
+
+// How many sectors the lane inside a border has pulled ahead of the one outside it.
+fn shift_across(border: Border, time: F64) -> Sector {
+  if border == 0 or border == lane_count { return 0 }
+  orbit.in_sectors(orbit.lane_angle(border - 1, time) - orbit.lane_angle(border, time))
+}
+
+fn as_drift(amount: Int) -> Drift { i32(amount.clamp(-fastest_drift, fastest_drift)) }
+
+// ## The ledger
+
+pub type Ledger {
+  pub readonly poured: Int = 0,
+  pub readonly in_ring: Int = 0,
+  pub readonly fallen: Int = 0,
+  pub readonly escaped: Int = 0,
+}
+  claim @in_ring + @fallen + @escaped == @poured
+
+// The ice in the ring is counted afresh, cell by cell.
+pub fn Ring.ledger(self) -> Ledger {
+  claim result.in_ring == @layers.sum(layer => grains_in(layer.cells))
+  claim result.poured == @layers.sum(layer => layer.poured)
+  claim result.fallen == @layers.sum(layer => layer.fallen)
+
+  Ledger {
+    poured: @layers.sum(layer => layer.poured),
+    in_ring: @layers.sum(layer => layer.cells.sum(grains => Int(grains))),
+    fallen: @layers.sum(layer => layer.fallen),
+    escaped: @layers.sum(layer => layer.escaped),
+  }
+}
