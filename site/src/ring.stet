@@ -1,7 +1,11 @@
-// The ring: four colors of ice that share one grid, and spread from crowded cells to emptier ones.
+// The ring: four colors of ice that share one grid, and spread from crowded cells to emptier ones
+// except where a moon pushes back.
 import ./grid { Border, Cell, Lane, Sector, cell, lane_count, sector_count }
 import ./layer { Drift, Drifts, Grains, Layer, fastest_drift, grains_in }
+import ./moons { Moons }
 import ./orbit
+import ./push
+import ./resonance { Gap }
 
 pub const steps_per_second = 12
 
@@ -39,18 +43,21 @@ pub fn Ring.pour(edit self, ice: Ice, lane: Lane, sector: Sector, grains: Grains
 
 // Every lane trades ice with its neighbors. The even borders go first and then the odd ones, since
 // a single sweep would carry ice farther outward than inward.
-pub fn Ring.step(edit self, time: F64) {
-  for border in 0..=lane_count by 2 { @trade(border, time) }
-  for border in 1..=lane_count by 2 { @trade(border, time) }
+pub fn Ring.step(edit self, moons: Moons, time: F64) {
+  gaps = resonance.gaps(moons)
+  for border in 0..=lane_count by 2 { @trade(border, gaps, time) }
+  for border in 1..=lane_count by 2 { @trade(border, gaps, time) }
 }
 
 // All the colors in a cell drift together, so a band of one color moves aside for another, and only
 // slowly blends with it.
-fn Ring.trade(edit self, border: Border, time: F64) {
+fn Ring.trade(edit self, border: Border, gaps: [Gap], time: F64) {
   shift = shift_across(border, time)
+  pushes = push.along(border, gaps, time)
   var drifts: Drifts = [0; sector_count]
   for sector in 0..sector_count {
-    drifts[sector] = as_drift(@crowding(border, sector, shift) / grains_per_drift)
+    jostling = @crowding(border, sector, shift) / grains_per_drift
+    drifts[sector] = as_drift(jostling + pushes.sum(each => each.at(sector)))
   }
 
   for edit layer in @layers { layer.trade(border, shift, drifts) }

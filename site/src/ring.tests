@@ -1,11 +1,17 @@
+import ./moons { Moon }
+
 fn band(edit ring: Ring, ice: Ice, from: Lane, to: Lane) {
   for lane in from..=to {
     for sector in 0..sector_count { ring.pour(ice, lane, sector, usual_depth) }
   }
 }
 
-fn run(edit ring: Ring, seconds: u8) {
-  for tick in 0..Int(seconds) * steps_per_second { ring.step(F64(tick) / steps_per_second) }
+fn run(edit ring: Ring, seconds: u8, moons: Moons = Moons()) {
+  var moving = copy moons
+  for tick in 0..Int(seconds) * steps_per_second {
+    ring.step(moving, F64(tick) / steps_per_second)
+    moving.advance(1.0 / steps_per_second)
+  }
 }
 
 // A lane's ice of one color, as a percentage of the usual depth.
@@ -45,10 +51,86 @@ test "ice spreads to the cell beside it, however far the lanes have slid" {
   (time, angle) = (500.0, 0.3)
   var ring = Ring()
   ring.pour(:frost, 50, orbit.sector_at(50, angle, time), usual_depth)
-  ring.step(time)
+  ring.step(Moons(), time)
   for lane in [49, 51] {
     beside = orbit.sector_at(lane, angle, time)
     nearby = [beside - 1, beside, beside + 1].sum(sector => ring.depth(cell(lane, sector)))
     expect nearby == ring.lane_grains(:frost, lane) > 0
   }
+}
+
+// ## With moons
+
+// Its 2:1 lane is 91, and its 3:2 lane is 145.
+const mimas = Moon { name: :mimas, orbit: 400, mass: 3 }
+
+fn sky(all: [Moon]) -> Moons {
+  var moons = Moons()
+  for moon in all { moons.put(moon) }
+  moons
+}
+
+fn full_ring() -> Ring {
+  var ring = Ring()
+  band(edit ring, :frost, 0, lane_count - 1)
+  ring
+}
+
+fn empty_lanes(ring: Ring, from: Lane, to: Lane) -> Int {
+  List.filled_by(to - from, k => percent(ring, :frost, from + k)).count(share => share < 10)
+}
+
+test "a moon opens sharp gaps at its lanes, and collisions slowly fill them once it's gone" {
+  var ring = full_ring()
+  run(edit ring, 10, moons: sky([mimas]))
+  expect percent(ring, :frost, 91) == 0 and percent(ring, :frost, 145) == 0
+  expect percent(ring, :frost, 81) > 100 and percent(ring, :frost, 101) > 100
+
+  run(edit ring, 1)
+  expect percent(ring, :frost, 91) < 10
+  run(edit ring, 30)
+  expect percent(ring, :frost, 91) > 50
+}
+
+test "a heavier moon opens a wider gap" {
+  var light = full_ring(), heavy = full_ring()
+  run(edit light, 8, moons: sky([Moon { ..mimas, mass: 1 }]))
+  run(edit heavy, 8, moons: sky([Moon { ..mimas, mass: 5 }]))
+  expect 0 < empty_lanes(light, 70, 110) * 2 < empty_lanes(heavy, 70, 110)
+}
+
+test "a removed moon's push ends at the very next step" {
+  janus = Moon { name: :janus, orbit: 300, mass: 2 }
+  var moons = sky([mimas, janus]), ring = full_ring()
+  run(edit ring, 2, moons: moons)
+  var never_there = copy ring, still_there = copy ring
+  never_there.step(sky([janus]), 2.0)
+  still_there.step(moons, 2.0)
+
+  moons.remove(:mimas)
+  ring.step(moons, 2.0)
+  expect ring == never_there and ring != still_there
+}
+
+test "a wake has an arm for each lap of the ice" {
+  for (lane, arms) in [(104, 2), (154, 3)] {
+    var ring = full_ring()
+    run(edit ring, 8, moons: sky([Moon { ..mimas, mass: 2 }]))
+    depths = List.filled_by(sector_count, sector => ring.depth(cell(lane, sector)))
+    mean = depths.sum() / sector_count
+
+    // A crest is counted when the depth goes from well below the mean to well above it.
+    clear = depths.filter(depth => (depth - mean).abs() > mean / 20).map(depth => depth > mean)
+    rises = List.filled_by(clear.size, k => not clear[k] and clear[(k + 1) % clear.size])
+    expect rises.count(is_rise => is_rise) == arms
+  }
+}
+
+test "moons move ice about, but never make or destroy it" (all: List<Moon>) {
+  var ring = Ring()
+  band(edit ring, :rose, 0, 5)
+  band(edit ring, :aqua, 186, 191)
+  ring.step(sky(all), 7.0)
+  ledger = ring.ledger()
+  expect ledger.poured == 307_200_000 == ledger.in_ring + ledger.fallen + ledger.escaped
 }
