@@ -1,0 +1,36 @@
+// Helpers for the tests that open the page.
+import math { tau }
+import test_tabs { BrowserTab, TestColor, css, open_blank_tab, wait }
+
+// The GPU is drawn in software, so it only draws when a test is about to look.
+pub fn open_world() -> BrowserTab {
+  tab = open_blank_tab()
+  tab.add_gpu()
+  tab.resize(960, 600)
+  tab.set_frame_rate(10)
+  tab.set_gpu_drawing(false)
+  tab.visit("/")
+  look(tab)
+  tab
+}
+
+// Draws a fresh picture, which takes a fifth of a second of the world's time.
+pub fn look(tab: BrowserTab) {
+  tab.set_gpu_drawing(true)
+  wait(200ms)
+  tab.set_gpu_drawing(false)
+}
+
+// Where a place in the ring's plane should be in the window. This doesn't use the page's camera,
+// so that it can catch a mistake in that.
+pub fn pixel(radius: F64, angle: F64) -> (F64, F64) {
+  (x, y) = ((angle * tau).cos() * radius, (angle * tau).sin() * radius * -0.5)
+  (480.0 + (x * 0.980 + y * 0.199) * 0.9944, 300.0 + (y * 0.980 - x * 0.199) * 0.9944)
+}
+
+pub fn color(tab: BrowserTab, radius: F64, angle: F64) -> TestColor {
+  (x, y) = pixel(radius, angle)
+  tab.color_at(css("canvas"), x, y)
+}
+
+pub fn brightness(color: TestColor) -> Int { (color.r + color.g + color.b) / 3 }
