@@ -1,5 +1,5 @@
 import test_tabs { css, open_blank_tab, wait }
-import ./viewer { brightness, color, look, open_world }
+import ./viewer { brightness, color, down_the_planet, look, open_world, stripes }
 
 with test_tabs
 
@@ -19,4 +19,21 @@ test "a browser with no GPU is told why there's no picture" {
   tab.visit("/")
   wait(100ms)
   expect tab.is_visible("This page needs WebGPU.")
+}
+
+test "the ring casts a striped shadow on the planet, and the planet shades and hides the ring" {
+  set_time_limit(3m)
+  tab = open_world()
+  wait(5s)
+  look(tab)
+  line = down_the_planet(tab)
+  expect line[0] > 150 and line[99] > 150 and line.count(level => level < 75) > 40
+  expect stripes(line) >= 2
+
+  // The sun is in front and to the left.
+  expect brightness(color(tab, 295.0, 0.15)) < 70 and brightness(color(tab, 295.0, 0.35)) > 130
+
+  // The rose band passes behind the planet's blue pole, and in front of its south.
+  (behind, in_front) = (color(tab, 184.0, 0.25), color(tab, 184.0, 0.75))
+  expect behind.b > behind.r - 10 and in_front.r > in_front.g + 30
 }

@@ -16,9 +16,9 @@ pub const usual_depth = 100_000
 const grains_per_drift = 15
 
 pub table Ice | title: Str | color: u32 {
-  frost       | "Frost"    | 0xe8f0ff
+  frost       | "Frost"    | 0xdfeaff
   amber       | "Amber"    | 0xffb454
-  rose        | "Rose"     | 0xff5f8a
+  rose        | "Rose"     | 0xf76a9c
   aqua        | "Aqua"     | 0x36c8e8
 }
 

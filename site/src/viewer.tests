@@ -34,3 +34,18 @@ pub fn color(tab: BrowserTab, radius: F64, angle: F64) -> TestColor {
 }
 
 pub fn brightness(color: TestColor) -> Int { (color.r + color.g + color.b) / 3 }
+
+// The brightness of each pixel down the planet's axis, from its northern belts to its equator.
+pub fn down_the_planet(tab: BrowserTab) -> List<Int> {
+  List.filled_by(100, k => {
+    below_middle = F64(k - 40)
+    brightness(tab.color_at(css("canvas"), 480.0 + below_middle * 0.2, 300.0 + below_middle))
+  })
+}
+
+// How many bright stripes a line of pixels has between dark ones.
+pub fn stripes(line: [Int]) -> Int {
+  clear = line.filter(level => not (75 < level < 120)).map(level => level >= 120)
+  changes = List.filled_by(clear.size - 1, k => clear[k] != clear[k + 1]).count(changed => changed)
+  max(changes / 2 - 1, 0)
+}

@@ -63,12 +63,12 @@ fn banded_ring() -> Ring {
 // Each color has a part of the ring where it's most common, and noise breaks that into ringlets.
 fn abundance(ice: Ice, lane: F32) -> F32 {
   (home, spread): (F32, F32) = match ice {
-    :rose => (28, 26)
-    :amber => (80, 36)
-    :frost => (120, 70)
-    :aqua => (168, 30)
+    :rose => (16, 30)
+    :amber => (76, 38)
+    :frost => (128, 30)
+    :aqua => (168, 32)
   }
 
   ringlets = 0.25 + noise(vec2(lane * 0.31, F32(Int(ice)) * 7.3)).powi(2) * 2
-  ringlets * (0.03 + (-((lane - home) / spread).powi(2)).exp())
+  ringlets * (0.12 + (-((lane - home) / spread).powi(2)).exp())
 }

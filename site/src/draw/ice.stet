@@ -3,8 +3,8 @@
 import gpu
 import graphics { Frame, RenderPass, Texture }
 import shading {
-  Rgb, Rgba, Vec2, Vec4, black, exp, floor, fract, noise, random, smoothstep, srgb, transparent,
-  vec2, vec4,
+  Rgb, Rgba, Vec2, Vec4, black, exp, floor, fract, noise, rgb, smoothstep, srgb, transparent, vec2,
+  vec4,
 }
 import ../camera { angle_of }
 import ../grid { inner_radius, lane_count, outer_radius, sector_count }
@@ -85,8 +85,15 @@ pub fn draw(edit pass: RenderPass, strip: Texture, light: Light) {
     texel = sample(strip, radius, angle_of(place), blur)
     depth = texel.a * grooves(radius, blur)
     color = texel.rgb() / max(texel.a, 1e-5)
-    (color * sunlight * (0.16 + depth * 0.5)).with_alpha(1 - exp(-depth * 2.4))
+    opacity = (1 - exp(-depth * 2.4)) * light.unhidden(pixel.position_2d(), place)
+    (color * shine(place, light) * (0.1 + depth * 0.52)).with_alpha(opacity)
   })
+}
+
+// Ice is brightest on the side toward the sun, and the planet's shadow leaves only a blue glimmer.
+fn shine(place: Vec2, light: Light) -> Rgb {
+  sunward = place.normalize_or_zero().dot(light.sun.xy())
+  rgb(0.03, 0.04, 0.08) + sunlight * (light.past_planet(place) * (0.85 + sunward * 0.3))
 }
 
 // Fine ringlets at three scales. Each fades out before it's too narrow for a pixel.

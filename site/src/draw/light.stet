@@ -1,6 +1,7 @@
 // The light and the point of view for one frame, which all the shaders share.
-import shading { Rgb, Vec2, Vec3, direction, rgb, smoothstep }
+import shading { Rgb, Vec2, Vec3, direction, rgb, saturate, smoothstep, sqrt, vec3 }
 import ../camera { Camera }
+import ../grid { planet_radius }
 
 pub const sunlight = rgb(1.0, 0.95, 0.86)
 
@@ -23,3 +24,30 @@ pub fn Light.at(time: F64, camera: Camera, canvas_width: Int) -> Light {
 
 // How much of a pixel a shape covers, given how far inside its outline the pixel is.
 pub fn Light.coverage(self, inside: F32) -> F32 { smoothstep(-@pixel, @pixel, inside) }
+
+// The direction that a ball's surface faces, at an offset from the middle of its disc in radii.
+pub fn Light.normal_of_ball(self, offset: Vec2) -> Vec3 {
+  level = @camera.level(offset) / max(offset.length(), 1)
+  nearness = sqrt(max(1 - level.length_squared(), 0))
+  (squash, lean) = (@camera.squash, sqrt(max(1 - @camera.squash * @camera.squash, 0)))
+  vec3(level.x, level.y * squash + nearness * lean, nearness * squash - level.y * lean)
+}
+
+// Balls are lit as if the sun were a little to the north, or the viewer would mostly see night.
+pub fn Light.on_ball(self, normal: Vec3) -> F32 {
+  facing = normal.dot(vec3(@sun.x, @sun.y, 0.25))
+  smoothstep(-0.15, 0.35, facing) * saturate(0.25 + facing * 0.75)
+}
+
+// How much sunlight gets past the planet to a place in the ring's plane.
+pub fn Light.past_planet(self, place: Vec2) -> F32 {
+  behind = max(-place.dot(@sun.xy()), 0)
+  from_axis = sqrt(max(place.length_squared() - behind * behind, 0))
+  smoothstep(planet_radius - 5, planet_radius + 3, from_axis)
+}
+
+// This is 0.0 where the planet hides something at `point` in the picture, and otherwise 1.0.
+// `place` is where that thing is in the plane.
+pub fn Light.unhidden(self, point: Vec2, place: Vec2) -> F32 {
+  if place.y > 0 { 1 } else { @coverage(point.length() - planet_radius) }
+}

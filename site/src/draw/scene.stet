@@ -1,11 +1,12 @@
 // Draws one frame of the world, from far to near.
 import browser
-import graphics { Frame }
-import shading { Rgb, black, exp, transparent }
+import graphics { Frame, Texture }
+import shading { Vec2, black, exp, transparent, vec2 }
 import ../camera { Camera }
 import ../world { World }
 import ./ice
 import ./light { Light }
+import ./planet
 import ./sky
 
 pub fn draw(canvas: HTMLCanvasElement, world: World, camera: Camera) {
@@ -15,12 +16,34 @@ pub fn draw(canvas: HTMLCanvasElement, world: World, camera: Camera) {
   scene = frame.render_to_texture(frame.width, frame.height, transparent, (edit pass) => {
     pass.camera = camera.visible()
     sky.draw(edit pass, light)
+    planet.draw(edit pass, strip, light)
     ice.draw(edit pass, strip, light)
   })
 
-  frame.render_to_screen(black, (edit pass) => {
-    pass.fill(pixel => pixel.sample(scene, pixel.uv).rgb().map(film_curve))
-  })
+  streaked = blur(edit frame, scene, vec2(1, 0), threshold: 0.75)
+  glow = blur(edit frame, streaked, vec2(0, 1))
+  frame.render_to_screen(black, (edit pass) => pass.fill(pixel => {
+    color = pixel.sample(scene, pixel.uv) + pixel.sample(glow, pixel.uv) * 0.22
+    color.rgb().map(film_curve)
+  }))
+}
+
+const glow_height = 200
+
+// A small copy of a picture's light above a threshold, blurred one way. Blurring it both ways makes
+// a glow.
+fn blur(edit frame: Frame, picture: Texture, way: Vec2, threshold: F32 = 0) -> Texture {
+  width = (glow_height * frame.width / frame.height).clamp(1, 1024)
+  texel = way / vec2(F32(width), glow_height)
+  frame.render_to_texture(width, glow_height, transparent, (edit pass) => pass.fill(pixel => {
+    var sum = black
+    for k in -6..=6 {
+      color = picture.sample(pixel.uv + texel * F32(k)).rgb()
+      sum += color.map(amount => max(amount - threshold, 0)) * exp(F32(k * k) / -14)
+    }
+
+    sum / 6.55
+  }))
 }
 
 // Lets bright colors fade gently to white.
