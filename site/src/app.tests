@@ -37,3 +37,16 @@ test "the ring casts a striped shadow on the planet, and the planet shades and h
   (behind, in_front) = (color(tab, 184.0, 0.25), color(tab, 184.0, 0.75))
   expect behind.b > behind.r - 10 and in_front.r > in_front.g + 30
 }
+
+test "moons are drawn in their colors, and go counterclockwise at their own speeds" {
+  set_time_limit(3m)
+  tab = open_world()
+  expect brightness(color(tab, 432.0, 0.99)) > 130 and brightness(color(tab, 432.0, 0.085)) < 70
+
+  // Mimas takes 52.6 seconds to go around, and Pan 20.7.
+  wait(4.8s)
+  look(tab)
+  (mimas, pan) = (color(tab, 432.0, 0.085), color(tab, 232.0, 0.012))
+  expect mimas.r > 150 and mimas.r > mimas.b + 20 and brightness(color(tab, 432.0, 0.99)) < 110
+  expect pan.g > 150 and pan.g > pan.r
+}

@@ -80,8 +80,7 @@ pub fn draw(edit pass: RenderPass, strip: Texture, light: Light) {
     radius = place.length()
     if not (inner_radius - 2 < radius < outer_radius + 2) { return transparent }
 
-    // A pixel covers more lanes where the ring is squashed.
-    blur = light.pixel * vec2(place.x, place.y / light.camera.squash).length() / radius
+    blur = light.lanes_per_pixel(place)
     texel = sample(strip, radius, angle_of(place), blur)
     depth = texel.a * grooves(radius, blur)
     color = texel.rgb() / max(texel.a, 1e-5)

@@ -1,5 +1,5 @@
 // The light and the point of view for one frame, which all the shaders share.
-import shading { Rgb, Vec2, Vec3, direction, rgb, saturate, smoothstep, sqrt, vec3 }
+import shading { Quad, Rgb, Vec2, Vec3, direction, rgb, saturate, smoothstep, sqrt, vec2, vec3 }
 import ../camera { Camera }
 import ../grid { planet_radius }
 
@@ -50,4 +50,27 @@ pub fn Light.past_planet(self, place: Vec2) -> F32 {
 // `place` is where that thing is in the plane.
 pub fn Light.unhidden(self, point: Vec2, place: Vec2) -> F32 {
   if place.y > 0 { 1 } else { @coverage(point.length() - planet_radius) }
+}
+
+// How many lanes one pixel spans at a place in the plane. It's more where the ring is squashed.
+pub fn Light.lanes_per_pixel(self, place: Vec2) -> F32 {
+  @pixel * vec2(place.x, place.y / @camera.squash).length() / max(place.length(), 1)
+}
+
+// A quad that covers a circle around the planet.
+pub fn Light.around_circle(self, radius: F32) -> Quad {
+  edge = radius + @pixel * 8
+  Quad {
+    center: Vec2.zero(),
+    across: @camera.project(vec2(edge, 0)),
+    down: @camera.project(vec2(0, edge)),
+  }
+}
+
+// How much of a point in the picture is covered by a hairline that's drawn along such a circle.
+pub fn Light.on_circle(self, point: Vec2, radius: F32) -> F32 {
+  place = @camera.unproject(point)
+  pixels_away = (place.length() - radius).abs() / @lanes_per_pixel(place)
+  half_width = 0.5 / (@pixel * @camera.scale)
+  saturate(half_width + 0.6 - pixels_away) * @unhidden(point, place)
 }

@@ -7,6 +7,7 @@ import ../world { World }
 import ./ice
 import ./light { Light }
 import ./planet
+import ./satellites
 import ./sky
 
 pub fn draw(canvas: HTMLCanvasElement, world: World, camera: Camera) {
@@ -18,6 +19,7 @@ pub fn draw(canvas: HTMLCanvasElement, world: World, camera: Camera) {
     sky.draw(edit pass, light)
     planet.draw(edit pass, strip, light)
     ice.draw(edit pass, strip, light)
+    satellites.draw(edit pass, world.moons, light)
   })
 
   streaked = blur(edit frame, scene, vec2(1, 0), threshold: 0.75)
