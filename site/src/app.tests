@@ -1,5 +1,5 @@
 import test_tabs { css, open_blank_tab, wait }
-import ./viewer { brightness, color, down_the_planet, look, open_world, stripes }
+import ./viewer { brightness, color, down_the_planet, look, open_world, point, stripes }
 
 with test_tabs
 
@@ -49,4 +49,30 @@ test "moons are drawn in their colors, and go counterclockwise at their own spee
   (mimas, pan) = (color(tab, 432.0, 0.085), color(tab, 232.0, 0.012))
   expect mimas.r > 150 and mimas.r > mimas.b + 20 and brightness(color(tab, 432.0, 0.99)) < 110
   expect pan.g > 150 and pan.g > pan.r
+}
+
+test "poured ice shows under the pointer, and is carried off along its lane" {
+  set_time_limit(3m)
+  tab = open_world()
+  point(tab, 250.0, 0.5)
+  tab.pointer_down()
+  wait(1s)
+  tab.pointer_up()
+  wait(2s)
+  look(tab)
+
+  // This lane is amber, and takes 23 seconds to go around.
+  (streak, behind) = (color(tab, 250.0, 0.615), color(tab, 250.0, 0.5))
+  expect streak.b > streak.r + 20 and behind.r > behind.b + 20
+}
+
+test "dragging a moon into the ring opens a gap there, and its old gap fills" {
+  set_time_limit(3m)
+  tab = open_world()
+  point(tab, 432.0, 0.99)
+  tab.pointer_down()
+  point(tab, 300.0, 0.9)
+  wait(20s)
+  look(tab)
+  expect brightness(color(tab, 300.0, 0.5)) < 50 and brightness(color(tab, 272.5, 0.5)) > 100
 }

@@ -20,6 +20,9 @@ pub table Name | title: Str | color: u32 {
 // `angle` is in turns.
 pub data Moon { key name: Name, orbit: Orbit, mass: Mass, angle: F64 = 0.0 }
 
+// How large the moon is drawn, in lanes.
+pub fn Moon.radius(self) -> F32 { 3.5 + F32(@mass) * 2.2 }
+
 pub type Moons { pub readonly all: List<Moon> = [] }
   // No two moons share a name, so a name on a gap always means one moon.
   claim every later in 0..@all.size {

@@ -49,3 +49,8 @@ pub fn stripes(line: [Int]) -> Int {
   changes = List.filled_by(clear.size - 1, k => clear[k] != clear[k + 1]).count(changed => changed)
   max(changes / 2 - 1, 0)
 }
+
+pub fn point(tab: BrowserTab, radius: F64, angle: F64) {
+  (x, y) = pixel(radius, angle)
+  tab.point_at(css("canvas"), x, y)
+}

@@ -1,7 +1,7 @@
 // All that is simulated. Nothing here needs a GPU, so the world outlives one that is lost.
 import shading { noise, smoothstep, vec2 }
 import ./grid { lane_count, sector_count }
-import ./moons { Moon, Moons }
+import ./moons { Moon, Moons, Name }
 import ./ring { Ice, Ring, steps_per_second, usual_depth }
 
 const step_seconds = 1.0 / steps_per_second
@@ -24,23 +24,23 @@ pub fn World.new() -> World {
 }
 
 // Orbits move smoothly, while the ring trades its ice a fixed number of times each second.
-pub fn World.advance(edit self, seconds: F64) {
+pub fn World.advance(edit self, seconds: F64, held: Name? = none) {
   var left = seconds
   while @unstepped + left >= step_seconds {
     until_step = step_seconds - @unstepped
-    @glide(until_step)
+    @glide(until_step, held)
     @ring.step(@moons, @time)
     left -= until_step
     @unstepped = 0.0
   }
 
-  @glide(left)
+  @glide(left, held)
   @unstepped += left
 }
 
-fn World.glide(edit self, seconds: F64) {
+fn World.glide(edit self, seconds: F64, held: Name?) {
   @time += seconds
-  @moons.advance(seconds)
+  @moons.advance(seconds, held: held)
 }
 
 // ## The first ring

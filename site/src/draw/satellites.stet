@@ -9,8 +9,6 @@ import ./light { Light, sunlight }
 // A moon as a shader needs it. `point` is in the picture, and `place` in the ring's plane.
 data Ball { point: Vec2, place: Vec2, radius: F32, color: Rgb, orbit: F32, angle: F32 }
 
-pub fn radius_of(moon: Moon) -> F32 { 3.5 + F32(moon.mass) * 2.2 }
-
 pub fn draw(edit pass: RenderPass, moons: Moons, light: Light) {
   if moons.all.is_empty() { return }
   far_to_near = moons.all.map(moon => Ball.of(moon, light)).sorted_by(ball => ball.place.y)
@@ -33,7 +31,7 @@ fn Ball.of(moon: Moon, light: Light) -> Ball {
   (orbit, angle) = (F32(moon.orbit), F32(moon.angle))
   place = polar(orbit, angle)
   point = light.camera.project(place)
-  Ball { point, place, radius: radius_of(moon), color: srgb(moon.name.color), orbit, angle }
+  Ball { point, place, radius: moon.radius(), color: srgb(moon.name.color), orbit, angle }
 }
 
 // The line is brightest just behind the moon, like a trail.

@@ -2,15 +2,16 @@
 import browser
 import graphics { Frame, Texture }
 import shading { Vec2, black, exp, transparent, vec2 }
-import ../camera { Camera }
-import ../world { World }
+import ../session { Session, Settings }
 import ./ice
 import ./light { Light }
 import ./planet
 import ./satellites
 import ./sky
 
-pub fn draw(canvas: HTMLCanvasElement, world: World, camera: Camera) {
+pub fn draw(canvas: HTMLCanvasElement, session: Session, settings: Settings) {
+  world = session.world
+  camera = session.camera
   var frame = Frame.new(canvas)
   light = Light.at(world.time, camera, frame.width)
   strip = ice.unroll(edit frame, world.ring, world.time)

@@ -1,0 +1,54 @@
+// The page's state, and the loop that runs the world. The world is large and changes on every
+// frame, so it stays inside that loop, and handlers leave commands for it.
+import browser
+import gpu
+import graphics
+import shading { Vec2, vec2 }
+import ./draw/scene
+import ./session { Command, Gesture, Session, Settings }
+
+pub var has_gpu: Bool? = none
+pub var settings = Settings {}
+pub var intent: Gesture = :nothing
+
+var commands: List<Command> = []
+
+pub fn send(command: Command) {
+  if @has_gpu == true { @commands.push(command) }
+}
+
+// A browser may take its GPU away, as after a long sleep, and then have none for a while.
+task find_gpu {
+  loop {
+    @has_gpu = await gpu.start()
+    if @has_gpu == true {
+      await gpu.lost()
+      @has_gpu = none
+    }
+
+    await sleep(2s)
+  }
+}
+
+pub fn run(canvas: HTMLCanvasElement) {
+  var session = Session(size_of(canvas))
+  var last_frame = await Window.next_frame()
+  loop {
+    now = await Window.next_frame()
+
+    // A hidden tab gets no frames, so the gap is limited.
+    seconds = min(now - last_frame, 100.0) / 1000.0
+    last_frame = now
+    for command in replace(edit @commands, []) { session.obey(command, @settings) }
+    if @has_gpu != true { continue }
+
+    session.advance(seconds, size_of(canvas), @settings)
+    @intent = session.intent()
+    graphics.resize_to_display(canvas)
+    scene.draw(canvas, session, @settings)
+  }
+}
+
+fn size_of(canvas: HTMLCanvasElement) -> Vec2 {
+  vec2(F32(max(canvas.client_width, 1)), F32(max(canvas.client_height, 1)))
+}

@@ -1,0 +1,137 @@
+// One viewer's time with the world: where they're looking, and what their hand is doing.
+import shading { Vec2, vec2 }
+import ./camera { Camera, angle_of, polar }
+import ./grid { inner_radius, outer_radius, planet_radius }
+import ./moons { Moon, Name, Orbit, farthest_orbit, nearest_orbit }
+import ./ring { Ice }
+import ./splash { Splash }
+import ./world { World }
+
+// A moon is caught from this many pixels away.
+const catching_distance: F32 = 26
+
+pub const pour_spread = 13.0
+
+// How many times the ring's usual depth is poured in a second.
+const pour_rate = 14.0
+
+pub data Settings { ice: Ice = :aqua }
+
+// The places here are in the window.
+pub type Command = hover(Vec2) | press(Vec2) | release | leave
+
+// What a press does. It's chosen by what is under the pointer, and lasts until the release.
+pub type Gesture = pour | carry(Name) | place_moon | nothing
+
+// `poured_at` is where the last splash of the present stroke landed, in the ring's plane.
+pub type Session {
+  pub readonly world: World,
+  pub readonly camera: Camera,
+  pub readonly pointer: Vec2? = none,
+  pub readonly gesture: Gesture? = none,
+  poured_at: Vec2? = none,
+}
+
+pub fn Session.new(window: Vec2) -> Session {
+  Session { world: World(), camera: Camera.framing(window) }
+}
+
+pub fn Session.obey(edit self, command: Command, settings: Settings) {
+  match command {
+    :hover(pixel) => @hover(pixel)
+    :press(pixel) => @press(pixel, settings)
+    :release => @release()
+    :leave => (@pointer, @gesture) = (none, none)
+  }
+}
+
+pub fn Session.advance(edit self, seconds: F64, window: Vec2, settings: Settings) {
+  @camera = Camera.framing(window)
+  @world.advance(seconds, held: @carried())
+  if @gesture is some(:pour) { @pour(settings.ice, seconds) }
+}
+
+// ## What's under the pointer
+
+// The pointer's place in the ring's plane.
+pub fn Session.aim(self) -> Vec2? { @camera.unproject(@camera.from_window(try @pointer)) }
+
+// The gesture that is under way, or else the one that a press would begin.
+pub fn Session.intent(self) -> Gesture {
+  if @gesture is some(gesture) { return gesture }
+  aim = @aim() else return :nothing
+  if @moon_under_pointer() is some(name) { return :carry(name) }
+  if @is_over_planet() { return :nothing }
+  if aim.length() <= outer_radius + 8 { return :pour }
+  if aim.length() <= farthest_orbit + 30 { :place_moon } else { :nothing }
+}
+
+fn Session.moon_under_pointer(self) -> Name? {
+  pointer = try @pointer
+  nearest = try @world.moons.all.min_by(moon => (@pixel_of(moon) - pointer).length())
+  reach = max(catching_distance, nearest.radius() * @camera.scale)
+  if (@pixel_of(nearest) - pointer).length() <= reach { nearest.name } else { none }
+}
+
+fn Session.pixel_of(self, moon: Moon) -> Vec2 {
+  @camera.to_window(@camera.project(polar(F32(moon.orbit), F32(moon.angle))))
+}
+
+// The near side of the ring passes in front of the planet, and doesn't count.
+pub fn Session.is_over_planet(self) -> Bool {
+  aim = @aim() else return false
+  is_on_near_ring = aim.y > 0 and aim.length() >= inner_radius
+  @camera.project(aim).length() < planet_radius and not is_on_near_ring
+}
+
+pub fn Session.carried(self) -> Name? {
+  if @gesture is some(:carry(name)) { name } else { none }
+}
+
+// ## Gestures
+
+fn Session.hover(edit self, pixel: Vec2) {
+  @pointer = pixel
+  name = @carried() else return
+  moon = @world.moons.get(name) else return
+  @put_under_pointer(moon)
+}
+
+fn Session.press(edit self, pixel: Vec2, settings: Settings) {
+  (@pointer, @gesture, @poured_at) = (pixel, none, none)
+  @gesture = @intent()
+
+  // Even a tap that's over before the next frame leaves a mark.
+  if @gesture is some(:pour) { @pour(settings.ice, 0.15) }
+}
+
+fn Session.release(edit self) {
+  match @gesture.take() {
+    some(:carry(name)) if @is_over_planet() => @world.moons.remove(name)
+    some(:place_moon) => {
+      name = @world.moons.free_name() else return
+      @put_under_pointer(Moon { name, orbit: farthest_orbit, mass: 3 })
+    }
+    else => {}
+  }
+}
+
+fn Session.put_under_pointer(edit self, moon: Moon) {
+  aim = @aim() else return
+  orbit = aim.length().round().to_int_clamped(nearest_orbit, farthest_orbit)
+  @world.moons.put(Moon { ..moon, orbit, angle: F64(angle_of(aim)).floor_mod(1.0) })
+}
+
+// A quick stroke is filled in with splashes, so that it leaves a line and not a row of dots.
+fn Session.pour(edit self, ice: Ice, seconds: F64) {
+  to = @aim() else return
+  from = @poured_at else to
+  @poured_at = to
+  count = (F64((to - from).length()) * 2.0 / pour_spread + 1.0).to_int_clamped(1, 200)
+  depth = if count == 1 { pour_rate * seconds } else { max(pour_rate * seconds / F64(count), 1.0) }
+  for k in 1..=count {
+    at = from.mix(to, F32(k) / F32(count))
+    (radius, angle) = (F64(at.length()), F64(angle_of(at)))
+    Splash { ice, radius, angle, spread: pour_spread, depth }.land(edit @world.ring, @world.time)
+  }
+}

@@ -1,0 +1,75 @@
+const window = vec2(960, 600)
+
+fn Session.point(edit self, radius: F32, angle: F32) {
+  @obey(:hover(@camera.to_window(@camera.project(polar(radius, angle)))), Settings {})
+}
+
+fn Session.press_at(edit self, radius: F32, angle: F32, settings: Settings = Settings {}) {
+  @point(radius, angle)
+  @obey(:press(@pointer else never), settings)
+}
+
+fn Session.let_go(edit self) { @obey(:release, Settings {}) }
+
+fn Session.orbits(self) -> List<Int> { @world.moons.all.map(moon => Int(moon.orbit)) }
+
+fn Session.poured(self, ice: Ice) -> Int { @world.ring.layers[Int(ice)].poured }
+
+test "pressing on the ring pours the chosen ice until the release" {
+  var session = Session(window)
+  (rose, aqua, settings) = (session.poured(:rose), session.poured(:aqua), Settings { ice: :rose })
+  session.press_at(300, 0.4, settings: settings)
+  tapped = session.poured(:rose)
+  session.advance(0.1, window, settings)
+  held = session.poured(:rose)
+  session.let_go()
+  session.advance(0.1, window, settings)
+  expect rose < tapped < held == session.poured(:rose) and session.poured(:aqua) == aqua
+}
+
+test "a quick stroke leaves ice in every lane that it crosses" {
+  var session = Session(window)
+  session.world.ring = ring.Ring()
+  session.press_at(170, 0.4)
+  session.point(340, 0.4)
+  session.advance(0.01, window, Settings {})
+  expect session.world.ring.lane_grains(:aqua, each(10, 47, 90, 133, 180)) > 100_000
+}
+
+test "a carried moon follows the pointer, within limits, and orbits again when it's let go" {
+  var session = Session(window)
+  poured = session.world.ring.ledger().poured
+  session.press_at(432, 0.99)
+  session.point(2000, 0.5)
+  expect session.orbits() == [farthest_orbit, 232]
+  session.point(300, 0.6)
+  session.advance(0.5, window, Settings {})
+  expect session.orbits() == [300, 232] and session.world.moons.all[0].angle.is_near(0.6, 0.001)
+  session.let_go()
+  session.advance(0.5, window, Settings {})
+  expect session.world.moons.all[0].angle > 0.61 and session.world.ring.ledger().poured == poured
+}
+
+test "a moon that's dropped on the planet is removed, but not one on the ring in front of it" {
+  var session = Session(window)
+  session.press_at(432, 0.99)
+  session.point(170, 0.7)
+  session.let_go()
+  expect session.orbits() == [170, 232]
+  session.press_at(170, 0.7)
+  session.point(20, 0.0)
+  session.let_go()
+  expect session.orbits() == [232]
+}
+
+test "a tap beyond the ring places a moon, while there are names left" {
+  var session = Session(window)
+  session.press_at(900, 0.3)
+  session.let_go()
+  for k in 1..=5 {
+    session.press_at(400 + F32(k), F32(k) * 0.15)
+    session.let_go()
+  }
+
+  expect session.orbits() == [432, 232, 401, 402, 403, 404]
+}

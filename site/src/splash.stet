@@ -1,0 +1,34 @@
+// A round patch of ice that lands on the ring.
+import math { tau }
+import ./grid { Lane, cell, inner_radius, lane_count, sector_count }
+import ./layer { cell_capacity }
+import ./orbit
+import ./ring { Ice, Ring, usual_depth }
+
+// Pouring stops at this depth. A steeper pile would spread faster than the grid can follow.
+pub const brim = 7 * usual_depth / 2
+
+// `radius` and `angle` give the middle of the patch, and `spread` is how far it reaches, in lanes.
+// `depth` is what the middle gets, where 1.0 is the ring's usual depth.
+pub data Splash { ice: Ice, radius: F64, angle: F64, spread: F64, depth: F64 }
+
+// The part that misses the ring isn't poured at all.
+pub fn Splash.land(self, edit ring: Ring, time: F64) {
+  first = (@radius - @spread - inner_radius).to_int_clamped(0, lane_count)
+  last = (@radius + @spread - inner_radius + 1.0).to_int_clamped(0, lane_count)
+  for lane in first..last { @land_in_lane(edit ring, lane, time) }
+}
+
+fn Splash.land_in_lane(self, edit ring: Ring, lane: Lane, time: F64) {
+  sector_length = orbit.lane_radius(lane) * tau / sector_count
+  reach = (@spread / sector_length + 1.0).to_int_clamped(0, sector_count / 2 - 1)
+  middle = orbit.sector_at(lane, @angle, time)
+  for offset in -reach..=reach {
+    sector = (middle + offset).floor_mod(sector_count)
+    distance = (F64(offset) * sector_length).hypot(orbit.lane_radius(lane) - @radius)
+    share = max(1.0 - (distance / @spread).powi(2), 0.0)
+    room = (brim - ring.depth(cell(lane, sector))).clamp(0, cell_capacity)
+    grains = (share * share * @depth * usual_depth).to_int_clamped(0, room)
+    ring.pour(@ice, lane, sector, u32(grains))
+  }
+}
