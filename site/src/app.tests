@@ -76,3 +76,11 @@ test "dragging a moon into the ring opens a gap there, and its old gap fills" {
   look(tab)
   expect brightness(color(tab, 300.0, 0.5)) < 50 and brightness(color(tab, 272.5, 0.5)) > 100
 }
+
+test "the wheel zooms in" {
+  set_time_limit(3m)
+  tab = open_world()
+  tab.scroll_by(css("canvas"), 0.0, -400.0)
+  look(tab)
+  expect brightness(color(tab, 380.0, 0.5)) > 100
+}

@@ -45,7 +45,7 @@ pub fn run(canvas: HTMLCanvasElement) {
     session.advance(seconds, size_of(canvas), @settings)
     @intent = session.intent()
     graphics.resize_to_display(canvas)
-    scene.draw(canvas, session, @settings)
+    scene.draw(canvas, session)
   }
 }
 

@@ -1,6 +1,6 @@
 // One viewer's time with the world: where they're looking, and what their hand is doing.
 import shading { Vec2, vec2 }
-import ./camera { Camera, angle_of, polar }
+import ./camera { Camera, Viewpoint, angle_of, polar }
 import ./grid { inner_radius, outer_radius, planet_radius }
 import ./moons { Moon, Name, Orbit, farthest_orbit, nearest_orbit }
 import ./ring { Ice }
@@ -15,13 +15,20 @@ pub const pour_spread = 13.0
 // How many times the ring's usual depth is poured in a second.
 const pour_rate = 14.0
 
-pub data Settings { ice: Ice = :aqua }
+pub data Settings { ice: Ice = :aqua, is_from_above: Bool = false }
 
-// The places here are in the window.
-pub type Command = hover(Vec2) | press(Vec2) | release | leave
+// The places here are in the window. A `drag` is one pointer moving while it's pressed, and a
+// `zoom` is a pinch or a turn of the wheel.
+pub type Command =
+  | hover(Vec2)
+  | press(Vec2)
+  | release
+  | leave
+  | drag(from: Vec2, to: Vec2)
+  | zoom(from: Vec2, to: Vec2, factor: F32)
 
 // What a press does. It's chosen by what is under the pointer, and lasts until the release.
-pub type Gesture = pour | carry(Name) | place_moon | nothing
+pub type Gesture = pour | carry(Name) | place_moon | pan | nothing
 
 // `poured_at` is where the last splash of the present stroke landed, in the ring's plane.
 pub type Session {
@@ -29,11 +36,12 @@ pub type Session {
   pub readonly camera: Camera,
   pub readonly pointer: Vec2? = none,
   pub readonly gesture: Gesture? = none,
+  viewpoint: Viewpoint = Viewpoint {},
   poured_at: Vec2? = none,
 }
 
 pub fn Session.new(window: Vec2) -> Session {
-  Session { world: World(), camera: Camera.framing(window) }
+  Session { world: World(), camera: Viewpoint {}.camera(window) }
 }
 
 pub fn Session.obey(edit self, command: Command, settings: Settings) {
@@ -42,11 +50,14 @@ pub fn Session.obey(edit self, command: Command, settings: Settings) {
     :press(pixel) => @press(pixel, settings)
     :release => @release()
     :leave => (@pointer, @gesture) = (none, none)
+    :drag(from, to) => @drag(from, to)
+    :zoom(from, to, factor) => @move_view(from, to, factor)
   }
 }
 
 pub fn Session.advance(edit self, seconds: F64, window: Vec2, settings: Settings) {
-  @camera = Camera.framing(window)
+  @viewpoint.tilt(settings.is_from_above, F32(seconds))
+  @camera = @viewpoint.camera(window)
   @world.advance(seconds, held: @carried())
   if @gesture is some(:pour) { @pour(settings.ice, seconds) }
 }
@@ -114,6 +125,18 @@ fn Session.release(edit self) {
     }
     else => {}
   }
+}
+
+// A press that turns into a drag was never meant to place a moon.
+fn Session.drag(edit self, from: Vec2, to: Vec2) {
+  if @gesture is not some(:place_moon | :nothing | :pan) { return }
+  @gesture = :pan
+  @move_view(from, to, 1)
+}
+
+fn Session.move_view(edit self, from: Vec2, to: Vec2, factor: F32) {
+  @viewpoint.move(@camera.window, from, to, factor)
+  @camera = @viewpoint.camera(@camera.window)
 }
 
 fn Session.put_under_pointer(edit self, moon: Moon) {

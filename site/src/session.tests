@@ -73,3 +73,13 @@ test "a tap beyond the ring places a moon, while there are names left" {
 
   expect session.orbits() == [432, 232, 401, 402, 403, 404]
 }
+
+test "a drag beyond the ring slides a zoomed view, and places no moon" {
+  var session = Session(window)
+  session.obey(:zoom(window / 2, window / 2, 1.2), Settings {})
+  session.press_at(420, 0.3)
+  session.obey(:drag(vec2(300, 90), vec2(330, 100)), Settings {})
+  session.let_go()
+  expect (session.camera.center - vec2(510, 310)).length() < 0.01
+  expect session.orbits() == [432, 232]
+}

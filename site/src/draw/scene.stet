@@ -2,14 +2,14 @@
 import browser
 import graphics { Frame, Texture }
 import shading { Vec2, black, exp, transparent, vec2 }
-import ../session { Session, Settings }
+import ../session { Session }
 import ./ice
 import ./light { Light }
 import ./planet
 import ./satellites
 import ./sky
 
-pub fn draw(canvas: HTMLCanvasElement, session: Session, settings: Settings) {
+pub fn draw(canvas: HTMLCanvasElement, session: Session) {
   world = session.world
   camera = session.camera
   var frame = Frame.new(canvas)
