@@ -1,5 +1,7 @@
 import test_tabs { css, open_blank_tab, wait }
-import ./viewer { brightness, color, down_the_planet, look, open_world, point, stripes }
+import ./viewer {
+  brightness, brightness_across, color, down_the_planet, look, open_world, point, stripes,
+}
 
 with test_tabs
 
@@ -31,7 +33,7 @@ test "the ring casts a striped shadow on the planet, and the planet shades and h
   expect stripes(line) >= 2
 
   // The sun is in front and to the left.
-  expect brightness(color(tab, 295.0, 0.15)) < 70 and brightness(color(tab, 295.0, 0.35)) > 130
+  expect brightness_across(tab, 285.0, 0.15) < 70 and brightness_across(tab, 285.0, 0.35) > 130
 
   // The rose band passes behind the planet's blue pole, and in front of its south.
   (behind, in_front) = (color(tab, 184.0, 0.25), color(tab, 184.0, 0.75))

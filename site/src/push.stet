@@ -9,12 +9,12 @@ const drift_per_lane = 2_000
 const steepest = 8
 
 // A wake dies away over this many lanes beyond the gap.
-const wake_reach = 22
-const spiral_wavelength = 8.0
+const wake_reach = 26
+const spiral_wavelength = 9.0
 
 // A gap's push is felt this many borders to each side of its lane.
 pub fn reach(gap: Gap) -> Int {
-  claim 1 <= result <= 13
+  claim 1 <= result <= 19
 
   1 + gap.ratio.weight * (gap.moon.mass + 1) / 4
 }
@@ -40,7 +40,7 @@ pub type Push { steady: Int, wake: Wake }
 // The pushes that are felt at a border.
 pub fn along(border: Border, gaps: [Gap], time: F64) -> List<Push> {
   // Nothing pushes ice that is far from every gap.
-  claim if gaps.all(gap => (border - gap.lane).abs() > 35) { result.is_empty() }
+  claim if gaps.all(gap => (border - gap.lane).abs() > 45) { result.is_empty() }
 
   gaps
     .filter(gap => distance(gap, border) <= reach(gap) + wake_reach)
@@ -71,11 +71,17 @@ fn Wake.of(gap: Gap, border: Border, time: F64) -> Wake {
   away = F64(distance(gap, border))
   height = F64(reach(gap)).sqrt() * min(1.0 - (away - F64(reach(gap))) / wake_reach, 1.0)
 
-  // Ice that brushes past a moon bobs once in each orbit afterward. Nearer ice passes more slowly,
-  // so its crests are closer together.
+  // Ice that brushes past a moon bobs in and out for a while afterward. Nearer ice passes more
+  // slowly, so its crests are closer together.
   if gap.ratio == :one_to_one {
-    crests = F64(gap.moon.orbit) / (1.5 * lanes_from_moon.abs())
-    return Wake { start, direction, height: height * height * 700.0, crests, fade: crests / 7.0 }
+    crests = F64(gap.moon.orbit) / (0.7 * lanes_from_moon.abs())
+    return Wake {
+      start,
+      direction,
+      height: height * 4_600.0,
+      crests,
+      fade: max(crests / 12.0, 2.0),
+    }
   }
 
   // A distant moon raises a spiral with an arm for each of the ice's laps. It's strongest on the
@@ -84,7 +90,7 @@ fn Wake.of(gap: Gap, border: Border, time: F64) -> Wake {
   Wake {
     start,
     direction,
-    height: height * (if faces_moon { 900.0 } else { 400.0 }),
+    height: height * (if faces_moon { 1_350.0 } else { 500.0 }),
     crests: F64(gap.ratio.ice_laps),
     phase: away / spiral_wavelength,
   }

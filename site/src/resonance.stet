@@ -3,7 +3,7 @@ import ./grid { Lane, inner_radius, lane_count }
 import ./moons { Moon, Moons, Orbit }
 
 pub type Laps = Int where 1 <= it <= 5
-type Weight = Int where 1 <= it <= 8
+type Weight = Int where 1 <= it <= 12
 
 // The ice makes `ice_laps` orbits while the moon makes `moon_laps`. Simpler ratios bring the two
 // together more often, so they have more weight.
@@ -13,7 +13,7 @@ pub table Ratio | ice_laps: Laps | moon_laps: Laps | weight: Weight {
   five_to_three | 5              | 3               | 2
   three_to_two  | 3              | 2               | 5
   four_to_three | 4              | 3               | 3
-  one_to_one    | 1              | 1               | 8
+  one_to_one    | 1              | 1               | 12
   three_to_four | 3              | 4               | 2
   two_to_three  | 2              | 3               | 3
   one_to_two    | 1              | 2               | 5

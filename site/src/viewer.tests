@@ -54,3 +54,8 @@ pub fn point(tab: BrowserTab, radius: F64, angle: F64) {
   (x, y) = pixel(radius, angle)
   tab.point_at(css("canvas"), x, y)
 }
+
+// The mean brightness of 16 lanes, which evens out the crests and troughs of a wake.
+pub fn brightness_across(tab: BrowserTab, first_radius: F64, angle: F64) -> Int {
+  List.filled_by(8, k => brightness(color(tab, first_radius + F64(2 * k), angle))).sum() / 8
+}

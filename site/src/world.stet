@@ -18,7 +18,7 @@ pub type World {
 pub fn World.new() -> World {
   var world = World { ring: banded_ring(), moons: Moons() }
   world.moons.put(Moon { name: :mimas, orbit: 432, mass: 3, angle: 0.93 })
-  world.moons.put(Moon { name: :pan, orbit: 232, mass: 1, angle: 0.62 })
+  world.moons.put(Moon { name: :pan, orbit: 232, mass: 2, angle: 0.62 })
   world.advance(3.0)
   world
 }

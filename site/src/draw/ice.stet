@@ -3,8 +3,7 @@
 import gpu
 import graphics { Frame, RenderPass, Texture }
 import shading {
-  Rgb, Rgba, Vec2, Vec4, black, exp, floor, fract, noise, rgb, smoothstep, srgb, transparent, vec2,
-  vec4,
+  Rgb, Rgba, Vec2, Vec4, exp, fract, noise, rgb, smoothstep, sqrt, srgb, transparent, vec2, vec4,
 }
 import ../camera { angle_of }
 import ../grid { inner_radius, lane_count, outer_radius, sector_count }
@@ -59,7 +58,7 @@ fn depth(cells: gpu.Buffer<Grains>, lane: Int, along: F32) -> F32 {
 // A grain that's finer than the cells, and goes around with its lane so that the eye can follow it.
 fn clumps(lane: Int, along: F32) -> F32 {
   around = shading.direction(along * 6.2831853)
-  0.8 + noise(around * 22 + vec2(F32(lane) * 51.3, 0)) * 0.4
+  0.9 + noise(around * 30 + vec2(F32(lane) * 51.3, 0)) * 0.2
 }
 
 // The strip's texel for a radius and an angle, averaged across `blur` lanes.
@@ -82,10 +81,10 @@ pub fn draw(edit pass: RenderPass, strip: Texture, light: Light) {
 
     blur = light.lanes_per_pixel(place)
     texel = sample(strip, radius, angle_of(place), blur)
-    depth = texel.a * grooves(radius, blur)
+    depth = max(texel.a, 0) * grooves(radius, blur)
     color = texel.rgb() / max(texel.a, 1e-5)
-    opacity = (1 - exp(-depth * 2.4)) * light.unhidden(pixel.position_2d(), place)
-    (color * shine(place, light) * (0.1 + depth * 0.52)).with_alpha(opacity)
+    opacity = (1 - exp(-depth * (1.6 + depth * 2))) * light.unhidden(pixel.position_2d(), place)
+    (color * shine(place, light) * (0.17 + depth * sqrt(depth) * 0.42)).with_alpha(opacity)
   })
 }
 
@@ -95,11 +94,11 @@ fn shine(place: Vec2, light: Light) -> Rgb {
   rgb(0.03, 0.04, 0.08) + sunlight * (light.past_planet(place) * (0.85 + sunward * 0.3))
 }
 
-// Fine ringlets at three scales. Each fades out before it's too narrow for a pixel.
+// Fine ringlets at two scales. Each fades out before it's too narrow for a pixel.
 fn grooves(radius: F32, blur: F32) -> F32 {
   var sum: F32 = 1
-  for width in [F32(7), 1.9, 0.55] {
-    sum += (noise(vec2(radius / width, width)) - 0.5) * 0.6
+  for width in [F32(1.5), 0.45] {
+    sum += (noise(vec2(radius / width, width)) - 0.5) * 0.4
       * smoothstep(width * 1.3, width * 0.4, blur)
   }
 
