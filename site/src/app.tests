@@ -1,6 +1,7 @@
 import test_tabs { css, open_blank_tab, wait }
 import ./viewer {
-  brightness, brightness_across, color, down_the_planet, look, open_world, point, stripes,
+  brightness, brightness_across, color, down_the_planet, look, open_world, point, radius_at,
+  stripes,
 }
 
 with test_tabs
@@ -85,4 +86,39 @@ test "the wheel zooms in" {
   tab.scroll_by(css("canvas"), 0.0, -400.0)
   look(tab)
   expect brightness(color(tab, 380.0, 0.5)) > 100
+}
+
+test "each gap is labeled where it is, and a moon that's dropped on the planet takes its labels" {
+  set_time_limit(3m)
+  tab = open_world()
+  mimases: List<Text> = ["Mimas 3:1", "Mimas 2:1", "Mimas 5:3", "Mimas 3:2"]
+  pans: List<Text> = ["Pan 5:3", "Pan 3:2", "Pan 4:3", "Pan 1:1", "Pan 3:4", "Pan 2:3"]
+  expect tab.texts(css(".labels li")) == mimases + pans
+
+  // The label's dot is four pixels from its end.
+  label = tab.bounding_box(css(".labels li", text: "Mimas 2:1"))
+  expect radius_at(label.x + 4.0, label.y + label.height / 2.0).is_near(272.5, 2.0)
+
+  point(tab, 432.0, 0.99)
+  tab.pointer_down()
+  point(tab, 0.0, 0.0)
+  tab.pointer_up()
+  wait(100ms)
+  expect tab.texts(css(".labels li")) == pans
+}
+
+test "pointing at a moon traces its lanes, and pointing at the ring shows where ice would land" {
+  set_time_limit(3m)
+  tab = open_world()
+  wait(3s)
+  look(tab)
+  expect brightness_across(tab, 271.5, 0.5, step: 0.25) < 45
+
+  point(tab, 432.0, 0.05)
+  look(tab)
+  expect brightness_across(tab, 271.5, 0.5, step: 0.25) > 80
+
+  point(tab, 285.5, 0.0)
+  look(tab)
+  expect brightness_across(tab, 271.5, 0.0, step: 0.25) > 80
 }

@@ -5,10 +5,12 @@ import gpu
 import graphics
 import shading { Vec2, vec2 }
 import ./draw/scene
+import ./marks { Mark, lay_out }
 import ./session { Command, Gesture, Session, Settings }
 
 pub var has_gpu: Bool? = none
 pub var settings = Settings {}
+pub var marks: List<Mark> = []
 pub var intent: Gesture = :nothing
 
 var commands: List<Command> = []
@@ -43,9 +45,10 @@ pub fn run(canvas: HTMLCanvasElement) {
     if @has_gpu != true { continue }
 
     session.advance(seconds, size_of(canvas), @settings)
+    @marks = lay_out(session.world.moons, session.world.ring, session.camera)
     @intent = session.intent()
     graphics.resize_to_display(canvas)
-    scene.draw(canvas, session)
+    scene.draw(canvas, session, @settings)
   }
 }
 

@@ -15,7 +15,8 @@ pub const pour_spread = 13.0
 // How many times the ring's usual depth is poured in a second.
 const pour_rate = 14.0
 
-pub data Settings { ice: Ice = :aqua, is_from_above: Bool = false }
+// `spotlight` is a moon whose lanes are shown even though the pointer isn't on it.
+pub data Settings { ice: Ice = :aqua, is_from_above: Bool = false, spotlight: Name? = none }
 
 // The places here are in the window. A `drag` is one pointer moving while it's pressed, and a
 // `zoom` is a pinch or a turn of the wheel.
@@ -74,7 +75,8 @@ pub fn Session.intent(self) -> Gesture {
   if @moon_under_pointer() is some(name) { return :carry(name) }
   if @is_over_planet() { return :nothing }
   if aim.length() <= outer_radius + 8 { return :pour }
-  if aim.length() <= farthest_orbit + 30 { :place_moon } else { :nothing }
+  has_room = @world.moons.free_name() is not none
+  if has_room and aim.length() <= farthest_orbit + 10 { :place_moon } else { :nothing }
 }
 
 fn Session.moon_under_pointer(self) -> Name? {
@@ -99,13 +101,32 @@ pub fn Session.carried(self) -> Name? {
   if @gesture is some(:carry(name)) { name } else { none }
 }
 
+// The moon whose lanes are worth showing. It may be one that a tap would place.
+pub fn Session.moon_of_interest(self, settings: Settings) -> Moon? {
+  match @intent() {
+    :carry(name) => @world.moons.get(name)
+    :place_moon => @new_moon()
+    else => @world.moons.get(try settings.spotlight)
+  }
+}
+
+fn Session.new_moon(self) -> Moon? {
+  @under_pointer(Moon { name: try @world.moons.free_name(), orbit: farthest_orbit, mass: 3 })
+}
+
+fn Session.under_pointer(self, moon: Moon) -> Moon {
+  aim = @aim() else return moon
+  orbit = aim.length().round().to_int_clamped(nearest_orbit, farthest_orbit)
+  Moon { ..moon, orbit, angle: F64(angle_of(aim)).floor_mod(1.0) }
+}
+
 // ## Gestures
 
 fn Session.hover(edit self, pixel: Vec2) {
   @pointer = pixel
   name = @carried() else return
   moon = @world.moons.get(name) else return
-  @put_under_pointer(moon)
+  @world.moons.put(@under_pointer(moon))
 }
 
 fn Session.press(edit self, pixel: Vec2, settings: Settings) {
@@ -119,10 +140,7 @@ fn Session.press(edit self, pixel: Vec2, settings: Settings) {
 fn Session.release(edit self) {
   match @gesture.take() {
     some(:carry(name)) if @is_over_planet() => @world.moons.remove(name)
-    some(:place_moon) => {
-      name = @world.moons.free_name() else return
-      @put_under_pointer(Moon { name, orbit: farthest_orbit, mass: 3 })
-    }
+    some(:place_moon) => if @new_moon() is some(moon) { @world.moons.put(moon) }
     else => {}
   }
 }
@@ -137,12 +155,6 @@ fn Session.drag(edit self, from: Vec2, to: Vec2) {
 fn Session.move_view(edit self, from: Vec2, to: Vec2, factor: F32) {
   @viewpoint.move(@camera.window, from, to, factor)
   @camera = @viewpoint.camera(@camera.window)
-}
-
-fn Session.put_under_pointer(edit self, moon: Moon) {
-  aim = @aim() else return
-  orbit = aim.length().round().to_int_clamped(nearest_orbit, farthest_orbit)
-  @world.moons.put(Moon { ..moon, orbit, angle: F64(angle_of(aim)).floor_mod(1.0) })
 }
 
 // A quick stroke is filled in with splashes, so that it leaves a line and not a row of dots.

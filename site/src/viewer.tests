@@ -28,6 +28,11 @@ pub fn pixel(radius: F64, angle: F64) -> (F64, F64) {
   (480.0 + (x * 0.980 + y * 0.199) * 0.9944, 300.0 + (y * 0.980 - x * 0.199) * 0.9944)
 }
 
+pub fn radius_at(x: F64, y: F64) -> F64 {
+  (right, down) = ((x - 480.0) / 0.9944, (y - 300.0) / 0.9944)
+  (right * 0.980 - down * 0.199).hypot((down * 0.980 + right * 0.199) * 2.0)
+}
+
 pub fn color(tab: BrowserTab, radius: F64, angle: F64) -> TestColor {
   (x, y) = pixel(radius, angle)
   tab.color_at(css("canvas"), x, y)
@@ -55,7 +60,8 @@ pub fn point(tab: BrowserTab, radius: F64, angle: F64) {
   tab.point_at(css("canvas"), x, y)
 }
 
-// The mean brightness of 16 lanes, which evens out the crests and troughs of a wake.
-pub fn brightness_across(tab: BrowserTab, first_radius: F64, angle: F64) -> Int {
-  List.filled_by(8, k => brightness(color(tab, first_radius + F64(2 * k), angle))).sum() / 8
+// The mean brightness of eight places that are `step` lanes apart. That evens out the crests and
+// troughs of a wake, or catches a line that's only a pixel wide.
+pub fn brightness_across(tab: BrowserTab, first_radius: F64, angle: F64, step: F64 = 2.0) -> Int {
+  List.filled_by(8, k => brightness(color(tab, first_radius + F64(k) * step, angle))).sum() / 8
 }

@@ -2,14 +2,15 @@
 import browser
 import graphics { Frame, Texture }
 import shading { Vec2, black, exp, transparent, vec2 }
-import ../session { Session }
+import ../session { Session, Settings, pour_spread }
+import ./guides
 import ./ice
 import ./light { Light }
 import ./planet
 import ./satellites
 import ./sky
 
-pub fn draw(canvas: HTMLCanvasElement, session: Session) {
+pub fn draw(canvas: HTMLCanvasElement, session: Session, settings: Settings) {
   world = session.world
   camera = session.camera
   var frame = Frame.new(canvas)
@@ -20,6 +21,14 @@ pub fn draw(canvas: HTMLCanvasElement, session: Session) {
     sky.draw(edit pass, light)
     planet.draw(edit pass, strip, light)
     ice.draw(edit pass, strip, light)
+    if session.moon_of_interest(settings) is some(moon) {
+      guides.draw_lanes(edit pass, moon, light)
+    }
+
+    if session.intent() is :pour and session.aim() is some(aim) {
+      guides.draw_spout(edit pass, aim, pour_spread, settings.ice, light)
+    }
+
     satellites.draw(edit pass, world.moons, light)
   })
 
