@@ -1,6 +1,40 @@
-html, body { margin: 0; height: 100%; overflow: hidden; font: 16px/1.5 system-ui, sans-serif; color: white; background: black; }
-canvas { position: fixed; inset: 0; width: 100%; height: 100%; touch-action: none; }
-p { position: fixed; margin: 1rem; }
-canvas.can-carry { cursor: grab; }
-canvas.can-pour { cursor: crosshair; }
-canvas.can-place { cursor: copy; }
+@import "stet/look";
+
+@palette { color: #7fa8ff; gray: cool; }
+
+:root { --font-size: 14px; --radius: 10px; --font-heading: "Iowan Old Style", Palatino, Georgia, serif; }
+html, body { margin: 0; height: 100%; overflow: hidden; background: #03040c; }
+
+/* The controls keep to the corners, which the tipped ring leaves empty. */
+.corners {
+  position: fixed;
+  inset: 0;
+  display: grid;
+  grid-template: "title tools" auto ". ." 1fr "ledger moons" auto / minmax(0, 1fr) auto;
+  gap: 8px;
+  padding: 18px 20px;
+  pointer-events: none;
+  user-select: none;
+}
+
+.panel {
+  border: 1px solid #ffffff14;
+  border-radius: 14px;
+  background: #0a0d1cb8;
+  pointer-events: auto;
+}
+
+.title { grid-area: title; text-shadow: 0 1px 6px #03040c; }
+.title h1 { margin: 0; font-size: 26px; font-weight: 400; letter-spacing: 0.01em; color: #f5ead2; }
+.title p { margin: 4px 0 0; max-width: 25rem; color: #a4adc8; }
+.no-gpu { position: fixed; inset: 45% 0 auto; text-align: center; }
+
+@media (max-width: 760px) {
+  .corners {
+    grid-template: "title title" auto ". ." 1fr "ledger moons" auto "tools tools" auto / auto minmax(0, 1fr);
+    padding: 10px;
+  }
+
+  .title h1 { font-size: 21px; }
+  .title p { font-size: 12px; }
+}

@@ -1,12 +1,45 @@
-// The page.
+// The page: the world fills the window, with labels over it and controls in the corners.
+import widgets/shortcuts
+import widgets/tooltips
 import ./play
+import ./ui/actions
 import ./ui/labels { Labels }
 import ./ui/stage { Stage }
+import ./ui/toolbar { Toolbar }
 
 view Page() {
-  <main>
+  var keys = shortcuts.Listener()
+
+  <main
+    class="dark"
+    on.keydown={if @keys.press(event, actions.commands) is some(action) { actions.perform(action) }}
+  >
     <Stage/>
-    <Labels/>
-    if play.has_gpu == false { <p>"This page needs WebGPU."</p> }
+    if play.has_gpu == false {
+      <p class="no-gpu">"This page needs WebGPU."</p>
+    } else {
+      if play.settings.has_labels { <Labels/> }
+      <div class="corners">
+        <hgroup class="title">
+          <h1>"Moons That Carve Rings"</h1>
+          <p>{hint()}</p>
+        </hgroup>
+        <Toolbar/>
+      </div>
+    }
+    <tooltips.Tooltips/>
   </main>
+}
+
+// A sentence or two about whatever the pointer is on.
+fn hint() -> Text {
+  match play.intent {
+    :carry(name) =>
+      "Drag {name.title} in or out, and its gaps follow. Drop it on the planet to remove it."
+    :place_moon => "Tap to place a moon here. It opens a gap wherever the ice keeps time with it."
+    :pour =>
+      "Press to pour ice. Inner lanes orbit faster, so a stroke across them winds into a spiral."
+    :pan | :nothing =>
+      "Drag a moon, press on the ring to pour ice, or tap beside it to place another moon."
+  }
 }

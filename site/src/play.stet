@@ -15,6 +15,8 @@ pub var intent: Gesture = :nothing
 
 var commands: List<Command> = []
 
+pub fn choose(chosen: Settings) { @settings = chosen }
+
 pub fn send(command: Command) {
   if @has_gpu == true { @commands.push(command) }
 }

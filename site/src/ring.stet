@@ -15,11 +15,11 @@ pub const usual_depth = 100_000
 // Each time one cell has this many more grains than the next, its ice drifts a little faster.
 const grains_per_drift = 15
 
-pub table Ice | title: Str | color: u32 {
-  frost       | "Frost"    | 0xdfeaff
-  amber       | "Amber"    | 0xffb454
-  rose        | "Rose"     | 0xf76a9c
-  aqua        | "Aqua"     | 0x36c8e8
+pub table Ice | color: u32 {
+  frost       | 0xdfeaff
+  amber       | 0xffb454
+  rose        | 0xf76a9c
+  aqua        | 0x36c8e8
 }
 
 pub type Ring { pub readonly layers: [Layer; 4] }

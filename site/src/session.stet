@@ -3,7 +3,7 @@ import shading { Vec2, vec2 }
 import ./camera { Camera, Viewpoint, angle_of, polar }
 import ./grid { inner_radius, outer_radius, planet_radius }
 import ./moons { Moon, Name, Orbit, farthest_orbit, nearest_orbit }
-import ./ring { Ice }
+import ./ring { Ice, Ring }
 import ./splash { Splash }
 import ./world { World }
 
@@ -15,8 +15,20 @@ pub const pour_spread = 13.0
 // How many times the ring's usual depth is poured in a second.
 const pour_rate = 14.0
 
+pub table Pace | speed: F64 {
+  paused       | 0.0
+  normal       | 1.0
+  fast         | 4.0
+}
+
 // `spotlight` is a moon whose lanes are shown even though the pointer isn't on it.
-pub data Settings { ice: Ice = :aqua, is_from_above: Bool = false, spotlight: Name? = none }
+pub data Settings {
+  ice: Ice = :aqua,
+  pace: Pace = :normal,
+  is_from_above: Bool = false,
+  has_labels: Bool = true,
+  spotlight: Name? = none,
+}
 
 // The places here are in the window. A `drag` is one pointer moving while it's pressed, and a
 // `zoom` is a pinch or a turn of the wheel.
@@ -27,6 +39,8 @@ pub type Command =
   | leave
   | drag(from: Vec2, to: Vec2)
   | zoom(from: Vec2, to: Vec2, factor: F32)
+  | empty
+  | start_over
 
 // What a press does. It's chosen by what is under the pointer, and lasts until the release.
 pub type Gesture = pour | carry(Name) | place_moon | pan | nothing
@@ -51,6 +65,8 @@ pub fn Session.obey(edit self, command: Command, settings: Settings) {
     :press(pixel) => @press(pixel, settings)
     :release => @release()
     :leave => (@pointer, @gesture) = (none, none)
+    :empty => @world.ring = Ring()
+    :start_over => (@world, @gesture) = (World(), none)
     :drag(from, to) => @drag(from, to)
     :zoom(from, to, factor) => @move_view(from, to, factor)
   }
@@ -59,8 +75,8 @@ pub fn Session.obey(edit self, command: Command, settings: Settings) {
 pub fn Session.advance(edit self, seconds: F64, window: Vec2, settings: Settings) {
   @viewpoint.tilt(settings.is_from_above, F32(seconds))
   @camera = @viewpoint.camera(window)
-  @world.advance(seconds, held: @carried())
-  if @gesture is some(:pour) { @pour(settings.ice, seconds) }
+  @world.advance(seconds * settings.pace.speed, held: @carried())
+  if @gesture is some(:pour) { @pour(settings.ice, seconds * max(settings.pace.speed, 1.0)) }
 }
 
 // ## What's under the pointer

@@ -29,7 +29,7 @@ test "pressing on the ring pours the chosen ice until the release" {
 
 test "a quick stroke leaves ice in every lane that it crosses" {
   var session = Session(window)
-  session.world.ring = ring.Ring()
+  session.obey(:empty, Settings {})
   session.press_at(170, 0.4)
   session.point(340, 0.4)
   session.advance(0.01, window, Settings {})
@@ -82,4 +82,13 @@ test "a drag beyond the ring slides a zoomed view, and places no moon" {
   session.let_go()
   expect (session.camera.center - vec2(510, 310)).length() < 0.01
   expect session.orbits() == [432, 232]
+}
+
+test "the pace sets how fast time passes, and ice can be poured while it stands still" {
+  (pace, passed) = each((Pace.paused, 0.0), (Pace.normal, 0.1), (Pace.fast, 0.4))
+  var session = Session(window)
+  session.press_at(300, 0.4)
+  (time, poured) = (session.world.time, session.poured(:aqua))
+  session.advance(0.1, window, Settings { pace })
+  expect (session.world.time - time).is_near(passed, 1e-9) and session.poured(:aqua) > poured
 }

@@ -1,0 +1,52 @@
+// What the toolbar's buttons and their keys do.
+import widgets/shortcuts { Command, Keys }
+import ../play
+import ../ring { Ice }
+import ../session { Settings }
+
+pub type Action = choose(Ice) | pause | hurry | look_down | label | empty | start_over
+
+pub const commands: List<Command<Action>> = [
+  Command { id: :choose(:frost), label: "Frost ice", keys: "1" },
+  Command { id: :choose(:amber), label: "Amber ice", keys: "2" },
+  Command { id: :choose(:rose), label: "Rose ice", keys: "3" },
+  Command { id: :choose(:aqua), label: "Aqua ice", keys: "4" },
+  Command { id: :pause, label: "Pause", keys: "p" },
+  Command { id: :hurry, label: "Fast forward", keys: "f" },
+  Command { id: :look_down, label: "View from above", keys: "v" },
+  Command { id: :label, label: "Label the gaps", keys: "l" },
+  Command { id: :empty, label: "Start with no ice" },
+  Command { id: :start_over, label: "Start over" },
+]
+
+pub fn command(action: Action) -> Command<Action> {
+  commands.first_where(listed => listed.id == action) else panic("an action isn't listed")
+}
+
+// This is none for an action that isn't a switch.
+pub fn is_on(action: Action, settings: Settings) -> Bool? {
+  match action {
+    :choose(ice) => settings.ice == ice
+    :pause => settings.pace == :paused
+    :hurry => settings.pace == :fast
+    :look_down => settings.is_from_above
+    :label => settings.has_labels
+    :empty | :start_over => none
+  }
+}
+
+pub fn perform(action: Action) {
+  var settings = copy play.settings
+  turns_on = is_on(action, settings) == false
+  match action {
+    :choose(ice) => settings.ice = ice
+    :pause => settings.pace = if turns_on { :paused } else { :normal }
+    :hurry => settings.pace = if turns_on { :fast } else { :normal }
+    :look_down => settings.is_from_above = turns_on
+    :label => settings.has_labels = turns_on
+    :empty => play.send(:empty)
+    :start_over => play.send(:start_over)
+  }
+
+  play.choose(settings)
+}

@@ -1,0 +1,13 @@
+.tools { grid-area: tools; place-self: start end; display: flex; padding: 4px; }
+[role="group"] { display: flex; gap: 2px; }
+[role="group"] + [role="group"] { margin-left: 5px; padding-left: 5px; border-left: 1px solid #ffffff1c; }
+button { color: #a4adc8; }
+button[aria-pressed="true"] { color: white; background: #ffffff1f; }
+.swatch { width: 16px; height: 16px; flex: none; border-radius: 50%; background: currentColor; }
+[aria-pressed="true"] .swatch { box-shadow: 0 0 10px currentColor; }
+
+@media (max-width: 760px) {
+  .tools { place-self: end stretch; }
+  [role="group"] { flex: auto; gap: 0; min-width: 0; }
+  button { flex: 1; width: 26px; min-width: 0; padding: 0; }
+}

@@ -1,0 +1,38 @@
+import test_tabs { css, wait }
+import ../viewer { brightness, brightness_across, color, look, open_world, point }
+
+with test_tabs
+
+test "an emptied ring casts no shadow, and takes the chosen ice while paused" {
+  set_time_limit(3m)
+  tab = open_world()
+  tab.press("p")
+  tab.click("Start with no ice")
+  tab.click("Rose ice")
+  expect tab.texts(css("[aria-pressed=true]")).size == 3
+  point(tab, 300.0, 0.5)
+  tab.pointer_down()
+  tab.pointer_up()
+  wait(3s)
+  look(tab)
+  poured = color(tab, 300.0, 0.5)
+  expect poured.r > 200 and poured.r > poured.g + 30 and brightness_across(tab, 240.0, 0.5) < 40
+  expect viewer.down_the_planet(tab).all(level => level > 120)
+}
+
+test "the ring is round from above, and the labels can be hidden" {
+  set_time_limit(3m)
+  tab = open_world()
+  expect tab.count(css(".labels li")) == 10
+  tab.click("Label the gaps")
+  tab.click("View from above")
+  wait(2s)
+  look(tab)
+  expect tab.count(css(".labels li")) == 0
+
+  // The aqua band, at radius 338, is now 207 pixels from the middle in every direction.
+  for (x, y) in [(273.0, 300.0), (687.0, 300.0), (480.0, 507.0)] {
+    aqua = tab.color_at(css("canvas"), x, y)
+    expect aqua.b > aqua.r + 30 and aqua.b > 100
+  }
+}
