@@ -4,6 +4,7 @@ import widgets/tooltips
 import ./play
 import ./ui/actions
 import ./ui/labels { Labels }
+import ./ui/moon_list { MoonList }
 import ./ui/stage { Stage }
 import ./ui/toolbar { Toolbar }
 
@@ -25,6 +26,7 @@ view Page() {
           <p>{hint()}</p>
         </hgroup>
         <Toolbar/>
+        <MoonList/>
       </div>
     }
     <tooltips.Tooltips/>

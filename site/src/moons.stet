@@ -8,13 +8,13 @@ pub const farthest_orbit = 520
 pub type Orbit = Int where nearest_orbit <= it <= farthest_orbit
 pub type Mass = Int where 1 <= it <= 5
 
-pub table Name | title: Str | color: u32 {
-  mimas        | "Mimas"    | 0xffd98a
-  janus        | "Janus"    | 0x8fe3ff
-  pan          | "Pan"      | 0xb9f59b
-  atlas        | "Atlas"    | 0xff9fb8
-  rhea         | "Rhea"     | 0xc9b0ff
-  dione        | "Dione"    | 0xffab7a
+pub table Name | title: Str | color: u32 | home: Orbit {
+  mimas | "Mimas" | 0xffd98a | 432
+  janus | "Janus" | 0x8fe3ff | 400
+  pan | "Pan" | 0xb9f59b | 232
+  atlas | "Atlas" | 0xff9fb8 | 318
+  rhea | "Rhea" | 0xc9b0ff | 465
+  dione | "Dione" | 0xffab7a | 150
 }
 
 // `angle` is in turns.
@@ -42,6 +42,16 @@ pub fn Moons.put(edit self, moon: Moon) {
     some(at) => @all[at] = moon
     none => @all.push(moon)
   }
+}
+
+// Adds the next moon that has a free name, at its usual orbit.
+pub fn Moons.add_next(edit self) {
+  name = @free_name() else return
+  @put(Moon { name, orbit: name.home, mass: 2, angle: F64(Int(name)) / 6.0 })
+}
+
+pub fn Moons.change(edit self, name: Name, changed: fn(Moon) -> Moon) {
+  if @get(name) is some(moon) { @put(Moon { ..changed(moon), name }) }
 }
 
 pub fn Moons.remove(edit self, name: Name) {

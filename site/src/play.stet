@@ -6,12 +6,16 @@ import graphics
 import shading { Vec2, vec2 }
 import ./draw/scene
 import ./marks { Mark, lay_out }
+import ./moons { Moon }
 import ./session { Command, Gesture, Session, Settings }
 
 pub var has_gpu: Bool? = none
 pub var settings = Settings {}
 pub var marks: List<Mark> = []
 pub var intent: Gesture = :nothing
+
+// The angles are left out, so that this only changes when the viewer changes a moon.
+pub var moon_list: List<Moon> = []
 
 var commands: List<Command> = []
 
@@ -47,11 +51,17 @@ pub fn run(canvas: HTMLCanvasElement) {
     if @has_gpu != true { continue }
 
     session.advance(seconds, size_of(canvas), @settings)
-    @marks = lay_out(session.world.moons, session.world.ring, session.camera)
-    @intent = session.intent()
+    publish(session)
     graphics.resize_to_display(canvas)
     scene.draw(canvas, session, @settings)
   }
+}
+
+// Copies what the views show out of the loop.
+fn publish(session: Session) {
+  @marks = lay_out(session.world.moons, session.world.ring, session.camera)
+  @intent = session.intent()
+  @moon_list = session.world.moons.all.map(moon => Moon { ..moon, angle: 0.0 })
 }
 
 fn size_of(canvas: HTMLCanvasElement) -> Vec2 {

@@ -2,7 +2,7 @@
 import shading { Vec2, vec2 }
 import ./camera { Camera, Viewpoint, angle_of, polar }
 import ./grid { inner_radius, outer_radius, planet_radius }
-import ./moons { Moon, Name, Orbit, farthest_orbit, nearest_orbit }
+import ./moons { Mass, Moon, Name, Orbit, farthest_orbit, nearest_orbit }
 import ./ring { Ice, Ring }
 import ./splash { Splash }
 import ./world { World }
@@ -39,6 +39,10 @@ pub type Command =
   | leave
   | drag(from: Vec2, to: Vec2)
   | zoom(from: Vec2, to: Vec2, factor: F32)
+  | add_moon
+  | set_orbit(Name, Orbit)
+  | set_mass(Name, Mass)
+  | remove(Name)
   | empty
   | start_over
 
@@ -65,6 +69,10 @@ pub fn Session.obey(edit self, command: Command, settings: Settings) {
     :press(pixel) => @press(pixel, settings)
     :release => @release()
     :leave => (@pointer, @gesture) = (none, none)
+    :add_moon => @world.moons.add_next()
+    :set_orbit(name, orbit) => @world.moons.change(name, moon => Moon { ..moon, orbit })
+    :set_mass(name, mass) => @world.moons.change(name, moon => Moon { ..moon, mass })
+    :remove(name) => @world.moons.remove(name)
     :empty => @world.ring = Ring()
     :start_over => (@world, @gesture) = (World(), none)
     :drag(from, to) => @drag(from, to)

@@ -1,0 +1,8 @@
+.moons { grid-area: moons; place-self: end; width: 330px; max-width: 100%; padding: 6px 6px 6px 14px; font-size: 12.5px; }
+.head, .moon { display: grid; grid-template-columns: 86px 2.4fr 1fr 28px; gap: 8px; align-items: center; }
+.head { color: #8690ad; }
+.head button { margin-left: -10px; padding-inline: 6px; justify-self: start; white-space: nowrap; }
+.lonely { grid-column: span 3; }
+b { font-weight: 500; }
+.moon button { color: #8690ad; }
+input { width: 100%; min-width: 0; margin: 0; color: inherit; accent-color: currentColor; }

@@ -1,0 +1,68 @@
+// A row of controls for each moon. They do all that dragging does, and work from the keyboard.
+import icons { Icon }
+import ../moons { Moon, Name, farthest_orbit, nearest_orbit }
+import ../play
+import ../session { Settings }
+import ./tint { tint }
+
+pub view MoonList() {
+  <section class="panel moons" aria-label="Moons">
+    <div class="head">
+      <button
+        class="ghost small"
+        disabled={play.moon_list.size == Name.all.size}
+        on.click={play.send(:add_moon)}
+      >
+        <Icon name={icons.plus}/>"Add moon"
+      </button>
+      if play.moon_list.is_empty() {
+        <span class="lonely">"Nothing holds the gaps open."</span>
+      } else {
+        <span>"Orbit"</span>
+        <span>"Mass"</span>
+      }
+    </div>
+    for moon in play.moon_list { <Row moon={moon}/> }
+  </section>
+}
+
+view Row(moon: Moon) {
+  <div
+    class="moon"
+    style.color="{tint(moon.name.color)}"
+    on.pointerenter={spotlight(moon.name)}
+    on.pointerleave={spotlight(none)}
+    on.focusin={spotlight(moon.name)}
+    on.focusout={spotlight(none)}
+  >
+    <b>{moon.name.title}</b>
+    <input
+      type="range"
+      aria-label="Orbit of {moon.name.title}"
+      min={nearest_orbit}
+      max={farthest_orbit}
+      value={moon.orbit}
+      on.input={play.send(:set_orbit(moon.name, value))}
+    />
+    <input
+      type="range"
+      aria-label="Mass of {moon.name.title}"
+      min="1"
+      max="5"
+      value={moon.mass}
+      on.input={play.send(:set_mass(moon.name, value))}
+    />
+    <button
+      class="ghost icon small"
+      aria-label="Remove {moon.name.title}"
+      on.click={
+        spotlight(none)
+        play.send(:remove(moon.name))
+      }
+    >
+      <Icon name={icons.x}/>
+    </button>
+  </div>
+}
+
+fn spotlight(name: Name?) { play.choose(Settings { ..play.settings, spotlight: name }) }
