@@ -31,7 +31,7 @@ html, body { margin: 0; height: 100%; overflow: hidden; background: #03040c; }
 
 @media (max-width: 760px) {
   .corners {
-    grid-template: "title title" auto ". ." 1fr "ledger moons" auto "tools tools" auto / auto minmax(0, 1fr);
+    grid-template: "title" auto "ledger" auto "." 1fr "moons" auto "tools" auto / minmax(0, 1fr);
     padding: 10px;
   }
 

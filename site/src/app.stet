@@ -2,6 +2,7 @@
 import widgets/shortcuts
 import widgets/tooltips
 import ./play
+import ./ui/accounts { Accounts }
 import ./ui/actions
 import ./ui/labels { Labels }
 import ./ui/moon_list { MoonList }
@@ -26,6 +27,7 @@ view Page() {
           <p>{hint()}</p>
         </hgroup>
         <Toolbar/>
+        <Accounts/>
         <MoonList/>
       </div>
     }

@@ -9,12 +9,12 @@ pub type Orbit = Int where nearest_orbit <= it <= farthest_orbit
 pub type Mass = Int where 1 <= it <= 5
 
 pub table Name | title: Str | color: u32 | home: Orbit {
-  mimas | "Mimas" | 0xffd98a | 432
-  janus | "Janus" | 0x8fe3ff | 400
-  pan | "Pan" | 0xb9f59b | 232
-  atlas | "Atlas" | 0xff9fb8 | 318
-  rhea | "Rhea" | 0xc9b0ff | 465
-  dione | "Dione" | 0xffab7a | 150
+  mimas        | "Mimas"    | 0xffd98a   | 432
+  janus        | "Janus"    | 0x8fe3ff   | 400
+  pan          | "Pan"      | 0xb9f59b   | 232
+  atlas        | "Atlas"    | 0xff9fb8   | 318
+  rhea         | "Rhea"     | 0xc9b0ff   | 465
+  dione        | "Dione"    | 0xffab7a   | 150
 }
 
 // `angle` is in turns.

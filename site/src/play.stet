@@ -7,12 +7,19 @@ import shading { Vec2, vec2 }
 import ./draw/scene
 import ./marks { Mark, lay_out }
 import ./moons { Moon }
+import ./profile { Stratum }
+import ./ring { Ledger, Ring }
 import ./session { Command, Gesture, Session, Settings }
+
+// Counting visits every cell, so it's only done this often, in milliseconds.
+const count_interval = 200.0
 
 pub var has_gpu: Bool? = none
 pub var settings = Settings {}
 pub var marks: List<Mark> = []
 pub var intent: Gesture = :nothing
+pub var ledger: Ledger = Ledger.empty()
+pub var strata: List<Stratum> = []
 
 // The angles are left out, so that this only changes when the viewer changes a moon.
 pub var moon_list: List<Moon> = []
@@ -40,7 +47,7 @@ task find_gpu {
 
 pub fn run(canvas: HTMLCanvasElement) {
   var session = Session(size_of(canvas))
-  var last_frame = await Window.next_frame()
+  var last_frame = await Window.next_frame(), next_count = 0.0
   loop {
     now = await Window.next_frame()
 
@@ -52,6 +59,11 @@ pub fn run(canvas: HTMLCanvasElement) {
 
     session.advance(seconds, size_of(canvas), @settings)
     publish(session)
+    if now >= next_count {
+      count_ice(session.world.ring)
+      next_count = now + count_interval
+    }
+
     graphics.resize_to_display(canvas)
     scene.draw(canvas, session, @settings)
   }
@@ -62,6 +74,11 @@ fn publish(session: Session) {
   @marks = lay_out(session.world.moons, session.world.ring, session.camera)
   @intent = session.intent()
   @moon_list = session.world.moons.all.map(moon => Moon { ..moon, angle: 0.0 })
+}
+
+fn count_ice(ring: Ring) {
+  @ledger = ring.ledger()
+  @strata = profile.strata(ring)
 }
 
 fn size_of(canvas: HTMLCanvasElement) -> Vec2 {

@@ -89,6 +89,8 @@ pub type Ledger {
 }
   claim @in_ring + @fallen + @escaped == @poured
 
+pub fn Ledger.empty() -> Ledger { Ledger {} }
+
 // The ice in the ring is counted afresh, cell by cell.
 pub fn Ring.ledger(self) -> Ledger {
   claim result.in_ring == @layers.sum(layer => grains_in(layer.cells))

@@ -5,4 +5,8 @@
 .lonely { grid-column: span 3; }
 b { font-weight: 500; }
 .moon button { color: #8690ad; }
-input { width: 100%; min-width: 0; margin: 0; color: inherit; accent-color: currentColor; }
+input { width: 100%; min-width: 0; margin: 0; color: inherit; accent-color: currentColor; --primary: currentColor; }
+
+@media (max-width: 760px), (max-height: 500px) {
+  .moons { max-height: 122px; overflow-y: auto; }
+}
