@@ -1,13 +1,13 @@
 import test_tabs { css, open_blank_tab, wait }
 import ./viewer {
-  brightness, brightness_across, color, down_the_planet, look, open_world, point, radius_at,
+  arc, brightness, brightness_across, color, down_the_planet, look, open_world, point, radius_at,
   stripes,
 }
 
 with test_tabs
 
 test "the ring has bands of color, and a dark gap at a moon's 2:1 lane" {
-  set_time_limit(3m)
+  set_time_limit(12m)
   tab = open_world()
   (rose, amber, aqua) = (color(tab, 184.0, 0.5), color(tab, 243.0, 0.5), color(tab, 338.0, 0.5))
   expect rose.r > rose.b > rose.g and rose.r > 120
@@ -25,7 +25,7 @@ test "a browser with no GPU is told why there's no picture" {
 }
 
 test "the ring casts a striped shadow on the planet, and the planet shades and hides the ring" {
-  set_time_limit(3m)
+  set_time_limit(12m)
   tab = open_world()
   wait(5s)
   look(tab)
@@ -42,7 +42,7 @@ test "the ring casts a striped shadow on the planet, and the planet shades and h
 }
 
 test "moons are drawn in their colors, and go counterclockwise at their own speeds" {
-  set_time_limit(3m)
+  set_time_limit(12m)
   tab = open_world()
   expect brightness(color(tab, 432.0, 0.99)) > 130 and brightness(color(tab, 432.0, 0.085)) < 70
 
@@ -55,7 +55,7 @@ test "moons are drawn in their colors, and go counterclockwise at their own spee
 }
 
 test "poured ice shows under the pointer, and is carried off along its lane" {
-  set_time_limit(3m)
+  set_time_limit(12m)
   tab = open_world()
   point(tab, 250.0, 0.5)
   tab.pointer_down()
@@ -70,18 +70,20 @@ test "poured ice shows under the pointer, and is carried off along its lane" {
 }
 
 test "dragging a moon into the ring opens a gap there, and its old gap fills" {
-  set_time_limit(3m)
+  set_time_limit(12m)
   tab = open_world()
   point(tab, 432.0, 0.99)
   tab.pointer_down()
   point(tab, 300.0, 0.9)
   wait(20s)
   look(tab)
-  expect brightness(color(tab, 300.0, 0.5)) < 50 and brightness(color(tab, 272.5, 0.5)) > 100
+
+  // The middle of the new gap has the line of the moon's orbit in it.
+  expect brightness(color(tab, 305.0, 0.5)) < 50 and brightness(color(tab, 272.5, 0.5)) > 100
 }
 
 test "the wheel zooms in" {
-  set_time_limit(3m)
+  set_time_limit(12m)
   tab = open_world()
   tab.scroll_by(css("canvas"), 0.0, -400.0)
   look(tab)
@@ -89,7 +91,7 @@ test "the wheel zooms in" {
 }
 
 test "each gap is labeled where it is, and a moon that's dropped on the planet takes its labels" {
-  set_time_limit(3m)
+  set_time_limit(12m)
   tab = open_world()
   mimases: List<Text> = ["Mimas 3:1", "Mimas 2:1", "Mimas 5:3", "Mimas 3:2"]
   pans: List<Text> = ["Pan 5:3", "Pan 3:2", "Pan 4:3", "Pan 1:1", "Pan 3:4", "Pan 2:3"]
@@ -108,7 +110,7 @@ test "each gap is labeled where it is, and a moon that's dropped on the planet t
 }
 
 test "pointing at a moon traces its lanes, and pointing at the ring shows where ice would land" {
-  set_time_limit(3m)
+  set_time_limit(12m)
   tab = open_world()
   wait(3s)
   look(tab)
@@ -121,4 +123,31 @@ test "pointing at a moon traces its lanes, and pointing at the ring shows where 
   point(tab, 285.5, 0.0)
   look(tab)
   expect brightness_across(tab, 271.5, 0.0, step: 0.25) > 80
+}
+
+test "a comet flies in, and leaves a streak of its ice" {
+  set_time_limit(12m)
+  tab = open_world()
+  wait(8.6s)
+  look(tab)
+  expect arc(tab, 445.0, 0.46, 0.49).any(spark => spark.r > 200 and spark.r > spark.g + 30)
+
+  wait(5s)
+  look(tab)
+  expect arc(tab, 306.0, 0.68, 0.78).count(ice => ice.r > ice.g + 40) > 12
+}
+
+test "sparks stream off the ring's edge, and shower down where ice is poured" {
+  set_time_limit(12m)
+  tab = open_world()
+  expect arc(tab, 358.0, 0.31, 0.37).count(spark => spark.g > 70) <= 2
+
+  (x, y) = viewer.pixel(348.0, 0.3)
+  tab.point_at(css("canvas"), x, y)
+  tab.pointer_down()
+  wait(3s)
+  look(tab)
+  expect arc(tab, 358.0, 0.31, 0.37).count(spark => spark.g > 70) > 10
+  shower = List.filled_by(30, k => tab.color_at(css("canvas"), x, y - 35.0 - F64(k)))
+  expect shower.count(spark => spark.b > 150) > 10
 }

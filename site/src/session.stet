@@ -27,6 +27,7 @@ pub data Settings {
   pace: Pace = :normal,
   is_from_above: Bool = false,
   has_labels: Bool = true,
+  has_comets: Bool = true,
   spotlight: Name? = none,
 }
 
@@ -49,12 +50,14 @@ pub type Command =
 // What a press does. It's chosen by what is under the pointer, and lasts until the release.
 pub type Gesture = pour | carry(Name) | place_moon | pan | nothing
 
-// `poured_at` is where the last splash of the present stroke landed, in the ring's plane.
+// `poured_at` is where the last splash of the present stroke landed, in the ring's plane. `clock`
+// keeps running while the world is paused.
 pub type Session {
   pub readonly world: World,
   pub readonly camera: Camera,
   pub readonly pointer: Vec2? = none,
   pub readonly gesture: Gesture? = none,
+  pub readonly clock: F64 = 0.0,
   viewpoint: Viewpoint = Viewpoint {},
   poured_at: Vec2? = none,
 }
@@ -81,8 +84,10 @@ pub fn Session.obey(edit self, command: Command, settings: Settings) {
 }
 
 pub fn Session.advance(edit self, seconds: F64, window: Vec2, settings: Settings) {
+  @clock += seconds
   @viewpoint.tilt(settings.is_from_above, F32(seconds))
   @camera = @viewpoint.camera(window)
+  @world.has_comets = settings.has_comets
   @world.advance(seconds * settings.pace.speed, held: @carried())
   if @gesture is some(:pour) { @pour(settings.ice, seconds * max(settings.pace.speed, 1.0)) }
 }

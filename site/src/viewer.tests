@@ -65,3 +65,8 @@ pub fn point(tab: BrowserTab, radius: F64, angle: F64) {
 pub fn brightness_across(tab: BrowserTab, first_radius: F64, angle: F64, step: F64 = 2.0) -> Int {
   List.filled_by(8, k => brightness(color(tab, first_radius + F64(k) * step, angle))).sum() / 8
 }
+
+// The colors all along part of a circle, for finding small sparks.
+pub fn arc(tab: BrowserTab, radius: F64, from: F64, to: F64) -> List<TestColor> {
+  List.filled_by(60, k => color(tab, radius, from + (to - from) * F64(k) / 60.0))
+}

@@ -1,16 +1,23 @@
 // All that is simulated. Nothing here needs a GPU, so the world outlives one that is lost.
 import shading { noise, smoothstep, vec2 }
-import ./grid { lane_count, sector_count }
+import ./comet { Comet }
+import ./grid { cell_count, lane_count, sector_count }
 import ./moons { Moon, Moons, Name }
 import ./ring { Ice, Ring, steps_per_second, usual_depth }
 
 const step_seconds = 1.0 / steps_per_second
+const seconds_between_comets = 24.0
+const plenty_of_ice = cell_count * usual_depth * 5 / 4
 
 // `unstepped` is the time that has passed since the ring's last step.
 pub type World {
   pub ring: Ring,
   pub moons: Moons,
   pub readonly time: F64 = 0.0,
+  pub readonly comet: Comet? = none,
+  pub has_comets: Bool = true,
+  comets_seen: Size = 0,
+  next_comet_time: F64 = 9.0,
   unstepped: F64 = 0.0,
 }
 
@@ -30,6 +37,7 @@ pub fn World.advance(edit self, seconds: F64, held: Name? = none) {
     until_step = step_seconds - @unstepped
     @glide(until_step, held)
     @ring.step(@moons, @time)
+    @step_comet()
     left -= until_step
     @unstepped = 0.0
   }
@@ -41,6 +49,21 @@ pub fn World.advance(edit self, seconds: F64, held: Name? = none) {
 fn World.glide(edit self, seconds: F64, held: Name?) {
   @time += seconds
   @moons.advance(seconds, held: held)
+}
+
+// Comets make up for the ice that's lost, so they stay away from a ring that has plenty.
+fn World.step_comet(edit self) {
+  if @comet is some(comet) {
+    comet.debris(@time).land(edit @ring, @time)
+    if comet.progress(@time) >= 1.0 { @comet = none }
+  }
+
+  if @time < @next_comet_time { return }
+  @next_comet_time = @time + seconds_between_comets
+  if @has_comets and @ring.ledger().in_ring < plenty_of_ice {
+    @comet = Comet.new(@comets_seen, @time)
+    @comets_seen += 1
+  }
 }
 
 // ## The first ring

@@ -9,3 +9,25 @@ test "the ring takes the same steps however the time is cut into frames" {
   expect smooth.ring.ledger() == jerky.ring.ledger()
   expect smooth.ring.ledger() != World().ring.ledger()
 }
+
+test "a comet's ice is counted as poured, and none comes when comets are turned off" {
+  var world = World(), quiet = World()
+  poured = world.ring.ledger().poured
+  quiet.has_comets = false
+  world.advance(10.0)
+  expect world.comet is some(Comet { ice: :rose, .. })
+  world.advance(8.0)
+  quiet.advance(18.0)
+  expect world.comet is none and world.ring.ledger().poured > poured + 30_000_000
+  expect quiet.ring.ledger().poured == poured
+}
+
+test "no comet comes to a ring that has plenty of ice" {
+  var world = World()
+  for lane in 0..lane_count {
+    for sector in 0..sector_count { world.ring.pour(:frost, lane, sector, usual_depth) }
+  }
+
+  world.advance(7.0)
+  expect world.comet is none
+}

@@ -2,7 +2,7 @@
 import gpu
 import graphics { RenderPass }
 import math { tau }
-import shading { Quad, Rgb, Rgba, Vec2, cos, smoothstep, srgb, white }
+import shading { Quad, Rgba, Vec2, cos, smoothstep, srgb, white }
 import ../camera { angle_of }
 import ../grid { inner_radius }
 import ../moons { Moon }
@@ -14,14 +14,14 @@ import ./light { Light }
 data Circle { radius: F32, beads: F32 }
 
 // Shows the orbit of a moon, and all the lanes that keep time with it.
-pub fn draw_lanes(edit pass: RenderPass, moon: Moon, light: Light) {
+pub fn draw_lanes(edit pass: RenderPass, moon: Moon, opacity: F32, light: Light) {
   var circles = resonance.gaps_of(moon).map(gap => Circle {
     radius: F32(inner_radius + gap.lane) + 0.5,
     beads: F32(gap.ratio.ice_laps),
   })
 
   circles.push(Circle { radius: F32(moon.orbit), beads: 1 })
-  (color, angle) = (srgb(moon.name.color), F32(moon.angle))
+  (color, angle) = (srgb(moon.name.color).with_alpha(opacity), F32(moon.angle))
   pass.draw_quads(
     gpu.Buffer.of(circles),
     :alpha,
@@ -30,12 +30,12 @@ pub fn draw_lanes(edit pass: RenderPass, moon: Moon, light: Light) {
   )
 }
 
-fn Circle.color_at(self, point: Vec2, color: Rgb, moon_angle: F32, light: Light) -> Rgba? {
+fn Circle.color_at(self, point: Vec2, color: Rgba, moon_angle: F32, light: Light) -> Rgba? {
   on_line = light.on_circle(point, @radius)
   if on_line == 0 { return none }
   bead =
     smoothstep(0.7, 1, cos((angle_of(light.camera.unproject(point)) - moon_angle) * @beads * tau))
-  (color * (0.9 + bead * 1.6)).with_alpha(on_line * (0.55 + bead * 0.45))
+  (color.rgb() * (0.9 + bead * 1.6)).with_alpha(color.a * on_line * (0.55 + bead * 0.45))
 }
 
 // Outlines the patch of the ring's plane that poured ice would land on.

@@ -3,7 +3,7 @@
 import gpu
 import graphics { Frame, RenderPass, Texture }
 import shading {
-  Rgb, Rgba, Vec2, Vec4, exp, fract, noise, rgb, smoothstep, sqrt, srgb, transparent, vec2, vec4,
+  Rgb, Rgba, Vec2, Vec4, exp, fract, noise, rgb, smoothstep, srgb, transparent, vec2, vec4,
 }
 import ../camera { angle_of }
 import ../grid { inner_radius, lane_count, outer_radius, sector_count }
@@ -14,8 +14,12 @@ import ./light { Light, sunlight }
 
 const strip_width = 1024
 
+pub fn lane_angles(time: F64) -> gpu.Buffer<F32> {
+  gpu.Buffer.of(List.filled_by(lane_count, lane => F32(orbit.lane_angle(lane, time))))
+}
+
 pub fn unroll(edit frame: Frame, ring: Ring, time: F64) -> Texture {
-  angles = gpu.Buffer.of(List.filled_by(lane_count, lane => F32(orbit.lane_angle(lane, time))))
+  angles = lane_angles(time)
   [frost, amber, rose, aqua] = ring.layers.map(layer => gpu.Buffer.of(layer.cells)) else never
   frame.render_to_texture(strip_width, lane_count, transparent, (edit pass) => {
     pass.fill_with_alpha(:replace, pixel => {
@@ -84,7 +88,9 @@ pub fn draw(edit pass: RenderPass, strip: Texture, light: Light) {
     depth = max(texel.a, 0) * grooves(radius, blur)
     color = texel.rgb() / max(texel.a, 1e-5)
     opacity = (1 - exp(-depth * (1.6 + depth * 2))) * light.unhidden(pixel.position_2d(), place)
-    (color * shine(place, light) * (0.17 + depth * sqrt(depth) * 0.42)).with_alpha(opacity)
+    (color * shine(place, light) * (0.14 + 2.2 * depth * depth / (4.0 + depth * depth))).with_alpha(
+      opacity
+    )
   })
 }
 

@@ -1,35 +1,26 @@
 // Draws one frame of the world, from far to near.
 import browser
-import graphics { Frame, Texture }
+import graphics { Frame, RenderPass, Texture }
 import shading { Vec2, black, exp, transparent, vec2 }
 import ../session { Session, Settings, pour_spread }
+import ../world { World }
 import ./guides
 import ./ice
 import ./light { Light }
 import ./planet
 import ./satellites
 import ./sky
+import ./sparks
 
 pub fn draw(canvas: HTMLCanvasElement, session: Session, settings: Settings) {
-  world = session.world
-  camera = session.camera
   var frame = Frame.new(canvas)
-  light = Light.at(world.time, camera, frame.width)
-  strip = ice.unroll(edit frame, world.ring, world.time)
+  light = Light.at(session.world.time, session.camera, frame.width)
+  strip = ice.unroll(edit frame, session.world.ring, session.world.time)
   scene = frame.render_to_texture(frame.width, frame.height, transparent, (edit pass) => {
-    pass.camera = camera.visible()
-    sky.draw(edit pass, light)
-    planet.draw(edit pass, strip, light)
-    ice.draw(edit pass, strip, light)
-    if session.moon_of_interest(settings) is some(moon) {
-      guides.draw_lanes(edit pass, moon, light)
-    }
-
-    if session.intent() is :pour and session.aim() is some(aim) {
-      guides.draw_spout(edit pass, aim, pour_spread, settings.ice, light)
-    }
-
-    satellites.draw(edit pass, world.moons, light)
+    pass.camera = session.camera.visible()
+    draw_world(edit pass, session.world, strip, light)
+    draw_hand(edit pass, session, settings, light)
+    satellites.draw(edit pass, session.world.moons, light)
   })
 
   streaked = blur(edit frame, scene, vec2(1, 0), threshold: 0.75)
@@ -38,6 +29,31 @@ pub fn draw(canvas: HTMLCanvasElement, session: Session, settings: Settings) {
     color = pixel.sample(scene, pixel.uv) + pixel.sample(glow, pixel.uv) * 0.22
     color.rgb().map(film_curve)
   }))
+}
+
+fn draw_world(edit pass: RenderPass, world: World, strip: Texture, light: Light) {
+  sky.draw(edit pass, light)
+  planet.draw(edit pass, strip, light)
+  ice.draw(edit pass, strip, light)
+  sparks.draw_glitter(edit pass, strip, world.time, light)
+  sparks.draw_losses(edit pass, strip, world.time, light)
+  if world.comet is some(comet) { sparks.draw_comet(edit pass, comet, world.time, light) }
+}
+
+// What the viewer is doing, or is about to do.
+fn draw_hand(edit pass: RenderPass, session: Session, settings: Settings, light: Light) {
+  if session.moon_of_interest(settings) is some(moon) {
+    guides.draw_lanes(edit pass, moon, if session.intent() is :place_moon { 0.3 } else { 1 }, light)
+  }
+
+  aim = session.aim() else return
+  if session.intent() is :pour {
+    guides.draw_spout(edit pass, aim, pour_spread, settings.ice, light)
+  }
+
+  if session.gesture is some(:pour) {
+    sparks.draw_shower(edit pass, aim, pour_spread, settings.ice, F32(session.clock), light)
+  }
 }
 
 const glow_height = 200

@@ -4,7 +4,7 @@ import graphics { RenderPass }
 import shading { Quad, Rgb, Vec2, exp, noise, random, rgb, sin, vec2 }
 import ./light { Light }
 
-const star_count = 1400
+const pixels_per_star = 800
 
 pub fn draw(edit pass: RenderPass, light: Light) {
   view = light.camera.visible()
@@ -12,6 +12,8 @@ pub fn draw(edit pass: RenderPass, light: Light) {
   pass.fill(pixel => galaxy((pixel.uv - vec2(0.5, 0.5)) * shape))
 
   // The stars are so far away that they keep their places in the window when the view zooms.
+  area = light.camera.window.x * light.camera.window.y
+  star_count = (area / pixels_per_star).to_int_clamped(1, 5_000)
   pass.draw_quads(
     gpu.Buffer.filled_by(star_count, k => u32.wrap(k)),
     :add,

@@ -4,7 +4,7 @@ import ../play
 import ../ring { Ice }
 import ../session { Settings }
 
-pub type Action = choose(Ice) | pause | hurry | look_down | label | empty | start_over
+pub type Action = choose(Ice) | pause | hurry | look_down | label | comets | empty | start_over
 
 pub const commands: List<Command<Action>> = [
   Command { id: :choose(:frost), label: "Frost ice", keys: "1" },
@@ -15,6 +15,7 @@ pub const commands: List<Command<Action>> = [
   Command { id: :hurry, label: "Fast forward", keys: "f" },
   Command { id: :look_down, label: "View from above", keys: "v" },
   Command { id: :label, label: "Label the gaps", keys: "l" },
+  Command { id: :comets, label: "Let comets bring ice", keys: "c" },
   Command { id: :empty, label: "Start with no ice" },
   Command { id: :start_over, label: "Start over" },
 ]
@@ -31,6 +32,7 @@ pub fn is_on(action: Action, settings: Settings) -> Bool? {
     :hurry => settings.pace == :fast
     :look_down => settings.is_from_above
     :label => settings.has_labels
+    :comets => settings.has_comets
     :empty | :start_over => none
   }
 }
@@ -44,6 +46,7 @@ pub fn perform(action: Action) {
     :hurry => settings.pace = if turns_on { :fast } else { :normal }
     :look_down => settings.is_from_above = turns_on
     :label => settings.has_labels = turns_on
+    :comets => settings.has_comets = turns_on
     :empty => play.send(:empty)
     :start_over => play.send(:start_over)
   }

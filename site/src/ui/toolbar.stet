@@ -19,6 +19,7 @@ pub view Toolbar() {
       <Tool action={:hurry}><Icon name={icons.fast_forward}/></Tool>
       <Tool action={:look_down}><Icon name={icons.target}/></Tool>
       <Tool action={:label}><Icon name={icons.tag}/></Tool>
+      <Tool action={:comets}><Icon name={icons.sparkles}/></Tool>
     </div>
     <div role="group" aria-label="Begin again">
       <Tool action={:empty}><Icon name={icons.eraser}/></Tool>

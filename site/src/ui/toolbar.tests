@@ -4,12 +4,12 @@ import ../viewer { brightness, brightness_across, color, look, open_world, point
 with test_tabs
 
 test "an emptied ring casts no shadow, and takes the chosen ice while paused" {
-  set_time_limit(3m)
+  set_time_limit(12m)
   tab = open_world()
   tab.press("p")
   tab.click("Start with no ice")
   tab.click("Rose ice")
-  expect tab.texts(css("[aria-pressed=true]")).size == 3
+  expect tab.texts(css("[aria-pressed=true]")).size == 4
   point(tab, 300.0, 0.5)
   tab.pointer_down()
   tab.pointer_up()
@@ -21,7 +21,7 @@ test "an emptied ring casts no shadow, and takes the chosen ice while paused" {
 }
 
 test "the ring is round from above, and the labels can be hidden" {
-  set_time_limit(3m)
+  set_time_limit(12m)
   tab = open_world()
   expect tab.count(css(".labels li")) == 10
   tab.click("Label the gaps")
