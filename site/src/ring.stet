@@ -7,7 +7,13 @@ import ./orbit
 import ./push
 import ./resonance { Gap }
 
+// A step of the whole ring could take most of a frame, so its zones take turns. Each has this many
+// steps in a second.
 pub const steps_per_second = 12
+pub const zone_count = 4
+const zone_lanes = lane_count / zone_count
+
+pub type Zone = Int where 0 <= it < zone_count
 
 // A cell with this many grains is as thick as an ordinary part of the ring.
 pub const usual_depth = 100_000
@@ -41,12 +47,14 @@ pub fn Ring.pour(edit self, ice: Ice, lane: Lane, sector: Sector, grains: Grains
   @layers[Int(ice)].pour(lane, sector, grains)
 }
 
-// Every lane trades ice with its neighbors. The even borders go first and then the odd ones, since
-// a single sweep would carry ice farther outward than inward.
-pub fn Ring.step(edit self, moons: Moons, time: F64) {
+// The lanes of one zone trade ice with their neighbors. The even borders go first and then the odd
+// ones, since a single sweep would carry ice farther outward than inward.
+pub fn Ring.step(edit self, zone: Zone, moons: Moons, time: F64) {
   gaps = resonance.gaps(moons)
-  for border in 0..=lane_count by 2 { @trade(border, gaps, time) }
-  for border in 1..=lane_count by 2 { @trade(border, gaps, time) }
+  first = zone * zone_lanes
+  end = if zone == zone_count - 1 { lane_count + 1 } else { first + zone_lanes }
+  for border in first..end by 2 { @trade(border, gaps, time) }
+  for border in first + 1..end by 2 { @trade(border, gaps, time) }
 }
 
 // All the colors in a cell drift together, so a band of one color moves aside for another, and only

@@ -6,10 +6,14 @@ fn band(edit ring: Ring, ice: Ice, from: Lane, to: Lane) {
   }
 }
 
+fn Ring.step_all(edit self, moons: Moons, time: F64) {
+  for zone in 0..zone_count { @step(zone, moons, time) }
+}
+
 fn run(edit ring: Ring, seconds: u8, moons: Moons = Moons()) {
   var moving = copy moons
   for tick in 0..Int(seconds) * steps_per_second {
-    ring.step(moving, F64(tick) / steps_per_second)
+    ring.step_all(moving, F64(tick) / steps_per_second)
     moving.advance(1.0 / steps_per_second)
   }
 }
@@ -51,7 +55,7 @@ test "ice spreads to the cell beside it, however far the lanes have slid" {
   (time, angle) = (500.0, 0.3)
   var ring = Ring()
   ring.pour(:frost, 50, orbit.sector_at(50, angle, time), usual_depth)
-  ring.step(Moons(), time)
+  ring.step_all(Moons(), time)
   for lane in [49, 51] {
     beside = orbit.sector_at(lane, angle, time)
     nearby = [beside - 1, beside, beside + 1].sum(sector => ring.depth(cell(lane, sector)))
@@ -104,11 +108,11 @@ test "a removed moon's push ends at the very next step" {
   var moons = sky([mimas, janus]), ring = full_ring()
   run(edit ring, 2, moons: moons)
   var never_there = copy ring, still_there = copy ring
-  never_there.step(sky([janus]), 2.0)
-  still_there.step(moons, 2.0)
+  never_there.step_all(sky([janus]), 2.0)
+  still_there.step_all(moons, 2.0)
 
   moons.remove(:mimas)
-  ring.step(moons, 2.0)
+  ring.step_all(moons, 2.0)
   expect ring == never_there and ring != still_there
 }
 
@@ -130,7 +134,24 @@ test "moons move ice about, but never make or destroy it" (all: List<Moon>) {
   var ring = Ring()
   band(edit ring, :rose, 0, 5)
   band(edit ring, :aqua, 186, 191)
-  ring.step(sky(all), 7.0)
+  ring.step_all(sky(all), 7.0)
   ledger = ring.ledger()
   expect ledger.poured == 307_200_000 == ledger.in_ring + ledger.fallen + ledger.escaped
+}
+
+test "no border between zones holds ice back" {
+  lane = each(47, 95, 143)
+  var ring = Ring()
+  band(edit ring, :frost, lane, lane + 1)
+  run(edit ring, 3)
+  (inside, outside) = (percent(ring, :frost, lane - 1), percent(ring, :frost, lane + 2))
+  expect inside > 20 and (inside - outside).abs() <= 2
+}
+
+test "every border trades once in a round of the zones" {
+  lane = each(0..lane_count)
+  var ring = Ring()
+  band(edit ring, :frost, lane, lane)
+  ring.step_all(Moons(), 0.0)
+  expect 80 <= percent(ring, :frost, lane) <= 82
 }

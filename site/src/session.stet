@@ -18,7 +18,7 @@ const pour_rate = 14.0
 pub table Pace | speed: F64 {
   paused       | 0.0
   normal       | 1.0
-  fast         | 4.0
+  fast         | 3.0
 }
 
 // `spotlight` is a moon whose lanes are shown even though the pointer isn't on it.

@@ -85,7 +85,7 @@ test "a drag beyond the ring slides a zoomed view, and places no moon" {
 }
 
 test "the pace sets how fast time passes, and ice can be poured while it stands still" {
-  (pace, passed) = each((Pace.paused, 0.0), (Pace.normal, 0.1), (Pace.fast, 0.4))
+  (pace, passed) = each((Pace.paused, 0.0), (Pace.normal, 0.1), (Pace.fast, 0.3))
   var session = Session(window)
   session.press_at(300, 0.4)
   (time, poured) = (session.world.time, session.poured(:aqua))

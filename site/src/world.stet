@@ -3,9 +3,9 @@ import shading { noise, smoothstep, vec2 }
 import ./comet { Comet }
 import ./grid { cell_count, lane_count, sector_count }
 import ./moons { Moon, Moons, Name }
-import ./ring { Ice, Ring, steps_per_second, usual_depth }
+import ./ring { Ice, Ring, Zone, steps_per_second, usual_depth, zone_count }
 
-const step_seconds = 1.0 / steps_per_second
+const step_seconds = 1.0 / (steps_per_second * zone_count)
 const seconds_between_comets = 24.0
 const plenty_of_ice = cell_count * usual_depth * 5 / 4
 
@@ -18,6 +18,7 @@ pub type World {
   pub has_comets: Bool = true,
   comets_seen: Size = 0,
   next_comet_time: F64 = 9.0,
+  next_zone: Zone = 0,
   unstepped: F64 = 0.0,
 }
 
@@ -36,14 +37,19 @@ pub fn World.advance(edit self, seconds: F64, held: Name? = none) {
   while @unstepped + left >= step_seconds {
     until_step = step_seconds - @unstepped
     @glide(until_step, held)
-    @ring.step(@moons, @time)
-    @step_comet()
+    @step()
     left -= until_step
     @unstepped = 0.0
   }
 
   @glide(left, held)
   @unstepped += left
+}
+
+fn World.step(edit self) {
+  @ring.step(@next_zone, @moons, @time)
+  @next_zone = (@next_zone + 1) % zone_count
+  if @next_zone == 0 { @step_comet() }
 }
 
 fn World.glide(edit self, seconds: F64, held: Name?) {
