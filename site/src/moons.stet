@@ -55,6 +55,7 @@ pub fn Moons.change(edit self, name: Name, changed: fn(Moon) -> Moon) {
 }
 
 pub fn Moons.remove(edit self, name: Name) {
+  claim @get(name) is none
   claim identical(@all, (old @all).filter(moon => moon.name != name))
 
   @all.retain(moon => moon.name != name)

@@ -50,6 +50,13 @@ pub fn Ring.pour(edit self, ice: Ice, lane: Lane, sector: Sector, grains: Grains
 // The lanes of one zone trade ice with their neighbors. The even borders go first and then the odd
 // ones, since a single sweep would carry ice farther outward than inward.
 pub fn Ring.step(edit self, zone: Zone, moons: Moons, time: F64) {
+  // The only pushes are those of the moons that are in the sky now.
+  claim before push.along(_, pushing, _) {
+    every gap in pushing { any moon in moons.all { identical(gap.moon, moon) } }
+  }
+  // Only pouring adds to the account.
+  claim every k in 0..4 { @layers[k].poured == (old @layers)[k].poured }
+
   gaps = resonance.gaps(moons)
   first = zone * zone_lanes
   end = if zone == zone_count - 1 { lane_count + 1 } else { first + zone_lanes }
