@@ -4,12 +4,13 @@ import browser
 import gpu
 import graphics
 import shading { Vec2, vec2 }
+import ./controls { Command, Settings }
 import ./draw/scene
 import ./marks { Mark, lay_out }
 import ./moons { Moon }
 import ./profile { Stratum }
 import ./ring { Ledger, Ring }
-import ./session { Command, Gesture, Session, Settings }
+import ./session { Gesture, Session }
 
 // Counting visits every cell, so it's only done this often, in milliseconds.
 const count_interval = 200.0

@@ -52,8 +52,11 @@ pub fn Ring.pour(edit self, ice: Ice, lane: Lane, sector: Sector, grains: Grains
 pub fn Ring.step(edit self, zone: Zone, moons: Moons, time: F64) {
   // The only pushes are those of the moons that are in the sky now.
   claim before push.along(_, pushing, _) {
-    every gap in pushing { any moon in moons.all { identical(gap.moon, moon) } }
+    every gap in pushing {
+      any moon in moons.all { identical(gap.moon, moon) }
+    }
   }
+
   // Only pouring adds to the account.
   claim every k in 0..4 { @layers[k].poured == (old @layers)[k].poured }
 

@@ -1,8 +1,9 @@
 // One viewer's time with the world: where they're looking, and what their hand is doing.
-import shading { Vec2, vec2 }
+import shading { Vec2 }
 import ./camera { Camera, Viewpoint, angle_of, polar }
-import ./grid { inner_radius, outer_radius, planet_radius }
-import ./moons { Mass, Moon, Name, Orbit, farthest_orbit, nearest_orbit }
+import ./controls { Command, Settings }
+import ./grid { outer_radius, planet_radius }
+import ./moons { Moon, Name, farthest_orbit, nearest_orbit }
 import ./ring { Ice, Ring }
 import ./splash { Splash }
 import ./world { World }
@@ -15,43 +16,12 @@ pub const pour_spread = 13.0
 // How many times the ring's usual depth is poured in a second.
 const pour_rate = 14.0
 
-pub table Pace | speed: F64 {
-  paused       | 0.0
-  normal       | 1.0
-  fast         | 3.0
-}
-
-// `spotlight` is a moon whose lanes are shown even though the pointer isn't on it.
-pub data Settings {
-  ice: Ice = :aqua,
-  pace: Pace = :normal,
-  is_from_above: Bool = false,
-  has_labels: Bool = true,
-  has_comets: Bool = true,
-  spotlight: Name? = none,
-}
-
-// The places here are in the window. A `drag` is one pointer moving while it's pressed, and a
-// `zoom` is a pinch or a turn of the wheel.
-pub type Command =
-  | hover(Vec2)
-  | press(Vec2)
-  | release
-  | leave
-  | drag(from: Vec2, to: Vec2)
-  | zoom(from: Vec2, to: Vec2, factor: F32)
-  | add_moon
-  | set_orbit(Name, Orbit)
-  | set_mass(Name, Mass)
-  | remove(Name)
-  | empty
-  | start_over
-
 // What a press does. It's chosen by what is under the pointer, and lasts until the release.
 pub type Gesture = pour | carry(Name) | place_moon | pan | nothing
 
-// `poured_at` is where the last splash of the present stroke landed, in the ring's plane. `clock`
-// keeps running while the world is paused.
+// `poured_at` is where the last splash of the present stroke landed, in the ring's plane. `grip`
+// runs from the pointer to the moon that it carries, so that a moon doesn't jump when it's caught.
+// `clock` keeps running while the world is paused.
 pub type Session {
   pub readonly world: World,
   pub readonly camera: Camera,
@@ -60,6 +30,7 @@ pub type Session {
   pub readonly clock: F64 = 0.0,
   viewpoint: Viewpoint = Viewpoint {},
   poured_at: Vec2? = none,
+  grip: Vec2 = Vec2.zero(),
 }
 
 pub fn Session.new(window: Vec2) -> Session {
@@ -101,8 +72,8 @@ pub fn Session.aim(self) -> Vec2? { @camera.unproject(@camera.from_window(try @p
 pub fn Session.intent(self) -> Gesture {
   if @gesture is some(gesture) { return gesture }
   aim = @aim() else return :nothing
-  if @moon_under_pointer() is some(name) { return :carry(name) }
   if @is_over_planet() { return :nothing }
+  if @moon_under_pointer() is some(name) { return :carry(name) }
   if aim.length() <= outer_radius + 8 { return :pour }
   has_room = @world.moons.free_name() is not none
   if has_room and aim.length() <= farthest_orbit + 10 { :place_moon } else { :nothing }
@@ -119,14 +90,14 @@ fn Session.pixel_of(self, moon: Moon) -> Vec2 {
   @camera.to_window(@camera.project(polar(F32(moon.orbit), F32(moon.angle))))
 }
 
-// The near side of the ring passes in front of the planet, and doesn't count.
-pub fn Session.is_over_planet(self) -> Bool {
+// The near sides of the orbits pass in front of the planet, and don't count.
+fn Session.is_over_planet(self) -> Bool {
   aim = @aim() else return false
-  is_on_near_ring = aim.y > 0 and aim.length() >= inner_radius
+  is_on_near_ring = aim.y > 0 and aim.length() >= nearest_orbit - 1
   @camera.project(aim).length() < planet_radius and not is_on_near_ring
 }
 
-pub fn Session.carried(self) -> Name? {
+fn Session.carried(self) -> Name? {
   if @gesture is some(:carry(name)) { name } else { none }
 }
 
@@ -140,11 +111,14 @@ pub fn Session.moon_of_interest(self, settings: Settings) -> Moon? {
 }
 
 fn Session.new_moon(self) -> Moon? {
-  @under_pointer(Moon { name: try @world.moons.free_name(), orbit: farthest_orbit, mass: 3 })
+  @moved_to(
+    Moon { name: try @world.moons.free_name(), orbit: farthest_orbit, mass: 3 },
+    try @pointer,
+  )
 }
 
-fn Session.under_pointer(self, moon: Moon) -> Moon {
-  aim = @aim() else return moon
+fn Session.moved_to(self, moon: Moon, pixel: Vec2) -> Moon {
+  aim = @camera.unproject(@camera.from_window(pixel))
   orbit = aim.length().round().to_int_clamped(nearest_orbit, farthest_orbit)
   Moon { ..moon, orbit, angle: F64(angle_of(aim)).floor_mod(1.0) }
 }
@@ -155,12 +129,15 @@ fn Session.hover(edit self, pixel: Vec2) {
   @pointer = pixel
   name = @carried() else return
   moon = @world.moons.get(name) else return
-  @world.moons.put(@under_pointer(moon))
+  @world.moons.put(@moved_to(moon, pixel + @grip))
 }
 
 fn Session.press(edit self, pixel: Vec2, settings: Settings) {
   (@pointer, @gesture, @poured_at) = (pixel, none, none)
   @gesture = @intent()
+  if @carried() is some(name) and @world.moons.get(name) is some(moon) {
+    @grip = @pixel_of(moon) - pixel
+  }
 
   // Even a tap that's over before the next frame leaves a mark.
   if @gesture is some(:pour) { @pour(settings.ice, 0.15) }

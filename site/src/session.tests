@@ -1,4 +1,10 @@
+import shading { vec2 }
+import ./controls { Pace }
+
 const window = vec2(960, 600)
+
+// Where Mimas is when a session begins.
+const mimas_angle: F32 = 0.98702
 
 fn Session.point(edit self, radius: F32, angle: F32) {
   @obey(:hover(@camera.to_window(@camera.project(polar(radius, angle)))), Settings {})
@@ -39,7 +45,7 @@ test "a quick stroke leaves ice in every lane that it crosses" {
 test "a carried moon follows the pointer, within limits, and orbits again when it's let go" {
   var session = Session(window)
   poured = session.world.ring.ledger().poured
-  session.press_at(432, 0.99)
+  session.press_at(432, mimas_angle)
   session.point(2000, 0.5)
   expect session.orbits() == [farthest_orbit, 232]
   session.point(300, 0.6)
@@ -52,7 +58,7 @@ test "a carried moon follows the pointer, within limits, and orbits again when i
 
 test "a moon that's dropped on the planet is removed, but not one on the ring in front of it" {
   var session = Session(window)
-  session.press_at(432, 0.99)
+  session.press_at(432, mimas_angle)
   session.point(170, 0.7)
   session.let_go()
   expect session.orbits() == [170, 232]
@@ -91,4 +97,19 @@ test "the pace sets how fast time passes, and ice can be poured while it stands 
   (time, poured) = (session.world.time, session.poured(:aqua))
   session.advance(0.1, window, Settings { pace })
   expect (session.world.time - time).is_near(passed, 1e-9) and session.poured(:aqua) > poured
+}
+
+test "a moon that's caught by its edge doesn't jump" {
+  var session = Session(window)
+  session.press_at(450, mimas_angle)
+  session.point(440, mimas_angle)
+  expect session.orbits() == [422, 232]
+}
+
+test "a tap on the planet doesn't remove a moon that's hidden behind it" {
+  var session = Session(window)
+  session.world.moons.change(:pan, moon => Moon { ..moon, angle: 0.25 })
+  session.press_at(232, 0.25)
+  session.let_go()
+  expect session.orbits() == [432, 232]
 }

@@ -2,7 +2,8 @@
 import browser
 import graphics { Frame, RenderPass, Texture }
 import shading { Vec2, black, exp, transparent, vec2 }
-import ../session { Session, Settings, pour_spread }
+import ../controls { Settings }
+import ../session { Session, pour_spread }
 import ../world { World }
 import ./guides
 import ./ice

@@ -1,8 +1,8 @@
 // What the toolbar's buttons and their keys do.
 import widgets/shortcuts { Command, Keys }
+import ../controls { Settings }
 import ../play
 import ../ring { Ice }
-import ../session { Settings }
 
 pub type Action = choose(Ice) | pause | hurry | look_down | label | comets | empty | start_over
 

@@ -1,8 +1,8 @@
 // A row of controls for each moon. They do all that dragging does, and work from the keyboard.
 import icons { Icon }
+import ../controls { Settings }
 import ../moons { Moon, Name, farthest_orbit, nearest_orbit }
 import ../play
-import ../session { Settings }
 import ./tint { tint }
 
 pub view MoonList() {

@@ -1,0 +1,36 @@
+// What the viewer can ask for: settings that last, and commands that happen once.
+import shading { Vec2 }
+import ./moons { Mass, Name, Orbit }
+import ./ring { Ice }
+
+pub table Pace | speed: F64 {
+  paused       | 0.0
+  normal       | 1.0
+  fast         | 3.0
+}
+
+// `spotlight` is a moon whose lanes are shown even though the pointer isn't on it.
+pub data Settings {
+  ice: Ice = :aqua,
+  pace: Pace = :normal,
+  is_from_above: Bool = false,
+  has_labels: Bool = true,
+  has_comets: Bool = true,
+  spotlight: Name? = none,
+}
+
+// The places here are in the window. A `drag` is one pointer moving while it's pressed, and a
+// `zoom` is a pinch or a turn of the wheel.
+pub type Command =
+  | hover(Vec2)
+  | press(Vec2)
+  | release
+  | leave
+  | drag(from: Vec2, to: Vec2)
+  | zoom(from: Vec2, to: Vec2, factor: F32)
+  | add_moon
+  | set_orbit(Name, Orbit)
+  | set_mass(Name, Mass)
+  | remove(Name)
+  | empty
+  | start_over
