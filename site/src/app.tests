@@ -1,7 +1,7 @@
 import test_tabs { css, open_blank_tab, wait }
 import ./viewer {
-  arc, brightness, brightness_across, color, down_the_planet, look, open_world, point, radius_at,
-  stripes,
+  arc, brightness, brightness_across, color, contrast, down_the_planet, look, open_world, point,
+  radius_at, stripes,
 }
 
 with test_tabs
@@ -150,4 +150,56 @@ test "sparks stream off the ring's edge, and shower down where ice is poured" {
   expect arc(tab, 358.0, 0.31, 0.37).count(spark => spark.g > 70) > 10
   shower = List.filled_by(30, k => tab.color_at(css("canvas"), x, y - 35.0 - F64(k)))
   expect shower.count(spark => spark.b > 150) > 10
+}
+
+test "a moon in the ring leaves a wake of bright and dark crests beside its gap" {
+  set_time_limit(12m)
+  tab = open_world()
+  wait(14s)
+  look(tab)
+
+  // Pan is at 0.45 by now. The lanes outside its orbit are slower, so their wake trails behind it.
+  (trailing, leading) = (arc(tab, 243.0, 0.28, 0.43), arc(tab, 248.0, 0.7, 0.85))
+  expect contrast(trailing) > 70 and contrast(leading) < contrast(trailing) * 2 / 3
+}
+
+test "the world is kept while the GPU is away, and is drawn again when it's back" {
+  set_time_limit(12m)
+  tab = open_world()
+  tab.click("Remove Pan")
+  tab.lose_gpu(missing_for: 1s)
+  wait(6s)
+  look(tab)
+  expect tab.texts(css(".moon b")) == ["Mimas"] and brightness_across(tab, 285.0, 0.5) > 100
+}
+
+test "on a phone the controls fit, and a pinch zooms without placing a moon" {
+  set_time_limit(12m)
+  tab = open_blank_tab()
+  tab.add_gpu()
+  tab.add_touch_screen()
+  tab.resize(360, 740)
+  tab.set_frame_rate(10)
+  tab.set_gpu_drawing(false)
+  tab.visit("/")
+  look(tab)
+  panels = tab.bounding_boxes(css(".panel"))
+  expect panels.size == 3
+  for k, panel in panels {
+    expect panel.x >= 0.0 and panel.x + panel.width <= 360.0 and panel.y + panel.height <= 740.0
+    expect not panels[..k].any(other => other.overlaps(panel))
+  }
+
+  canvas = css("canvas")
+  sky = tab.color_at(canvas, 330.0, 450.0)
+  expect sky.b > sky.r and brightness(sky) < 50
+  tab.finger_down(canvas, 60.0, 320.0)
+  tab.finger_down(canvas, 200.0, 390.0, finger: 2)
+  tab.finger_move(canvas, 350.0, 465.0, finger: 2)
+  tab.finger_up(finger: 2)
+  tab.finger_up()
+  look(tab)
+  planet = tab.color_at(canvas, 330.0, 450.0)
+  expect planet.r > planet.b + 25
+  expect tab.texts(css(".moon b")) == ["Mimas", "Pan"]
 }

@@ -39,6 +39,16 @@ pub type Push { steady: Int, wake: Wake }
 
 // The pushes that are felt at a border.
 pub fn along(border: Border, gaps: [Gap], time: F64) -> List<Push> {
+  // Each gap pushes ice out through both borders of its lane.
+  claim every gap in gaps {
+    (if border == gap.lane {
+      any push in result { push.steady < 0 }
+    })
+      and (if border == gap.lane + 1 {
+        any push in result { push.steady > 0 }
+      })
+  }
+
   // Nothing pushes ice that is far from every gap.
   claim if gaps.all(gap => (border - gap.lane).abs() > 45) { result.is_empty() }
 

@@ -70,3 +70,8 @@ pub fn brightness_across(tab: BrowserTab, first_radius: F64, angle: F64, step: F
 pub fn arc(tab: BrowserTab, radius: F64, from: F64, to: F64) -> List<TestColor> {
   List.filled_by(60, k => color(tab, radius, from + (to - from) * F64(k) / 60.0))
 }
+
+pub fn contrast(colors: [TestColor]) -> Int {
+  levels = colors.map(brightness)
+  (levels.max() else 0) - (levels.min() else 0)
+}
