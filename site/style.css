@@ -20,7 +20,7 @@ html, body { margin: 0; height: 100%; overflow: hidden; background: #03040c; }
 .panel {
   border: 1px solid #ffffff14;
   border-radius: 14px;
-  background: #0a0d1cb8;
+  background: #090c1aeb;
   pointer-events: auto;
 }
 

@@ -7,7 +7,7 @@ import ./ring { Ice, Ring, Zone, steps_per_second, usual_depth, zone_count }
 
 const step_seconds = 1.0 / (steps_per_second * zone_count)
 const seconds_between_comets = 24.0
-const plenty_of_ice = cell_count * usual_depth * 5 / 4
+const plenty_of_ice = cell_count * usual_depth
 
 // `unstepped` is the time that has passed since the ring's last step.
 pub type World {

@@ -44,9 +44,10 @@ const palette = [
   srgb(Ice.aqua.color),
 ]
 
-// Squaring favors the commonest color, which keeps mixtures from all turning gray.
+// Cubing favors the commonest color, which keeps mixtures from all turning gray.
 fn blend(depths: Vec4) -> Rgb {
-  weights = depths * depths / max(depths.length_squared(), 1e-12)
+  cubes = depths * depths * depths
+  weights = cubes / max(cubes.x + cubes.y + cubes.z + cubes.w, 1e-18)
   palette[0] * weights.x + palette[1] * weights.y + palette[2] * weights.z + palette[3] * weights.w
 }
 
@@ -88,7 +89,7 @@ pub fn draw(edit pass: RenderPass, strip: Texture, light: Light) {
     depth = max(texel.a, 0) * grooves(radius, blur)
     color = texel.rgb() / max(texel.a, 1e-5)
     opacity = (1 - exp(-depth * (1.6 + depth * 2))) * light.unhidden(pixel.position_2d(), place)
-    (color * shine(place, light) * (0.14 + 2.2 * depth * depth / (4.0 + depth * depth))).with_alpha(
+    (color * shine(place, light) * (0.14 + 1.8 * depth * depth / (3.4 + depth * depth))).with_alpha(
       opacity
     )
   })

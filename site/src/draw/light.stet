@@ -35,7 +35,7 @@ pub fn Light.normal_of_ball(self, offset: Vec2) -> Vec3 {
 
 // Balls are lit as if the sun were a little to the north, or the viewer would mostly see night.
 pub fn Light.on_ball(self, normal: Vec3) -> F32 {
-  facing = normal.dot(vec3(@sun.x, @sun.y, 0.25))
+  facing = normal.dot(vec3(@sun.x, @sun.y, 0.32))
   smoothstep(-0.15, 0.35, facing) * saturate(0.25 + facing * 0.75)
 }
 

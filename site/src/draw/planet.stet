@@ -29,7 +29,7 @@ fn color_at(offset: Vec2, strip: Texture, light: Light) -> Rgba {
 
   // The ring lights the night side faintly, and blue air shows at the rim.
   direct = sunlight * (daylight * 1.25) * through_ring(normal, strip, light)
-  ringshine = rgb(0.02, 0.022, 0.04) * (1.3 - normal.z.abs())
+  ringshine = rgb(0.014, 0.022, 0.075) * (1.5 - normal.z.abs())
   haze = air * (
     exp(-(from_middle - 1).abs() * (if from_middle < 1 { 14 } else { 38 }))
       * (0.03 + daylight * 0.7)

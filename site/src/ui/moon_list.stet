@@ -7,7 +7,12 @@ import ./tint { tint }
 
 pub view MoonList() {
   <section class="panel moons" aria-label="Moons">
-    <div class="head">
+    <div class="rows">
+      for moon in play.moon_list { <Row moon={moon}/> }
+    </div>
+
+    // This comes last, so that the button stays under the pointer as the list grows upward.
+    <div class="foot">
       <button
         class="ghost small"
         disabled={play.moon_list.size == Name.all.size}
@@ -22,7 +27,6 @@ pub view MoonList() {
         <span>"Mass"</span>
       }
     </div>
-    for moon in play.moon_list { <Row moon={moon}/> }
   </section>
 }
 
