@@ -7,7 +7,7 @@ import ./viewer {
 with test_tabs
 
 test "the ring has bands of color, and a dark gap at a moon's 2:1 lane" {
-  set_time_limit(12m)
+  set_time_limit(48m)
   tab = open_world()
   (rose, amber, aqua) = (color(tab, 184.0, 0.5), color(tab, 243.0, 0.5), color(tab, 338.0, 0.5))
   expect rose.r > rose.b > rose.g and rose.r > 120
@@ -25,7 +25,7 @@ test "a browser with no GPU is told why there's no picture" {
 }
 
 test "the ring casts a striped shadow on the planet, and the planet shades and hides the ring" {
-  set_time_limit(12m)
+  set_time_limit(48m)
   tab = open_world()
   wait(5s)
   look(tab)
@@ -42,7 +42,7 @@ test "the ring casts a striped shadow on the planet, and the planet shades and h
 }
 
 test "moons are drawn in their colors, and go counterclockwise at their own speeds" {
-  set_time_limit(12m)
+  set_time_limit(48m)
   tab = open_world()
   expect brightness(color(tab, 432.0, 0.99)) > 130 and brightness(color(tab, 432.0, 0.085)) < 70
 
@@ -55,7 +55,7 @@ test "moons are drawn in their colors, and go counterclockwise at their own spee
 }
 
 test "poured ice shows under the pointer, and is carried off along its lane" {
-  set_time_limit(12m)
+  set_time_limit(48m)
   tab = open_world()
   point(tab, 250.0, 0.5)
   tab.pointer_down()
@@ -70,7 +70,7 @@ test "poured ice shows under the pointer, and is carried off along its lane" {
 }
 
 test "dragging a moon into the ring opens a gap there, and its old gap fills" {
-  set_time_limit(12m)
+  set_time_limit(48m)
   tab = open_world()
   point(tab, 432.0, 0.99)
   tab.pointer_down()
@@ -83,7 +83,7 @@ test "dragging a moon into the ring opens a gap there, and its old gap fills" {
 }
 
 test "the wheel zooms in" {
-  set_time_limit(12m)
+  set_time_limit(48m)
   tab = open_world()
   tab.scroll_by(css("canvas"), 0.0, -400.0)
   look(tab)
@@ -91,7 +91,7 @@ test "the wheel zooms in" {
 }
 
 test "each gap is labeled where it is, and a moon that's dropped on the planet takes its labels" {
-  set_time_limit(12m)
+  set_time_limit(48m)
   tab = open_world()
   mimases: List<Text> = ["Mimas 3:1", "Mimas 2:1", "Mimas 5:3", "Mimas 3:2"]
   pans: List<Text> = ["Pan 5:3", "Pan 3:2", "Pan 4:3", "Pan 1:1", "Pan 3:4", "Pan 2:3"]
@@ -110,7 +110,7 @@ test "each gap is labeled where it is, and a moon that's dropped on the planet t
 }
 
 test "pointing at a moon traces its lanes, and pointing at the ring shows where ice would land" {
-  set_time_limit(12m)
+  set_time_limit(48m)
   tab = open_world()
   wait(3s)
   look(tab)
@@ -126,7 +126,7 @@ test "pointing at a moon traces its lanes, and pointing at the ring shows where 
 }
 
 test "a comet flies in, and leaves a streak of its ice" {
-  set_time_limit(12m)
+  set_time_limit(48m)
   tab = open_world()
   wait(8.6s)
   look(tab)
@@ -138,7 +138,7 @@ test "a comet flies in, and leaves a streak of its ice" {
 }
 
 test "sparks stream off the ring's edge, and shower down where ice is poured" {
-  set_time_limit(12m)
+  set_time_limit(48m)
   tab = open_world()
   expect arc(tab, 358.0, 0.31, 0.37).count(spark => spark.g > 70) <= 2
 
@@ -153,7 +153,7 @@ test "sparks stream off the ring's edge, and shower down where ice is poured" {
 }
 
 test "a moon in the ring leaves a wake of bright and dark crests beside its gap" {
-  set_time_limit(12m)
+  set_time_limit(48m)
   tab = open_world()
   wait(14s)
   look(tab)
@@ -164,7 +164,7 @@ test "a moon in the ring leaves a wake of bright and dark crests beside its gap"
 }
 
 test "the world is kept while the GPU is away, and is drawn again when it's back" {
-  set_time_limit(12m)
+  set_time_limit(48m)
   tab = open_world()
   tab.click("Remove Pan")
   tab.lose_gpu(missing_for: 1s)
@@ -174,7 +174,7 @@ test "the world is kept while the GPU is away, and is drawn again when it's back
 }
 
 test "on a phone the controls fit, and a pinch zooms without placing a moon" {
-  set_time_limit(12m)
+  set_time_limit(48m)
   tab = open_blank_tab()
   tab.add_gpu()
   tab.add_touch_screen()

@@ -85,6 +85,7 @@ fn empty_lanes(ring: Ring, from: Lane, to: Lane) -> Int {
 }
 
 test "a moon opens sharp gaps at its lanes, and collisions slowly fill them once it's gone" {
+  set_time_limit(2m)
   var ring = full_ring()
   run(edit ring, 10, moons: sky([mimas]))
   expect percent(ring, :frost, 91) == 0 and percent(ring, :frost, 145) == 0
@@ -97,6 +98,7 @@ test "a moon opens sharp gaps at its lanes, and collisions slowly fill them once
 }
 
 test "a heavier moon opens a wider gap" {
+  set_time_limit(2m)
   var light = full_ring(), heavy = full_ring()
   run(edit light, 8, moons: sky([Moon { ..mimas, mass: 1 }]))
   run(edit heavy, 8, moons: sky([Moon { ..mimas, mass: 5 }]))
@@ -117,6 +119,7 @@ test "a removed moon's push ends at the very next step" {
 }
 
 test "a wake has an arm for each lap of the ice" {
+  set_time_limit(2m)
   for (lane, arms) in [(104, 2), (154, 3)] {
     var ring = full_ring()
     run(edit ring, 8, moons: sky([Moon { ..mimas, mass: 2 }]))
@@ -131,6 +134,7 @@ test "a wake has an arm for each lap of the ice" {
 }
 
 test "moons move ice about, but never make or destroy it" (all: List<Moon>) {
+  set_time_limit(2m)
   var ring = Ring()
   band(edit ring, :rose, 0, 5)
   band(edit ring, :aqua, 186, 191)
@@ -149,6 +153,7 @@ test "no border between zones holds ice back" {
 }
 
 test "every border trades once in a round of the zones" {
+  set_time_limit(2m)
   lane = each(0..lane_count)
   var ring = Ring()
   band(edit ring, :frost, lane, lane)

@@ -1,4 +1,5 @@
 test "the ring takes the same steps however the time is cut into frames" {
+  set_time_limit(2m)
   var smooth = World(), jerky = World()
   for _ in 0..64 { smooth.advance(1.0 / 64.0) }
   jerky.advance(0.3)
@@ -11,6 +12,7 @@ test "the ring takes the same steps however the time is cut into frames" {
 }
 
 test "a comet's ice is counted as poured, and none comes when comets are turned off" {
+  set_time_limit(3m)
   var world = World(), quiet = World()
   poured = world.ring.ledger().poured
   quiet.has_comets = false
@@ -23,6 +25,7 @@ test "a comet's ice is counted as poured, and none comes when comets are turned 
 }
 
 test "no comet comes to a ring that has plenty of ice" {
+  set_time_limit(2m)
   var world = World()
   for lane in 0..lane_count {
     for sector in 0..sector_count { world.ring.pour(:frost, lane, sector, usual_depth) }

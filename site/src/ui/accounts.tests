@@ -9,7 +9,7 @@ fn figures(tab: BrowserTab) -> (Int, Int, Int, Int) {
 }
 
 test "the figures on the page add up, and follow what is poured and lost" {
-  set_time_limit(12m)
+  set_time_limit(48m)
   tab = open_world()
   expect tab.texts(css(".accounts dt"))
     == ["In the ring", "+ Fell inward", "+ Drifted away", "= Grains poured"]

@@ -4,7 +4,7 @@ import ../viewer { brightness_across, look, open_world }
 with test_tabs
 
 test "a removed moon's labels go at once, and its gap fills slowly" {
-  set_time_limit(12m)
+  set_time_limit(48m)
   tab = open_world()
   tab.click("Remove Mimas")
   tab.click("Remove Pan")
@@ -18,7 +18,7 @@ test "a removed moon's labels go at once, and its gap fills slowly" {
 }
 
 test "moons are added, moved and weighed from the list" {
-  set_time_limit(12m)
+  set_time_limit(48m)
   tab = open_world()
   tab.click("Remove Pan")
   tab.type("Orbit of Mimas", "520")

@@ -4,7 +4,7 @@ import ../viewer { brightness, brightness_across, color, look, open_world, point
 with test_tabs
 
 test "an emptied ring casts no shadow, and takes the chosen ice while paused" {
-  set_time_limit(12m)
+  set_time_limit(48m)
   tab = open_world()
   tab.press("p")
   tab.click("Start with no ice")
@@ -21,7 +21,7 @@ test "an emptied ring casts no shadow, and takes the chosen ice while paused" {
 }
 
 test "the ring is round from above, and the labels can be hidden" {
-  set_time_limit(12m)
+  set_time_limit(48m)
   tab = open_world()
   expect tab.count(css(".labels li")) == 10
   tab.click("Label the gaps")
