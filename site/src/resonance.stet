@@ -62,6 +62,8 @@ fn cube(radius: Orbit) -> Int { radius * radius * radius }
 proof fn only_one_keeps_time(a: Lane, b: Lane, ratio: Ratio, orbit: Orbit) {
   claim if keeps_time(a, ratio, orbit) and keeps_time(b, ratio, orbit) { a == b }
 
+  // The outer side of the nearer lane is no farther out than the inner side of the other. So it
+  // would keep up too, and the nearer lane wouldn't keep time.
   if a < b {
     nearer_keeps_up(inner_radius + a + 1, inner_radius + b, ratio, orbit)
   }
@@ -74,9 +76,6 @@ proof fn only_one_keeps_time(a: Lane, b: Lane, ratio: Ratio, orbit: Orbit) {
 proof fn nearer_keeps_up(near: Size, far: Size, ratio: Ratio, orbit: Orbit) {
   require near <= far
   claim if keeps_up(far, ratio, orbit) { keeps_up(near, ratio, orbit) }
-
-  prove near * near <= far * far
-  prove near * near * near <= far * far * far
 }
 
 // A lane where a moon is opening a gap. Only this module can make one.
