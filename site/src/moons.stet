@@ -29,15 +29,53 @@ pub type Moons { pub readonly all: List<Moon> = [] }
     every earlier in 0..later { @all[earlier].name != @all[later].name }
   }
 
-pub fn Moons.new() -> Moons { Moons {} }
+// All there is to know about the sky, apart from how far each moon has gone around its orbit.
+pub spec fn Moons.roster(self) -> [(Name, Orbit, Mass)] {
+  @all.map(moon => (moon.name, moon.orbit, moon.mass))
+}
 
-pub fn Moons.get(self, name: Name) -> Moon? { @all.first_where(moon => moon.name == name) }
+pub spec fn Moons.has(self, name: Name) -> Bool {
+  any moon in @all { moon.name == name }
+}
+
+// Apart from the one that's named, no moon has come, gone or changed.
+pub spec fn leaves_others(before: Moons, after: Moons, name: Name) -> Bool {
+  every other: Name {
+    other == name or identical(after.get(other), before.get(other))
+  }
+}
+
+pub fn Moons.new() -> Moons {
+  claim result.all.is_empty()
+
+  Moons {}
+}
+
+pub fn Moons.get(self, name: Name) -> Moon? {
+  claim (result is none) == not @has(name)
+  claim every moon in @all {
+    if moon.name == name { identical(result, some(moon)) }
+  }
+
+  @all.first_where(moon => moon.name == name)
+}
 
 // The name for another moon, unless all of them are taken.
-pub fn Moons.free_name(self) -> Name? { Name.all.first_where(name => @get(name) is none) }
+pub fn Moons.free_name(self) -> Name? {
+  claim if result is some(name) {
+    not @has(name)
+  } else {
+    every name: Name { @has(name) }
+  }
+
+  Name.all.first_where(name => @get(name) is none)
+}
 
 // Adds a moon, or replaces the one that has its name.
 pub fn Moons.put(edit self, moon: Moon) {
+  claim identical(@get(moon.name), some(moon))
+  claim leaves_others(old self, self, moon.name)
+
   match @all.find_where(other => other.name == moon.name) {
     some(at) => @all[at] = moon
     none => @all.push(moon)
@@ -46,23 +84,43 @@ pub fn Moons.put(edit self, moon: Moon) {
 
 // Adds the next moon that has a free name, at its usual orbit.
 pub fn Moons.add_next(edit self) {
+  claim match (old self).free_name() {
+    some(name) => @get(name)?.orbit == name.home and leaves_others(old self, self, name)
+    none => identical(self, old self)
+  }
+
   name = @free_name() else return
   @put(Moon { name, orbit: name.home, mass: 2, angle: F64(Int(name)) / 6.0 })
 }
 
+// A change that arrives after its moon has been removed doesn't bring it back.
 pub fn Moons.change(edit self, name: Name, changed: fn(Moon) -> Moon) {
+  claim match (old self).get(name) {
+    some(moon) => identical(@get(name), some(Moon { ..changed(moon), name }))
+    none => identical(self, old self)
+  }
+
+  claim leaves_others(old self, self, name)
+
   if @get(name) is some(moon) { @put(Moon { ..changed(moon), name }) }
 }
 
 pub fn Moons.remove(edit self, name: Name) {
+  claim not @has(name)
   claim @get(name) is none
   claim identical(@all, (old @all).filter(moon => moon.name != name))
+  claim leaves_others(old self, self, name)
 
   @all.retain(moon => moon.name != name)
 }
 
 // Each moon goes along its orbit, apart from one that the viewer is holding.
 pub fn Moons.advance(edit self, seconds: F64, held: Name? = none) {
+  claim @roster() == (old self).roster()
+  claim every at, moon in old @all {
+    if moon.name == held { identical(@all[at], moon) }
+  }
+
   for edit moon in @all {
     if moon.name == held { continue }
     moon.angle = (moon.angle + orbit.turns_per_second(F64(moon.orbit)) * seconds).floor_mod(1.0)

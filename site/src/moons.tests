@@ -22,3 +22,13 @@ test "moons orbit unless they are held" {
   moons.advance(6.0, held: :janus)
   expect moons.all.map(moon => moon.angle) == [0.25, 0.0]
 }
+
+test "a change reaches only its own moon, and none once that moon is gone" {
+  var moons = Moons()
+  for _ in 0..3 { moons.add_next() }
+  moons.change(:janus, moon => Moon { ..moon, name: :pan, mass: 5 })
+  moons.remove(:mimas)
+  moons.change(:mimas, moon => Moon { ..moon, orbit: 300 })
+  expect moons.all.map(moon => "{moon.name.title} {moon.orbit} {moon.mass}")
+    == ["Janus 400 5", "Pan 232 2"]
+}
