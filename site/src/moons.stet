@@ -45,6 +45,10 @@ pub spec fn leaves_others(before: Moons, after: Moons, name: Name) -> Bool {
   }
 }
 
+pub spec fn keeps_all(before: Moons, after: Moons) -> Bool {
+  every moon in before.all { identical(after.get(moon.name), some(moon)) }
+}
+
 pub fn Moons.new() -> Moons {
   claim result.all.is_empty()
 

@@ -3,7 +3,7 @@ import shading { Vec2 }
 import ./camera { Camera, Viewpoint, angle_of, polar }
 import ./controls { Command, Settings }
 import ./grid { outer_radius, planet_radius }
-import ./moons { Moon, Name, farthest_orbit, nearest_orbit }
+import ./moons { Moon, Moons, Name, farthest_orbit, keeps_all, leaves_others, nearest_orbit }
 import ./ring { Ice, Ring }
 import ./splash { Splash }
 import ./world { World }
@@ -38,6 +38,15 @@ pub fn Session.new(window: Vec2) -> Session {
 }
 
 pub fn Session.obey(edit self, command: Command, settings: Settings) {
+  // A moon that's out of the sky stays out, unless the viewer adds one or starts over.
+  claim command is :add_moon | :start_over
+    or (command is :release and old @gesture is some(:place_moon))
+    or every name: Name {
+      if @world.moons.has(name) { (old @world.moons).has(name) }
+    }
+
+  claim (old self).may_lead_to(command, @world.moons)
+
   match command {
     :hover(pixel) => @hover(pixel)
     :press(pixel) => @press(pixel, settings)
@@ -54,7 +63,40 @@ pub fn Session.obey(edit self, command: Command, settings: Settings) {
   }
 }
 
+// Each command does what it says to the moon that it's about, and changes no other.
+spec fn Session.may_lead_to(self, command: Command, now: Moons) -> Bool {
+  was = @world.moons
+  match command {
+    :remove(name) => not now.has(name) and leaves_others(was, now, name)
+    :set_orbit(name, orbit) => identical(
+      now.get(name),
+      was.get(name).map(moon => Moon { ..moon, orbit }),
+    ) and leaves_others(was, now, name)
+    :set_mass(name, mass) => identical(
+      now.get(name),
+      was.get(name).map(moon => Moon { ..moon, mass }),
+    ) and leaves_others(was, now, name)
+    :add_moon => keeps_all(was, now)
+    :hover(_) => match @gesture {
+      some(:carry(name)) =>
+        now.get(name)?.mass == was.get(name)?.mass and leaves_others(was, now, name)
+      else => identical(now, was)
+    }
+    :release => match @gesture {
+      some(:carry(name)) if @is_over_planet() => not now.has(name) and leaves_others(was, now, name)
+      some(:place_moon) => keeps_all(was, now)
+      else => identical(now, was)
+    }
+    :start_over => true
+    else => identical(now, was)
+  }
+}
+
 pub fn Session.advance(edit self, seconds: F64, window: Vec2, settings: Settings) {
+  // The moons that push during a frame are those that the viewer's commands have left in the sky.
+  claim before Ring.step(_, _, sky, _) { sky.roster() == (old @world.moons).roster() }
+  claim @world.moons.roster() == (old @world.moons).roster()
+
   @clock += seconds
   @viewpoint.tilt(settings.is_from_above, F32(seconds))
   @camera = @viewpoint.camera(window)

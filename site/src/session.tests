@@ -113,3 +113,15 @@ test "a tap on the planet doesn't remove a moon that's hidden behind it" {
   session.let_go()
   expect session.orbits() == [432, 232]
 }
+
+test "a drag or a slider that comes late doesn't bring back a removed moon" {
+  var session = Session(window)
+  session.press_at(432, mimas_angle)
+  session.obey(:remove(:mimas), Settings {})
+  session.point(300, 0.6)
+  session.obey(:set_orbit(:mimas, 400), Settings {})
+  session.obey(:set_mass(:mimas, 5), Settings {})
+  session.advance(0.1, window, Settings {})
+  session.let_go()
+  expect session.orbits() == [232]
+}

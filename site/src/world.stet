@@ -33,6 +33,10 @@ pub fn World.new() -> World {
 
 // Orbits move smoothly, while the ring trades its ice a fixed number of times each second.
 pub fn World.advance(edit self, seconds: F64, held: Name? = none) {
+  // Time moves the moons along, and neither adds nor removes one. They are the only ones that push.
+  claim @moons.roster() == (old @moons).roster()
+  claim before Ring.step(_, _, sky, _) { sky.roster() == (old @moons).roster() }
+
   var left = seconds
   while @unstepped + left >= step_seconds {
     until_step = step_seconds - @unstepped
@@ -47,6 +51,15 @@ pub fn World.advance(edit self, seconds: F64, held: Name? = none) {
 }
 
 fn World.step(edit self) {
+  // The next zone is stepped, once, under the sky just as it is now.
+  claim Ring.step.calls.size == 1
+  claim before Ring.step(_, zone, sky, time) {
+    zone == old @next_zone and identical(sky, old @moons) and identical(time, old @time)
+  }
+
+  claim @next_zone == (old @next_zone + 1) % zone_count
+  claim identical(@moons, old @moons)
+
   @ring.step(@next_zone, @moons, @time)
   @next_zone = (@next_zone + 1) % zone_count
   if @next_zone == 0 { @step_comet() }

@@ -34,3 +34,28 @@ test "no comet comes to a ring that has plenty of ice" {
   world.advance(7.0)
   expect world.comet is none
 }
+
+test "once a moon is removed, the world goes on exactly as one that never had it" {
+  set_time_limit(2m)
+  (removed, kept) = each((Name.pan, Name.mimas), (Name.mimas, Name.pan))
+  var world = World()
+  var never_had_it = World {
+    ring: world.ring,
+    moons: Moons(),
+    time: world.time,
+    next_zone: world.next_zone,
+    unstepped: world.unstepped,
+  }
+
+  never_had_it.moons.put(world.moons.get(kept) else never)
+  var still_has_it = copy world
+  world.moons.remove(removed)
+  for _ in 0..8 {
+    world.advance(0.03)
+    never_had_it.advance(0.03)
+    still_has_it.advance(0.03)
+    expect world.ring == never_had_it.ring
+  }
+
+  expect world.ring != still_has_it.ring
+}
