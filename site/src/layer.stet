@@ -54,6 +54,10 @@ pub fn Layer.pour(edit self, lane: Lane, sector: Sector, grains: Grains) {
 // Lanes slide past each other, so sector n of the inner lane touches sector n + shift of the outer
 // one. The drifts are listed by the inner lane's sectors.
 pub fn Layer.trade(edit self, border: Border, shift: Sector, drifts: Drifts) {
+  claim every at in 0..cell_count {
+    @cells[at] == (old self).after_trade(at, border, shift, drifts)
+  }
+
   claim @poured == old @poured
   claim if border == 0 { @fallen >= old @fallen } else { @fallen == old @fallen }
   claim if border == lane_count { @escaped >= old @escaped } else { @escaped == old @escaped }
@@ -64,6 +68,15 @@ pub fn Layer.trade(edit self, border: Border, shift: Sector, drifts: Drifts) {
   }
 
   for sector in 0..sector_count {
+    invariant every at in 0..cell_count {
+      @cells[at]
+        == if inner_sector(at, border, shift) < sector {
+          (old self).after_trade(at, border, shift, drifts)
+        } else {
+          (old @cells)[at]
+        }
+    }
+
     (facing, drift) = ((sector + shift) % sector_count, drifts[sector])
     match border {
       0 => @fall(cell(0, facing), drift)
@@ -71,6 +84,32 @@ pub fn Layer.trade(edit self, border: Border, shift: Sector, drifts: Drifts) {
       else => @exchange(cell(border - 1, sector), cell(border, facing), drift)
     }
   }
+}
+
+// What a cell holds after a trade: it gives or gets just what crosses the border beside it.
+pub spec fn Layer.after_trade(
+  self,
+  at: Cell,
+  border: Border,
+  shift: Sector,
+  drifts: Drifts,
+) -> Int {
+  sector = inner_sector(at, border, shift)
+  inner = @grains_at(border - 1, sector)
+  outer = @grains_at(border, (sector + shift) % sector_count)
+  lane = at / sector_count
+  if lane == border - 1 { return inner - crossing(inner, outer, drifts[sector]) }
+  if lane == border { return outer + crossing(inner, outer, drifts[sector]) }
+  @cells[at]
+}
+
+// The sector of the inner lane in which a cell beside the border trades.
+spec fn inner_sector(at: Cell, border: Border, shift: Sector) -> Sector {
+  (if at / sector_count == border { at + sector_count - shift } else { at }) % sector_count
+}
+
+spec fn Layer.grains_at(self, lane: Int, sector: Sector) -> Grains {
+  if 0 <= lane < lane_count { @cells[lane * sector_count + sector] } else { 0 }
 }
 
 fn Layer.fall(edit self, at: Cell, drift: Drift) {
@@ -100,6 +139,16 @@ fn crossing(inner: Grains, outer: Grains, drift: Drift) -> Int {
 
   // Left alone, ice only moves from the fuller cell to the emptier one.
   claim if drift == 0 { min(inner, outer) <= inner - result <= max(inner, outer) }
+
+  // Between cells that are equally full, ice never goes against its drift.
+  claim if inner == outer {
+    if drift > 0 { result >= 0 } else { result <= 0 }
+  }
+
+  // And it does move, unless there's no room or the drift's share is less than a grain.
+  claim if inner == outer < cell_capacity and Int(drift).abs() * inner >= whole_share {
+    result != 0
+  }
 
   driven = Int(drift) * (if drift > 0 { inner } else { outer })
   mixed = (Int(inner) - outer) * mixing_share

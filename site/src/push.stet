@@ -36,9 +36,28 @@ fn steady_push(gap: Gap, border: Border) -> Int {
 
 // The push of one gap along one border.
 pub type Push { steady: Int, wake: Wake }
+  claim @steady.abs() <= steepest * drift_per_lane
+
+// What one gap adds to the drift of one cell, whatever other gaps there are.
+pub spec fn felt(gap: Gap, border: Border, sector: Sector, time: F64) -> Int {
+  if distance(gap, border) > reach(gap) + wake_reach { return 0 }
+  steady_push(gap, border) + Wake.of(gap, border, time).at(sector)
+}
+
+// A border has the lanes `border - 1` and `border` on its two sides.
+pub proof fn no_push_over_45_lanes_away(gap: Gap, border: Border, sector: Sector, time: F64) {
+  claim if border - 1 < gap.lane - 45 or border > gap.lane + 45 {
+    felt(gap, border, sector, time) == 0
+  }
+}
 
 // The pushes that are felt at a border.
 pub fn along(border: Border, gaps: [Gap], time: F64) -> List<Push> {
+  // Every gap counts once, and nothing else does.
+  claim every sector in 0..sector_count {
+    result.sum(push => push.at(sector)) == gaps.sum(gap => felt(gap, border, sector, time))
+  }
+
   // Each gap pushes ice out through both borders of its lane.
   claim every gap in gaps {
     (if border == gap.lane {
@@ -58,7 +77,11 @@ pub fn along(border: Border, gaps: [Gap], time: F64) -> List<Push> {
 }
 
 // The drift that this adds to a sector.
-pub fn Push.at(self, sector: Sector) -> Int { @steady + @wake.at(sector) }
+pub fn Push.at(self, sector: Sector) -> Int {
+  claim never panics
+
+  @steady + @wake.at(sector)
+}
 
 // ## Wakes
 

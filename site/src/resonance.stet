@@ -102,9 +102,38 @@ pub fn gaps(moons: Moons) -> List<Gap> {
     }
   }
 
-  moons.all.flat_map(gaps_of)
+  // None is found twice, so none pushes twice or has two labels.
+  claim are_distinct(result)
+
+  found = moons.all.flat_map(gaps_of)
+  proof none_twice(moons.all)
+  found
 }
 
 pub fn gaps_of(moon: Moon) -> List<Gap> {
+  claim every gap in result { identical(gap.moon, moon) }
+  claim are_distinct(result)
+
   Ratio.all.filter_map(ratio => Gap { moon, ratio, lane: try matching_lane(ratio, moon.orbit) })
+}
+
+spec fn are_distinct(all: [Gap]) -> Bool {
+  every later in 0..all.size {
+    every earlier in 0..later {
+      all[earlier].moon.name != all[later].moon.name or all[earlier].ratio != all[later].ratio
+    }
+  }
+}
+
+proof fn none_twice(sky: [Moon]) {
+  require sky.all_distinct(moon => moon.name)
+  require every moon in sky { gaps_of(moon) returns _ }
+  claim are_distinct(sky.flat_map(gaps_of))
+
+  if sky.is_empty() { return }
+  rest = sky[..sky.size - 1]
+  last = sky[sky.size - 1]
+  none_twice(rest)
+  prove identical(sky.flat_map(gaps_of), rest.flat_map(gaps_of) + gaps_of(last))
+  prove every gap in rest.flat_map(gaps_of) { gap.moon.name != last.name }
 }

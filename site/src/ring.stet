@@ -1,6 +1,6 @@
 // The ring: four colors of ice that share one grid, and spread from crowded cells to emptier ones
 // except where a moon pushes back.
-import ./grid { Border, Cell, Lane, Sector, cell, lane_count, sector_count }
+import ./grid { Border, Cell, Lane, Sector, cell, cell_count, lane_count, sector_count }
 import ./layer { Drift, Drifts, Grains, Layer, fastest_drift, grains_in }
 import ./moons { Moons }
 import ./orbit
@@ -57,20 +57,71 @@ pub fn Ring.step(edit self, zone: Zone, moons: Moons, time: F64) {
     }
   }
 
+  // Every border of the zone trades once, and feels all the gaps of all those moons.
+  claim every border in 0..=lane_count {
+    if zone_of(border) == zone { Ring.trade(border: border) called }
+  }
+
+  claim before Ring.trade(_, border, _, _) {
+    zone_of(border) == zone and not Ring.trade(border: border) called
+  }
+
+  claim before Ring.trade(_, _, pushing, at) {
+    identical(pushing, resonance.gaps(moons)) and identical(at, time)
+  }
+
   // Only pouring adds to the account.
   claim every k in 0..4 { @layers[k].poured == (old @layers)[k].poured }
 
   gaps = resonance.gaps(moons)
   first = zone * zone_lanes
   end = if zone == zone_count - 1 { lane_count + 1 } else { first + zone_lanes }
-  for border in first..end by 2 { @trade(border, gaps, time) }
-  for border in first + 1..end by 2 { @trade(border, gaps, time) }
+  for border in first..end by 2 {
+    invariant every other in 0..=lane_count {
+      (Ring.trade(border: other) called) == (first <= other < border and other % 2 == 0)
+    }
+
+    @trade(border, gaps, time)
+  }
+
+  for border in first + 1..end by 2 {
+    invariant border % 2 == 1
+    invariant every other in 0..=lane_count {
+      (Ring.trade(border: other) called)
+        == (first <= other < end and (other % 2 == 0 or other < border))
+    }
+
+    @trade(border, gaps, time)
+  }
 }
+
+// The ring's outer edge goes with the last zone.
+spec fn zone_of(border: Int) -> Int { min(border / zone_lanes, zone_count - 1) }
 
 // All the colors in a cell drift together, so a band of one color moves aside for another, and only
 // slowly blends with it.
 fn Ring.trade(edit self, border: Border, gaps: [Gap], time: F64) {
+  spec slid = shift_across(border, time)
+  spec driven = (old self).drifts(border, slid, gaps, time)
+  claim every k in 0..4 {
+    every at in 0..cell_count {
+      @layers[k].cells[at] == (old @layers)[k].after_trade(at, border, slid, driven)
+    }
+  }
+
   shift = shift_across(border, time)
+  drifts = @drifts(border, shift, gaps, time)
+  for edit layer in @layers { layer.trade(border, shift, drifts) }
+}
+
+fn Ring.drifts(self, border: Border, shift: Sector, gaps: [Gap], time: F64) -> Drifts {
+  // Ice is driven by its own crowding and by the push of each gap, up to a limit.
+  claim every sector in 0..sector_count {
+    jostling = @crowding(border, sector, shift) / grains_per_drift
+    pushed = gaps.sum(gap => push.felt(gap, border, sector, time))
+    result[sector] == max(-fastest_drift, min(jostling + pushed, fastest_drift))
+  }
+
   pushes = push.along(border, gaps, time)
   var drifts: Drifts = [0; sector_count]
   for sector in 0..sector_count {
@@ -78,7 +129,7 @@ fn Ring.trade(edit self, border: Border, gaps: [Gap], time: F64) {
     drifts[sector] = as_drift(jostling + pushes.sum(each => each.at(sector)))
   }
 
-  for edit layer in @layers { layer.trade(border, shift, drifts) }
+  drifts
 }
 
 // How many more grains there are just inside a border than just outside it.

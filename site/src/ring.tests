@@ -1,4 +1,5 @@
-import ./moons { Moon }
+import ./moons { Moon, Name, Orbit }
+import ./resonance { Ratio }
 
 fn band(edit ring: Ring, ice: Ice, from: Lane, to: Lane) {
   for lane in from..=to {
@@ -95,6 +96,37 @@ test "a moon opens sharp gaps at its lanes, and collisions slowly fill them once
   expect percent(ring, :frost, 91) < 10
   run(edit ring, 30)
   expect percent(ring, :frost, 91) > 50
+}
+
+// Each orbit puts its ratio's gap in lane 70. They're 230.5 × (ice laps / moon laps)^(2/3).
+const orbits_for_lane_70: List<(Ratio, Orbit)> = [
+  (:three_to_one, 479),
+  (:two_to_one, 366),
+  (:five_to_three, 324),
+  (:three_to_two, 302),
+  (:four_to_three, 279),
+  (:one_to_one, 230),
+  (:three_to_four, 190),
+  (:two_to_three, 176),
+  (:one_to_two, 145),
+]
+
+test "every moon clears the lane of every ratio, alone or in a full sky" {
+  set_time_limit(2m)
+  (name, is_alone) = (Name.all[each(0..6)], each(true, false))
+  others =
+    Name.all.filter(other => not is_alone).map(other => Moon { name: other, orbit: 520, mass: 1 })
+  expect orbits_for_lane_70.map(((ratio, _)) => ratio) == Ratio.all
+  for (ratio, moon_orbit) in orbits_for_lane_70 {
+    expect resonance.matching_lane(ratio, moon_orbit) == 70
+    moons = sky(others + [Moon { name, orbit: moon_orbit, mass: 1 }])
+    var ring = Ring()
+    band(edit ring, :frost, 55, 85)
+    ring.step(1, moons, 0.0)
+
+    // The weakest push drives 6% of the lane's ice across each of its borders.
+    expect percent(ring, :frost, 70) < 90
+  }
 }
 
 test "a heavier moon opens a wider gap" {
