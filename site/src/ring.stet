@@ -43,7 +43,33 @@ pub fn Ring.lane_grains(self, ice: Ice, lane: Lane) -> Int {
   @layers[Int(ice)].cells[first..first + sector_count].sum(grains => Int(grains))
 }
 
+// The account has gone on from an earlier one: nothing that was poured or lost has been forgotten.
+pub spec fn Ring.follows(self, earlier: Ring) -> Bool {
+  every k in 0..4 {
+    (now, was) = (@layers[k], earlier.layers[k])
+    now.poured >= was.poured and now.fallen >= was.fallen and now.escaped >= was.escaped
+  }
+}
+
+pub spec fn Ring.has_no_new_ice(self, earlier: Ring) -> Bool {
+  every k in 0..4 { @layers[k].poured == earlier.layers[k].poured }
+}
+
+// Nothing has happened since an earlier ring, except that ice of this color may have been poured.
+pub spec fn Ring.only_gained(self, ice: Ice, earlier: Ring) -> Bool {
+  every k in 0..4 {
+    (now, was) = (@layers[k], earlier.layers[k])
+    if k == Int(ice) {
+      now.poured >= was.poured and now.fallen == was.fallen and now.escaped == was.escaped
+    } else {
+      identical(now, was)
+    }
+  }
+}
+
 pub fn Ring.pour(edit self, ice: Ice, lane: Lane, sector: Sector, grains: Grains) {
+  claim @only_gained(ice, old self)
+
   @layers[Int(ice)].pour(lane, sector, grains)
 }
 
@@ -71,7 +97,7 @@ pub fn Ring.step(edit self, zone: Zone, moons: Moons, time: F64) {
   }
 
   // Only pouring adds to the account.
-  claim every k in 0..4 { @layers[k].poured == (old @layers)[k].poured }
+  claim @has_no_new_ice(old self) and @follows(old self)
 
   gaps = resonance.gaps(moons)
   first = zone * zone_lanes
@@ -165,6 +191,7 @@ pub fn Ring.ledger(self) -> Ledger {
   claim result.in_ring == @layers.sum(layer => grains_in(layer.cells))
   claim result.poured == @layers.sum(layer => layer.poured)
   claim result.fallen == @layers.sum(layer => layer.fallen)
+  claim result.escaped == @layers.sum(layer => layer.escaped)
 
   Ledger {
     poured: @layers.sum(layer => layer.poured),

@@ -47,6 +47,14 @@ pub fn Session.obey(edit self, command: Command, settings: Settings) {
 
   claim (old self).may_lead_to(command, @world.moons)
 
+  // Only starting again begins a new account, and only a press adds ice, of the chosen color.
+  claim match command {
+    :empty => every layer in @world.ring.layers { layer.poured == 0 }
+    :start_over => true
+    :press(_) => @world.ring.only_gained(settings.ice, old @world.ring)
+    else => identical(@world.ring, old @world.ring)
+  }
+
   match command {
     :hover(pixel) => @hover(pixel)
     :press(pixel) => @press(pixel, settings)
@@ -96,6 +104,14 @@ pub fn Session.advance(edit self, seconds: F64, window: Vec2, settings: Settings
   // The moons that push during a frame are those that the viewer's commands have left in the sky.
   claim before Ring.step(_, _, sky, _) { sky.roster() == (old @world.moons).roster() }
   claim @world.moons.roster() == (old @world.moons).roster()
+
+  // The account goes on, and no ice is added unless the viewer or a comet brings it.
+  claim @world.ring.follows(old @world.ring)
+  claim if old @gesture is not some(:pour)
+      and old @world.comet is none
+      and not settings.has_comets {
+    @world.ring.has_no_new_ice(old @world.ring)
+  }
 
   @clock += seconds
   @viewpoint.tilt(settings.is_from_above, F32(seconds))

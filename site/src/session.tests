@@ -125,3 +125,12 @@ test "a drag or a slider that comes late doesn't bring back a removed moon" {
   session.let_go()
   expect session.orbits() == [232]
 }
+
+test "emptying the ring begins a new account and keeps the moons, and starting over resets both" {
+  var session = Session(window)
+  session.obey(:remove(:mimas), Settings {})
+  session.obey(:empty, Settings {})
+  expect session.world.ring.ledger() == ring.Ledger.empty() and session.orbits() == [232]
+  session.obey(:start_over, Settings {})
+  expect session.world.ring.ledger() == World().ring.ledger() and session.orbits() == [432, 232]
+}

@@ -14,6 +14,8 @@ pub data Splash { ice: Ice, radius: F64, angle: F64, spread: F64, depth: F64 }
 
 // The part that misses the ring isn't poured at all.
 pub fn Splash.land(self, edit ring: Ring, time: F64) {
+  claim ring.only_gained(@ice, old ring)
+
   first = (@radius - @spread - inner_radius).to_int_clamped(0, lane_count)
   last = (@radius + @spread - inner_radius + 1.0).to_int_clamped(0, lane_count)
   for lane in first..last { @land_in_lane(edit ring, lane, time) }

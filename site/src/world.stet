@@ -37,6 +37,12 @@ pub fn World.advance(edit self, seconds: F64, held: Name? = none) {
   claim @moons.roster() == (old @moons).roster()
   claim before Ring.step(_, _, sky, _) { sky.roster() == (old @moons).roster() }
 
+  // The account goes on, and only a comet adds to it.
+  claim @ring.follows(old @ring)
+  claim if old @comet is none and not old @has_comets {
+    @ring.has_no_new_ice(old @ring) and @comet is none
+  }
+
   var left = seconds
   while @unstepped + left >= step_seconds {
     until_step = step_seconds - @unstepped
