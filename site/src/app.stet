@@ -1,13 +1,21 @@
 // The page: the world fills the window, with labels over it and controls in the corners.
 import widgets/shortcuts
 import widgets/tooltips
+import ./layer { Layer }
 import ./play
+import ./ring { Ring }
+import ./session { Session }
 import ./ui/accounts { Accounts }
 import ./ui/actions
 import ./ui/labels { Labels }
 import ./ui/moon_list { MoonList }
 import ./ui/stage { Stage }
 import ./ui/toolbar { Toolbar }
+import ./world { World }
+
+// Ice only moves by the one path that the claims follow, from the viewer's sky down to the cells.
+claim never uses Ring.step except [Session.advance, World.new]
+claim never uses Layer.trade except [Ring.step]
 
 view Page() {
   var keys = shortcuts.Listener()

@@ -59,3 +59,15 @@ test "once a moon is removed, the world goes on exactly as one that never had it
 
   expect world.ring != still_has_it.ring
 }
+
+test "every zone takes twelve steps in a second" {
+  // The ice is even along each lane, so it spreads the same way whatever the time is.
+  var world = World { ring: banded_ring(), moons: Moons() }
+  var by_hand = copy world.ring
+  for _ in 0..10 { world.advance(0.101) }
+  for _ in 0..12 {
+    for zone in 0..4 { by_hand.step(zone, Moons(), 0.0) }
+  }
+
+  expect world.ring == by_hand
+}
