@@ -23,15 +23,29 @@ table home_angle(name: Name) -> F32 {
   :dione => 0.67
 }
 
-// A gap goes unmarked only if no free place on it is in view.
 pub fn lay_out(moons: Moons, ring: Ring, camera: Camera) -> List<Mark> {
   // Every marked gap names a moon that is in the sky, and a Gap's own claim vouches for the ratio.
   claim every mark in result {
     any moon in moons.all { identical(mark.gap.moon, moon) }
   }
 
+  // Each is at one of its own gap's places, as this camera sees them, and says how clear it is.
+  claim every mark in result {
+    any k in 0..tries {
+      identical(place(mark.gap, k, camera), some((mark.at, mark.runs_left)))
+    }
+  }
+
+  claim every mark in result { mark.is_open == is_open(mark.gap, ring) }
+
+  // A gap goes unmarked only if each of its places is out of view or taken.
+  claim every gap in resonance.gaps(moons) { is_marked_if_possible(gap, result, camera) }
+
   var marks = List<Mark>()
-  for gap in resonance.gaps(moons) {
+  gaps = resonance.gaps(moons)
+  for done, gap in gaps {
+    invariant every earlier in gaps[..done] { is_marked_if_possible(earlier, marks, camera) }
+
     (at, runs_left) = find_room(gap, marks, camera) else continue
     marks.push(Mark { gap, at, runs_left, is_open: is_open(gap, ring) })
   }
@@ -39,25 +53,42 @@ pub fn lay_out(moons: Moons, ring: Ring, camera: Camera) -> List<Mark> {
   marks
 }
 
+spec fn is_marked_if_possible(gap: Gap, marks: [Mark], camera: Camera) -> Bool {
+  (any mark in marks { identical(mark.gap, gap) }) or has_no_room(gap, marks, camera)
+}
+
+spec fn has_no_room(gap: Gap, marks: [Mark], camera: Camera) -> Bool {
+  every k in 0..tries {
+    if place(gap, k, camera) is some((at, runs_left)) { is_taken(at, runs_left, marks) }
+  }
+}
+
 pub fn Mark.label(self) -> Text { "{@gap.moon.name.title} {@gap.ratio.label()}" }
 
-// The search goes back and forth along the gap, ever farther from the home angle.
 fn find_room(gap: Gap, taken: [Mark], camera: Camera) -> (Vec2, Bool)? {
   for k in 0..tries {
-    detour = F32((k + 1) / 2) / tries * (if k % 2 == 0 { 1 } else { -1 })
-    point =
-      camera.project(polar(F32(inner_radius + gap.lane) + 0.5, home_angle(gap.moon.name) + detour))
-    at = camera.to_window(point).map(shading.round)
-    runs_left = point.x < 0
-    middle = middle_of(at, runs_left)
-    if point.length() > planet_radius + 6
-        and fits(middle, camera.window)
-        and not taken.any(mark => overlaps(middle, middle_of(mark.at, mark.runs_left))) {
-      return (at, runs_left)
-    }
+    (at, runs_left) = place(gap, k, camera) else continue
+    if not is_taken(at, runs_left, taken) { return (at, runs_left) }
   }
 
   none
+}
+
+// A gap's places go back and forth along it, ever farther from the home angle. This gives where the
+// dot would be and whether the words would run left, unless that's on the planet or out of view.
+fn place(gap: Gap, k: Int, camera: Camera) -> (Vec2, Bool)? {
+  detour = F32((k + 1) / 2) / tries * (if k % 2 == 0 { 1 } else { -1 })
+  point =
+    camera.project(polar(F32(inner_radius + gap.lane) + 0.5, home_angle(gap.moon.name) + detour))
+  at = camera.to_window(point).map(shading.round)
+  runs_left = point.x < 0
+  is_in_view = point.length() > planet_radius + 6 and fits(middle_of(at, runs_left), camera.window)
+  if is_in_view { (at, runs_left) } else { none }
+}
+
+fn is_taken(at: Vec2, runs_left: Bool, marks: [Mark]) -> Bool {
+  middle = middle_of(at, runs_left)
+  marks.any(mark => overlaps(middle, middle_of(mark.at, mark.runs_left)))
 }
 
 fn middle_of(at: Vec2, runs_left: Bool) -> Vec2 {

@@ -72,6 +72,15 @@ pub fn run(canvas: HTMLCanvasElement) {
 
 // Copies what the views show out of the loop.
 fn publish(session: Session) {
+  // The labels are for the sky, the ring and the camera that this frame is drawn with.
+  claim before lay_out(moons, ring, camera) {
+    identical(moons, session.world.moons)
+      and identical(ring, session.world.ring)
+      and identical(camera, session.camera)
+  }
+
+  claim last lay_out returned laid_out and identical(@marks, laid_out)
+
   @marks = lay_out(session.world.moons, session.world.ring, session.camera)
   @intent = session.intent()
   @moon_list = session.world.moons.all.map(moon => Moon { ..moon, angle: 0.0 })
