@@ -3,9 +3,10 @@ import math { tau }
 import test_tabs { BrowserTab, TestColor, css, open_blank_tab, wait }
 
 // The GPU is drawn in software, so it only draws when a test is about to look.
-pub fn open_world() -> BrowserTab {
+pub fn open_world(has_touch_screen: Bool = false) -> BrowserTab {
   tab = open_blank_tab()
   tab.add_gpu()
+  if has_touch_screen { tab.add_touch_screen() }
   tab.resize(960, 600)
   tab.set_frame_rate(10)
   tab.set_gpu_drawing(false)
