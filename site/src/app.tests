@@ -173,6 +173,24 @@ test "the world is kept while the GPU is away, and is drawn again when it's back
   expect tab.texts(css(".moon b")) == ["Mimas"] and brightness_across(tab, 285.0, 0.5) > 100
 }
 
+test "a press that ends while the GPU is away pours no more, and a moon can be removed meanwhile" {
+  set_time_limit(48m)
+  tab = open_world()
+  tab.click("Start with no ice")
+  point(tab, 250.0, 0.5)
+  tab.pointer_down()
+  wait(200ms)
+  tab.lose_gpu(missing_for: 1s)
+  wait(300ms)
+  tab.pointer_up()
+  tab.press_in("Remove Pan", "enter")
+  wait(3s)
+  poured = tab.texts(css(".accounts .total dd"))
+  wait(1s)
+  expect tab.texts(css(".accounts .total dd")) == poured and poured != ["0"]
+  expect tab.texts(css(".moon b")) == ["Mimas"]
+}
+
 test "on a phone the controls fit, and a pinch zooms without placing a moon" {
   set_time_limit(48m)
   tab = open_blank_tab()

@@ -29,8 +29,9 @@ var commands: List<Command> = []
 
 pub fn choose(chosen: Settings) { @settings = chosen }
 
+// With no GPU there's no picture to press on. All else is kept, so that a press can still end.
 pub fn send(command: Command) {
-  if @has_gpu == true { @commands.push(command) }
+  if @has_gpu == true or command is not :press(_) { @commands.push(command) }
 }
 
 // A browser may take its GPU away, as after a long sleep, and then have none for a while.
