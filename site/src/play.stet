@@ -48,6 +48,11 @@ task find_gpu {
 }
 
 pub fn run(canvas: HTMLCanvasElement) {
+  // Each frame's picture is of the session that its labels and its list of moons came from.
+  claim before scene.draw(_, drawn, _) {
+    last publish(published) returned _ and identical(published, drawn)
+  }
+
   var session = Session(size_of(canvas))
   var last_frame = await Window.next_frame(), next_count = 0.0
   loop {
@@ -81,6 +86,7 @@ fn publish(session: Session) {
   }
 
   claim last lay_out returned laid_out and identical(@marks, laid_out)
+  claim @moon_list.map(moon => (moon.name, moon.orbit, moon.mass)) == session.world.moons.roster()
 
   @marks = lay_out(session.world.moons, session.world.ring, session.camera)
   @intent = session.intent()
@@ -88,6 +94,8 @@ fn publish(session: Session) {
 }
 
 fn count_ice(ring: Ring) {
+  claim @ledger == ring.ledger()
+
   @ledger = ring.ledger()
   @strata = profile.strata(ring)
 }
