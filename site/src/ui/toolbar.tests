@@ -36,3 +36,34 @@ test "the ring is round from above, and the labels can be hidden" {
     expect aqua.b > aqua.r + 30 and aqua.b > 100
   }
 }
+
+test "each key turns its own switch, and starting over brings back the first sky" {
+  set_time_limit(48m)
+  tab = open_world()
+  for (key, label) in [
+    ("1", "Frost ice"),
+    ("2", "Amber ice"),
+    ("3", "Rose ice"),
+    ("4", "Aqua ice"),
+    ("p", "Pause"),
+    ("f", "Fast forward"),
+    ("v", "View from above"),
+  ] {
+    expect tab.attribute(label, "aria-pressed") == "false"
+    tab.press(key)
+    expect tab.attribute(label, "aria-pressed") == "true"
+  }
+
+  for (key, label) in [("l", "Label the gaps"), ("c", "Let comets bring ice")] {
+    expect tab.attribute(label, "aria-pressed") == "true"
+    tab.press(key)
+    expect tab.attribute(label, "aria-pressed") == "false"
+  }
+
+  tab.click("Remove Pan")
+  wait(100ms)
+  expect tab.texts(css(".moon b")) == ["Mimas"]
+  tab.click("Start over")
+  wait(100ms)
+  expect tab.texts(css(".moon b")) == ["Mimas", "Pan"]
+}
