@@ -105,6 +105,10 @@ pub fn Session.advance(edit self, seconds: F64, window: Vec2, settings: Settings
   claim before Ring.step(_, _, sky, _) { sky.roster() == (old @world.moons).roster() }
   claim @world.moons.roster() == (old @world.moons).roster()
 
+  // The world goes forward once, at the chosen pace.
+  claim World.advance.calls.size == 1
+  claim before World.advance(_, passed, _) { identical(passed, seconds * settings.pace.speed) }
+
   // The account goes on, and no ice is added unless the viewer or a comet brings it.
   claim @world.ring.follows(old @world.ring)
   claim if old @gesture is not some(:pour)

@@ -37,6 +37,9 @@ pub fn World.advance(edit self, seconds: F64, held: Name? = none) {
   claim @moons.roster() == (old @moons).roster()
   claim before Ring.step(_, _, sky, _) { sky.roster() == (old @moons).roster() }
 
+  // The ring is never left out once a step is due.
+  claim if old @unstepped + seconds >= step_seconds { Ring.step called }
+
   // The account goes on, and only a comet adds to it.
   claim @ring.follows(old @ring)
   claim if old @comet is none and not old @has_comets {
