@@ -134,6 +134,7 @@ proof fn none_twice(sky: [Moon]) {
   rest = sky[..sky.size - 1]
   last = sky[sky.size - 1]
   none_twice(rest)
-  prove identical(sky.flat_map(gaps_of), rest.flat_map(gaps_of) + gaps_of(last))
+
+  // The last moon's gaps can't repeat an earlier one, since those all have other names.
   prove every gap in rest.flat_map(gaps_of) { gap.moon.name != last.name }
 }
