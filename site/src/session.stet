@@ -1,6 +1,7 @@
 // One viewer's time with the world: where they're looking, and what their hand is doing.
 import shading { Vec2 }
 import ./camera { Camera, Viewpoint, angle_of, polar }
+import ./comet { Comet }
 import ./controls { Command, Settings }
 import ./grid { outer_radius, planet_radius }
 import ./moons { Moon, Moons, Name, farthest_orbit, keeps_all, leaves_others, nearest_orbit }
@@ -46,6 +47,10 @@ pub fn Session.obey(edit self, command: Command, settings: Settings) {
     }
 
   claim (old self).may_lead_to(command, @world.moons)
+
+  // Pouring begins only with a press, and every gesture ends with the release.
+  claim if @gesture is some(:pour) { command is :press(_) or old @gesture is some(:pour) }
+  claim if command is :release | :leave { @gesture is none }
 
   // Only starting again begins a new account, and only a press adds ice, of the chosen color.
   claim match command {
@@ -111,6 +116,9 @@ pub fn Session.advance(edit self, seconds: F64, window: Vec2, settings: Settings
 
   // The account goes on, and no ice is added unless the viewer or a comet brings it.
   claim @world.ring.follows(old @world.ring)
+  claim old @gesture is some(:pour)
+    or Comet.debris called
+    or @world.ring.has_no_new_ice(old @world.ring)
   claim if old @gesture is not some(:pour)
       and old @world.comet is none
       and not settings.has_comets {
