@@ -134,3 +134,13 @@ test "emptying the ring begins a new account and keeps the moons, and starting o
   session.obey(:start_over, Settings {})
   expect session.world.ring.ledger() == World().ring.ledger() and session.orbits() == [432, 232]
 }
+
+test "turning the comets off stops one that's already on its way" {
+  set_time_limit(2m)
+  var session = Session(window)
+  session.advance(7.0, window, Settings {})
+  expect session.world.comet is not none
+  session.obey(:empty, Settings {})
+  session.advance(8.0, window, Settings { has_comets: false })
+  expect session.world.ring.ledger().poured == 0
+}
