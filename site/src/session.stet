@@ -119,9 +119,7 @@ pub fn Session.advance(edit self, seconds: F64, window: Vec2, settings: Settings
   claim old @gesture is some(:pour)
     or Comet.debris called
     or @world.ring.has_no_new_ice(old @world.ring)
-  claim if old @gesture is not some(:pour)
-      and old @world.comet is none
-      and not settings.has_comets {
+  claim if old @gesture is not some(:pour) and not settings.has_comets {
     @world.ring.has_no_new_ice(old @world.ring)
   }
 

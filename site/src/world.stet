@@ -43,9 +43,7 @@ pub fn World.advance(edit self, seconds: F64, held: Name? = none) {
   // The account goes on, and only a comet adds to it.
   claim @ring.follows(old @ring)
   claim Comet.debris called or @ring.has_no_new_ice(old @ring)
-  claim if old @comet is none and not old @has_comets {
-    @ring.has_no_new_ice(old @ring) and @comet is none
-  }
+  claim if not old @has_comets { @ring.has_no_new_ice(old @ring) and @comet is none }
 
   var left = seconds
   while @unstepped + left >= step_seconds {
