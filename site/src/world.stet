@@ -45,6 +45,7 @@ pub fn World.advance(edit self, seconds: F64, held: Name? = none) {
   claim Comet.debris called or @ring.has_no_new_ice(old @ring)
   claim if not old @has_comets { @ring.has_no_new_ice(old @ring) and @comet is none }
 
+  if not @has_comets { @comet = none }
   var left = seconds
   while @unstepped + left >= step_seconds {
     until_step = step_seconds - @unstepped
