@@ -144,3 +144,14 @@ test "turning the comets off stops one that's already on its way" {
   session.advance(8.0, window, Settings { has_comets: false })
   expect session.world.ring.ledger().poured == 0
 }
+
+test "a flick that ends between two frames is poured to its end" {
+  var session = Session(window)
+  session.obey(:empty, Settings {})
+  session.press_at(170, 0.4)
+  session.advance(0.01, window, Settings {})
+  session.point(340, 0.4)
+  session.let_go()
+  session.advance(0.01, window, Settings {})
+  expect session.world.ring.lane_grains(:aqua, 180) > 100_000
+}
