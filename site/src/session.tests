@@ -155,3 +155,26 @@ test "a flick that ends between two frames is poured to its end" {
   session.advance(0.01, window, Settings {})
   expect session.world.ring.lane_grains(:aqua, 180) > 100_000
 }
+
+type RingRadius = Int where 160 <= it < 352
+
+test "a stroke leaves ice wherever it went, however its moves fall among the frames" (
+  start: RingRadius,
+  moves: [(RingRadius, Bool); 4],
+) {
+  set_time_limit(2m)
+  paused = Settings { pace: :paused }
+  var session = Session(window)
+  session.obey(:empty, paused)
+  session.press_at(F32(start), 0.4)
+  for (radius, has_frame) in moves {
+    session.point(F32(radius), 0.4)
+    if has_frame { session.advance(0.01, window, paused) }
+  }
+
+  session.let_go()
+  radii = moves.map(((radius, _)) => Int(radius)) + [Int(start)]
+  for radius in (radii.min() else never)..=(radii.max() else never) {
+    expect session.world.ring.lane_grains(:aqua, radius - 160) > 10_000
+  }
+}
