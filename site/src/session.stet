@@ -17,6 +17,9 @@ pub const pour_spread = 13.0
 // How many times the ring's usual depth is poured in a second.
 const pour_rate = 14.0
 
+// The splashes of a stroke are at most this many lanes apart.
+const splash_spacing = pour_spread / 2.0
+
 // What a press does. It's chosen by what is under the pointer, and lasts until the release.
 pub type Gesture = pour | carry(Name) | place_moon | pan | nothing
 
@@ -57,9 +60,12 @@ pub fn Session.obey(edit self, command: Command, settings: Settings) {
     :empty => every layer in @world.ring.layers { layer.poured == 0 }
     :start_over => true
     :press(_) => @world.ring.only_gained(settings.ice, old @world.ring)
+    :hover(_) | :release if old @gesture is some(:pour) =>
+      @world.ring.only_gained(settings.ice, old @world.ring)
     else => identical(@world.ring, old @world.ring)
   }
 
+  if command is :hover(_) | :release { @catch_up_stroke(settings.ice) }
   match command {
     :hover(pixel) => @hover(pixel)
     :press(pixel) => @press(pixel, settings)
@@ -231,12 +237,20 @@ fn Session.move_view(edit self, from: Vec2, to: Vec2, factor: F32) {
   @camera = @viewpoint.camera(@camera.window)
 }
 
+// Pouring waits for a frame, but the pointer may move again or let go before one comes.
+fn Session.catch_up_stroke(edit self, ice: Ice) {
+  if @gesture is not some(:pour) { return }
+  from = @poured_at else return
+  to = @aim() else return
+  if F64((to - from).length()) >= splash_spacing { @pour(ice, 0.0) }
+}
+
 // A quick stroke is filled in with splashes, so that it leaves a line and not a row of dots.
 fn Session.pour(edit self, ice: Ice, seconds: F64) {
   to = @aim() else return
   from = @poured_at else to
   @poured_at = to
-  count = (F64((to - from).length()) * 2.0 / pour_spread + 1.0).to_int_clamped(1, 200)
+  count = (F64((to - from).length()) / splash_spacing + 1.0).to_int_clamped(1, 200)
   depth = if count == 1 { pour_rate * seconds } else { max(pour_rate * seconds / F64(count), 1.0) }
   for k in 1..=count {
     at = from.mix(to, F32(k) / F32(count))
