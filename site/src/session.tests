@@ -178,3 +178,21 @@ test "a stroke leaves ice wherever it went, however its moves fall among the fra
     expect session.world.ring.lane_grains(:aqua, radius - 160) > 10_000
   }
 }
+
+test "a moon that's held by its edge can be put down on the ring in front of the planet" {
+  var session = Session(window)
+  above = session.pixel_of(session.world.moons.all[0]) - vec2(0, 20)
+  session.obey(:press(above), Settings {})
+  on_ring = session.pixel_of(Moon { name: :mimas, orbit: 170, mass: 3, angle: 0.75 })
+  session.obey(:hover(on_ring - vec2(0, 20)), Settings {})
+  expect session.orbits() == [170, 232]
+  session.let_go()
+  expect session.orbits() == [170, 232]
+}
+
+test "a moon in front of the planet can be caught by its upper half" {
+  var session = Session(window)
+  session.world.moons.put(Moon { name: :pan, orbit: 145, mass: 5, angle: 0.75 })
+  session.obey(:press(session.pixel_of(session.world.moons.all[1]) - vec2(0, 10)), Settings {})
+  expect session.gesture == some(:carry(:pan))
+}
