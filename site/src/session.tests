@@ -196,3 +196,39 @@ test "a moon in front of the planet can be caught by its upper half" {
   session.obey(:press(session.pixel_of(session.world.moons.all[1]) - vec2(0, 10)), Settings {})
   expect session.gesture == some(:carry(:pan))
 }
+
+type Grip = Int where -18 <= it <= 18
+type Slip = Int where -2 <= it <= 2
+
+// This is worked out afresh, for the slanted view.
+fn is_behind_planet(moon: Moon) -> Bool {
+  place = polar(F32(moon.orbit), F32(moon.angle))
+  place.y < 0 and vec2(place.x, place.y / 2).length() < 133
+}
+
+test "a moon that's in sight is caught from any side, and removed by a drop but not a shaky tap" (
+  orbit: moons.Orbit,
+  grip: (Grip, Grip),
+  slip: (Slip, Slip),
+) {
+  set_time_limit(2m)
+  var session = Session(window)
+  session.obey(:remove(:mimas), Settings {})
+  for degrees in 0..360 by 10 {
+    moon = Moon { name: :pan, orbit, mass: 2, angle: F64(degrees) / 360.0 }
+    if is_behind_planet(moon) { continue }
+    session.world.moons.put(moon)
+    pixel = session.pixel_of(moon) + vec2(F32(grip.0), F32(grip.1))
+    session.obey(:press(pixel), Settings {})
+    expect session.gesture == some(:carry(:pan))
+    session.obey(:hover(pixel + vec2(F32(slip.0), F32(slip.1))), Settings {})
+    session.let_go()
+    expect session.orbits().size == 1
+
+    session.world.moons.put(moon)
+    session.obey(:press(pixel), Settings {})
+    session.obey(:hover(window / 2), Settings {})
+    session.let_go()
+    expect session.orbits().is_empty()
+  }
+}
