@@ -102,7 +102,8 @@ spec fn Session.may_lead_to(self, command: Command, now: Moons) -> Bool {
       else => identical(now, was)
     }
     :release => match @gesture {
-      some(:carry(name)) if @is_over_planet() => not now.has(name) and leaves_others(was, now, name)
+      some(:carry(name)) if @is_held_over_planet() =>
+        not now.has(name) and leaves_others(was, now, name)
       some(:place_moon) => keeps_all(was, now)
       else => identical(now, was)
     }
@@ -140,22 +141,26 @@ pub fn Session.advance(edit self, seconds: F64, window: Vec2, settings: Settings
 // ## What's under the pointer
 
 // The pointer's place in the ring's plane.
-pub fn Session.aim(self) -> Vec2? { @camera.unproject(@camera.from_window(try @pointer)) }
+pub fn Session.aim(self) -> Vec2? { @place_at(try @pointer) }
+
+fn Session.place_at(self, pixel: Vec2) -> Vec2 { @camera.unproject(@camera.from_window(pixel)) }
 
 // The gesture that is under way, or else the one that a press would begin.
 pub fn Session.intent(self) -> Gesture {
   if @gesture is some(gesture) { return gesture }
-  aim = @aim() else return :nothing
-  if @is_over_planet() { return :nothing }
-  if @moon_under_pointer() is some(name) { return :carry(name) }
+  pointer = @pointer else return :nothing
+  if @moon_near(pointer) is some(name) { return :carry(name) }
+  if @is_on_planet(pointer) { return :nothing }
+  aim = @place_at(pointer)
   if aim.length() <= outer_radius + 8 { return :pour }
   has_room = @world.moons.free_name() is not none
   if has_room and aim.length() <= farthest_orbit + 10 { :place_moon } else { :nothing }
 }
 
-fn Session.moon_under_pointer(self) -> Name? {
-  pointer = try @pointer
-  nearest = try @world.moons.all.min_by(moon => (@pixel_of(moon) - pointer).length())
+// A moon that's behind the planet can only be caught from beside it.
+fn Session.moon_near(self, pointer: Vec2) -> Name? {
+  in_sight = @world.moons.all.filter(moon => not @are_on_planet(pointer, @pixel_of(moon)))
+  nearest = try in_sight.min_by(moon => (@pixel_of(moon) - pointer).length())
   reach = max(catching_distance, nearest.radius() * @camera.scale)
   if (@pixel_of(nearest) - pointer).length() <= reach { nearest.name } else { none }
 }
@@ -165,10 +170,20 @@ fn Session.pixel_of(self, moon: Moon) -> Vec2 {
 }
 
 // The near sides of the orbits pass in front of the planet, and don't count.
-fn Session.is_over_planet(self) -> Bool {
-  aim = @aim() else return false
-  is_on_near_ring = aim.y > 0 and aim.length() >= nearest_orbit - 1
-  @camera.project(aim).length() < planet_radius and not is_on_near_ring
+fn Session.is_on_planet(self, pixel: Vec2) -> Bool {
+  place = @place_at(pixel)
+  is_in_front = place.y > 0 and place.length() >= planet_radius
+  @camera.project(place).length() < planet_radius and not is_in_front
+}
+
+fn Session.are_on_planet(self, pointer: Vec2, moon: Vec2) -> Bool {
+  @is_on_planet(pointer) and @is_on_planet(moon)
+}
+
+// This is never true where a moon was caught, so a tap can't remove one.
+fn Session.is_held_over_planet(self) -> Bool {
+  pointer = @pointer else return false
+  @are_on_planet(pointer, pointer + @grip)
 }
 
 fn Session.carried(self) -> Name? {
@@ -192,7 +207,7 @@ fn Session.new_moon(self) -> Moon? {
 }
 
 fn Session.moved_to(self, moon: Moon, pixel: Vec2) -> Moon {
-  aim = @camera.unproject(@camera.from_window(pixel))
+  aim = @place_at(pixel)
   orbit = aim.length().round().to_int_clamped(nearest_orbit, farthest_orbit)
   Moon { ..moon, orbit, angle: F64(angle_of(aim)).floor_mod(1.0) }
 }
@@ -219,7 +234,7 @@ fn Session.press(edit self, pixel: Vec2, settings: Settings) {
 
 fn Session.release(edit self) {
   match @gesture.take() {
-    some(:carry(name)) if @is_over_planet() => @world.moons.remove(name)
+    some(:carry(name)) if @is_held_over_planet() => @world.moons.remove(name)
     some(:place_moon) => if @new_moon() is some(moon) { @world.moons.put(moon) }
     else => {}
   }
