@@ -70,3 +70,13 @@ test "a gap is open once it has under half the ice of its fuller bank" {
   ring.pour(:aqua, 100, 255, u32(outer))
   expect is_open(gap, ring) == expected
 }
+
+test "a narrow gap that lies inside a wide one counts as open" {
+  set_time_limit(2m)
+  var world = World()
+  world.moons.put(Moon { name: :janus, orbit: 207, mass: 5 })
+  world.advance(15.0)
+  mark = lay_out(world.moons, world.ring, slanted)[0]
+  expect mark.label() == "Mimas 3:1" and grains_in(mark.gap.lane, world.ring) < 25_600
+  expect mark.is_open
+}
