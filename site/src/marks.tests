@@ -80,3 +80,22 @@ test "a narrow gap that lies inside a wide one counts as open" {
   expect mark.label() == "Mimas 3:1" and grains_in(mark.gap.lane, world.ring) < 25_600
   expect mark.is_open
 }
+
+type Width = Int where 1 <= it <= 120
+
+test "a mark is open in a cleared band of any width, and not in the full ice around it" (
+  all: List<Moon>,
+  first: Lane,
+  width: Width,
+) {
+  set_time_limit(2m)
+  var moons = Moons(), ring = Ring()
+  for moon in all { moons.put(moon) }
+  for lane in 0..lane_count {
+    ring.pour(:amber, lane, lane, if first <= lane < first + width { 8 } else { 100_000 })
+  }
+
+  for mark in lay_out(moons, ring, slanted) {
+    expect mark.is_open == (first <= mark.gap.lane < first + width)
+  }
+}
