@@ -36,18 +36,20 @@ pub fn lay_out(moons: Moons, ring: Ring, camera: Camera) -> List<Mark> {
     }
   }
 
-  claim every mark in result { mark.is_open == is_open(mark.gap, ring) }
+  claim every mark in result {
+    mark.is_open == is_open(mark.gap, ring, ring.ledger().in_ring)
+  }
 
   // A gap goes unmarked only if each of its places is out of view or taken.
   claim every gap in resonance.gaps(moons) { is_marked_if_possible(gap, result, camera) }
 
   var marks = List<Mark>()
-  gaps = resonance.gaps(moons)
+  (gaps, in_ring) = (resonance.gaps(moons), ring.ledger().in_ring)
   for done, gap in gaps {
     invariant every earlier in gaps[..done] { is_marked_if_possible(earlier, marks, camera) }
 
     (at, runs_left) = find_room(gap, marks, camera) else continue
-    marks.push(Mark { gap, at, runs_left, is_open: is_open(gap, ring) })
+    marks.push(Mark { gap, at, runs_left, is_open: is_open(gap, ring, in_ring) })
   }
 
   marks
@@ -104,11 +106,14 @@ fn overlaps(a: Vec2, b: Vec2) -> Bool {
   (a.x - b.x).abs() < label_size.x and (a.y - b.y).abs() < label_size.y
 }
 
-// A gap is open once its lane has less than half as much ice as one of its banks.
-fn is_open(gap: Gap, ring: Ring) -> Bool {
+// A gap is open once its lane has less than half as much ice as one of its banks. A wider gap may
+// have cleared those too, so it's also open with less than a tenth of the ring's average.
+fn is_open(gap: Gap, ring: Ring, in_ring: Int) -> Bool {
+  left = grains_in(gap.lane, ring)
   inner_bank = max(gap.lane - push.reach(gap), 0)
   outer_bank = min(gap.lane + push.reach(gap), lane_count - 1)
-  grains_in(gap.lane, ring) * 2 < max(grains_in(inner_bank, ring), grains_in(outer_bank, ring))
+  left * 2 < max(grains_in(inner_bank, ring), grains_in(outer_bank, ring))
+    or left * 10 * lane_count < in_ring
 }
 
 fn grains_in(lane: Lane, ring: Ring) -> Int { Ice.all.sum(ice => ring.lane_grains(ice, lane)) }

@@ -68,7 +68,7 @@ test "a gap is open once it has under half the ice of its fuller bank" {
   ring.pour(:frost, 82, 0, u32(inner))
   ring.pour(:rose, 91, 7, u32(middle))
   ring.pour(:aqua, 100, 255, u32(outer))
-  expect is_open(gap, ring) == expected
+  expect is_open(gap, ring, ring.ledger().in_ring) == expected
 }
 
 test "a narrow gap that lies inside a wide one counts as open" {
