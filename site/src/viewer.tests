@@ -76,3 +76,9 @@ pub fn contrast(colors: [TestColor]) -> Int {
   levels = colors.map(brightness)
   (levels.max() else 0) - (levels.min() else 0)
 }
+
+// The first sky has room for four more moons.
+pub fn fill_sky(tab: BrowserTab) {
+  for _ in 0..4 { tab.click("Add moon") }
+  wait(300ms)
+}

@@ -99,3 +99,11 @@ test "a dot is hollow while its gap is forming, and solid once the lane is clear
   wait(200ms)
   expect tab.texts(hollow).has("Mimas 2:1") and tab.texts(solid).has("Janus 2:1")
 }
+
+test "no label is under the list of moons when the sky is full" {
+  set_time_limit(48m)
+  tab = open_world()
+  viewer.fill_sky(tab)
+  list = tab.bounding_box(css(".moons"))
+  expect not tab.bounding_box(css(".labels li", text: "Rhea 2:1")).overlaps(list)
+}
