@@ -107,3 +107,23 @@ test "no label is under the list of moons when the sky is full" {
   list = tab.bounding_box(css(".moons"))
   expect not tab.bounding_box(css(".labels li", text: "Rhea 2:1")).overlaps(list)
 }
+
+test "no panel or heading covers a label, in wide and narrow windows as the view zooms in" {
+  set_time_limit(48m)
+  tab = open_world(has_touch_screen: true)
+  viewer.fill_sky(tab)
+  expect tab.count(css(".labels li")) == 26
+  for _ in 0..3 {
+    for (width, height) in [(1280, 720), (360, 740), (740, 360), (960, 600)] {
+      tab.resize(width, height)
+      wait(200ms)
+      labels = tab.bounding_boxes(css(".labels li"))
+      expect labels.size >= 8
+      for cover in tab.bounding_boxes(css(".panel, .title")) {
+        expect not labels.any(label => label.overlaps(cover))
+      }
+    }
+
+    tab.scroll_by(css("canvas"), 0.0, -100.0)
+  }
+}
