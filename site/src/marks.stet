@@ -10,6 +10,9 @@ import ./ring { Ice, Ring }
 // A label has a dot that sits in its gap, at `at`, and its words run off to one side.
 pub data Mark { gap: Gap, at: Vec2, runs_left: Bool, is_open: Bool }
 
+// A part of the window that something else is drawn over, such as a panel.
+pub data Cover { middle: Vec2, size: Vec2 }
+
 const label_size = vec2(84, 21)
 const tries = 96
 
@@ -23,7 +26,7 @@ table home_angle(name: Name) -> F32 {
   :dione => 0.67
 }
 
-pub fn lay_out(moons: Moons, ring: Ring, camera: Camera) -> List<Mark> {
+pub fn lay_out(moons: Moons, ring: Ring, camera: Camera, covers: [Cover]) -> List<Mark> {
   // Every marked gap names a moon that is in the sky, and a Gap's own claim vouches for the ratio.
   claim every mark in result {
     any moon in moons.all { identical(mark.gap.moon, moon) }
@@ -40,37 +43,42 @@ pub fn lay_out(moons: Moons, ring: Ring, camera: Camera) -> List<Mark> {
     mark.is_open == is_open(mark.gap, ring, ring.ledger().in_ring)
   }
 
+  // None is under a panel, or on top of an earlier one.
+  claim every k, mark in result { not is_taken(mark.at, mark.runs_left, result[..k], covers) }
+
   // A gap goes unmarked only if each of its places is out of view or taken.
-  claim every gap in resonance.gaps(moons) { is_marked_if_possible(gap, result, camera) }
+  claim every gap in resonance.gaps(moons) { is_marked_if_possible(gap, result, camera, covers) }
 
   var marks = List<Mark>()
   (gaps, in_ring) = (resonance.gaps(moons), ring.ledger().in_ring)
   for done, gap in gaps {
-    invariant every earlier in gaps[..done] { is_marked_if_possible(earlier, marks, camera) }
+    invariant every earlier in gaps[..done] {
+      is_marked_if_possible(earlier, marks, camera, covers)
+    }
 
-    (at, runs_left) = find_room(gap, marks, camera) else continue
+    (at, runs_left) = find_room(gap, marks, camera, covers) else continue
     marks.push(Mark { gap, at, runs_left, is_open: is_open(gap, ring, in_ring) })
   }
 
   marks
 }
 
-spec fn is_marked_if_possible(gap: Gap, marks: [Mark], camera: Camera) -> Bool {
-  (any mark in marks { identical(mark.gap, gap) }) or has_no_room(gap, marks, camera)
+spec fn is_marked_if_possible(gap: Gap, marks: [Mark], camera: Camera, covers: [Cover]) -> Bool {
+  (any mark in marks { identical(mark.gap, gap) }) or has_no_room(gap, marks, camera, covers)
 }
 
-spec fn has_no_room(gap: Gap, marks: [Mark], camera: Camera) -> Bool {
+spec fn has_no_room(gap: Gap, marks: [Mark], camera: Camera, covers: [Cover]) -> Bool {
   every k in 0..tries {
-    if place(gap, k, camera) is some((at, runs_left)) { is_taken(at, runs_left, marks) }
+    if place(gap, k, camera) is some((at, runs_left)) { is_taken(at, runs_left, marks, covers) }
   }
 }
 
 pub fn Mark.label(self) -> Text { "{@gap.moon.name.title} {@gap.ratio.label()}" }
 
-fn find_room(gap: Gap, taken: [Mark], camera: Camera) -> (Vec2, Bool)? {
+fn find_room(gap: Gap, taken: [Mark], camera: Camera, covers: [Cover]) -> (Vec2, Bool)? {
   for k in 0..tries {
     (at, runs_left) = place(gap, k, camera) else continue
-    if not is_taken(at, runs_left, taken) { return (at, runs_left) }
+    if not is_taken(at, runs_left, taken, covers) { return (at, runs_left) }
   }
 
   none
@@ -88,9 +96,10 @@ fn place(gap: Gap, k: Int, camera: Camera) -> (Vec2, Bool)? {
   if is_in_view { (at, runs_left) } else { none }
 }
 
-fn is_taken(at: Vec2, runs_left: Bool, marks: [Mark]) -> Bool {
+fn is_taken(at: Vec2, runs_left: Bool, marks: [Mark], covers: [Cover]) -> Bool {
   middle = middle_of(at, runs_left)
-  marks.any(mark => overlaps(middle, middle_of(mark.at, mark.runs_left)))
+  marks.any(mark => overlaps(middle, middle_of(mark.at, mark.runs_left), label_size))
+    or covers.any(cover => overlaps(middle, cover.middle, cover.size))
 }
 
 fn middle_of(at: Vec2, runs_left: Bool) -> Vec2 {
@@ -102,8 +111,10 @@ fn fits(middle: Vec2, window: Vec2) -> Bool {
   from_center.x <= room.x and from_center.y <= room.y
 }
 
-fn overlaps(a: Vec2, b: Vec2) -> Bool {
-  (a.x - b.x).abs() < label_size.x and (a.y - b.y).abs() < label_size.y
+// Whether a label would overlap a box of this size. Both are given by their middles.
+fn overlaps(label: Vec2, box: Vec2, size: Vec2) -> Bool {
+  (apart, needed) = ((label - box).abs(), (label_size + size) / 2)
+  apart.x < needed.x and apart.y < needed.y
 }
 
 // A gap is open once its lane has less than half as much ice as one of its banks. A wider gap may

@@ -7,7 +7,7 @@ const slanted = Viewpoint {}.camera(vec2(960, 600))
 test "each mark sits on its own gap, in view and clear of the others" (all: List<Moon>) {
   var moons = Moons()
   for moon in all { moons.put(moon) }
-  marks = lay_out(moons, Ring(), slanted)
+  marks = lay_out(moons, Ring(), slanted, [])
   for k, mark in marks {
     radius = slanted.unproject(slanted.from_window(mark.at)).length()
     expect radius.is_near(F32(inner_radius + mark.gap.lane) + 0.5, 1.5)
@@ -20,11 +20,11 @@ test "a new moon's gaps are marked at once, but only count as open when they've 
   var world = World()
   world.moons = Moons()
   world.moons.put(Moon { name: :rhea, orbit: 470, mass: 4 })
-  marks = lay_out(world.moons, world.ring, slanted)
+  marks = lay_out(world.moons, world.ring, slanted, [])
   expect marks.map(mark => mark.label()) == ["Rhea 3:1", "Rhea 2:1", "Rhea 5:3"]
   expect not marks[1].is_open
   world.advance(6.0)
-  expect lay_out(world.moons, world.ring, slanted)[1].is_open
+  expect lay_out(world.moons, world.ring, slanted, [])[1].is_open
 }
 
 type Zoom = Int where 1 <= it <= 6
@@ -43,7 +43,7 @@ test "a mark stays on its gap and in view, however the view is zoomed, slid or t
   focus = vec2(F32(slide.0), F32(slide.1)) * 2
   camera =
     Viewpoint { focus, zoom: F32(zoom), squash: if is_from_above { 1 } else { 0.5 } }.camera(window)
-  for mark in lay_out(moons, Ring(), camera) {
+  for mark in lay_out(moons, Ring(), camera, []) {
     // Rounding to whole pixels moves a dot by up to 0.71 of one.
     slack = 0.72 / (camera.scale * camera.squash)
     radius = camera.unproject(camera.from_window(mark.at)).length()
@@ -55,7 +55,7 @@ test "a mark stays on its gap and in view, however the view is zoomed, slid or t
 test "all the gaps of six moons are marked when the whole ring is in view" {
   var moons = Moons()
   for _ in 0..6 { moons.add_next() }
-  expect lay_out(moons, Ring(), slanted).map(mark => mark.gap) == resonance.gaps(moons)
+  expect lay_out(moons, Ring(), slanted, []).map(mark => mark.gap) == resonance.gaps(moons)
 }
 
 test "a gap is open once it has under half the ice of its fuller bank" {
@@ -76,7 +76,7 @@ test "a narrow gap that lies inside a wide one counts as open" {
   var world = World()
   world.moons.put(Moon { name: :janus, orbit: 207, mass: 5 })
   world.advance(15.0)
-  mark = lay_out(world.moons, world.ring, slanted)[0]
+  mark = lay_out(world.moons, world.ring, slanted, [])[0]
   expect mark.label() == "Mimas 3:1" and grains_in(mark.gap.lane, world.ring) < 25_600
   expect mark.is_open
 }
@@ -95,7 +95,7 @@ test "a mark is open in a cleared band of any width, and not in the full ice aro
     ring.pour(:amber, lane, lane, if first <= lane < first + width { 8 } else { 100_000 })
   }
 
-  for mark in lay_out(moons, ring, slanted) {
+  for mark in lay_out(moons, ring, slanted, []) {
     expect mark.is_open == (first <= mark.gap.lane < first + width)
   }
 }

@@ -3,10 +3,11 @@
 import browser
 import gpu
 import graphics
+import page
 import shading { Vec2, vec2 }
 import ./controls { Command, Settings }
 import ./draw/scene
-import ./marks { Mark, lay_out }
+import ./marks { Cover, Mark, lay_out }
 import ./moons { Moon }
 import ./profile { Stratum }
 import ./ring { Ledger, Ring }
@@ -79,7 +80,7 @@ pub fn run(canvas: HTMLCanvasElement) {
 // Copies what the views show out of the loop.
 fn publish(session: Session) {
   // The labels are for the sky, the ring and the camera that this frame is drawn with.
-  claim before lay_out(moons, ring, camera) {
+  claim before lay_out(moons, ring, camera, _) {
     identical(moons, session.world.moons)
       and identical(ring, session.world.ring)
       and identical(camera, session.camera)
@@ -88,7 +89,7 @@ fn publish(session: Session) {
   claim last lay_out returned laid_out and identical(@marks, laid_out)
   claim @moon_list.map(moon => (moon.name, moon.orbit, moon.mass)) == session.world.moons.roster()
 
-  @marks = lay_out(session.world.moons, session.world.ring, session.camera)
+  @marks = lay_out(session.world.moons, session.world.ring, session.camera, covers())
   @intent = session.intent()
   @moon_list = session.world.moons.all.map(moon => Moon { ..moon, angle: 0.0 })
 }
@@ -98,6 +99,15 @@ fn count_ice(ring: Ring) {
 
   @ledger = ring.ledger()
   @strata = profile.strata(ring)
+}
+
+// The heading and the panels lie over the labels.
+fn covers() -> List<Cover> {
+  [".title", ".tools", ".accounts", ".moons"].filter_map(selector => {
+    box = try page.rect(selector)
+    size = vec2(F32(box.width), F32(box.height))
+    Cover { middle: vec2(F32(box.x), F32(box.y)) + size / 2, size }
+  })
 }
 
 fn size_of(canvas: HTMLCanvasElement) -> Vec2 {
