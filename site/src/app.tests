@@ -221,3 +221,13 @@ test "on a phone the controls fit, and a pinch zooms without placing a moon" {
   expect planet.r > planet.b + 25
   expect tab.texts(css(".moon b")) == ["Mimas", "Pan"]
 }
+
+test "the toolbar stays in the window when a phone is turned on its side" {
+  set_time_limit(48m)
+  tab = open_world(has_touch_screen: true)
+  tab.click("Add moon")
+  tab.resize(568, 320)
+  wait(200ms)
+  tools = tab.bounding_box(css(".tools"))
+  expect tools.y + tools.height <= 320.0
+}
