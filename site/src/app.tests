@@ -231,3 +231,22 @@ test "the toolbar stays in the window when a phone is turned on its side" {
   tools = tab.bounding_box(css(".tools"))
   expect tools.y + tools.height <= 320.0
 }
+
+test "with a full sky, the panels fit in windows of every shape, and keep clear of each other" {
+  set_time_limit(48m)
+  tab = open_world(has_touch_screen: true)
+  viewer.fill_sky(tab)
+  for width in [320, 568, 667, 760, 761, 844, 1280] {
+    for height in [320, 360, 500, 501, 740] {
+      // No phone is this small both ways.
+      if width < 568 and height < 500 { continue }
+      tab.resize(width, height)
+      boxes = tab.bounding_boxes(css(".panel, .title"))
+      for k, box in boxes {
+        expect box.x >= 0.0 and box.x + box.width <= F64(width)
+        expect box.y >= 0.0 and box.y + box.height <= F64(height)
+        expect not boxes[..k].any(other => other.overlaps(box))
+      }
+    }
+  }
+}
