@@ -34,7 +34,14 @@ html, body { margin: 0; height: 100%; overflow: hidden; background: #03040c; }
     grid-template: "title" auto "ledger" auto "." 1fr "moons" auto "tools" auto / minmax(0, 1fr);
     padding: 10px;
   }
+}
 
+@media (max-width: 760px), (max-height: 500px) {
   .title h1 { font-size: 21px; }
   .title p { font-size: 12px; }
+}
+
+/* A phone on its side has no room to stack all the panels. */
+@media (min-width: 560px) and (max-width: 760px) and (max-height: 500px) {
+  .corners { grid-template: "title title" auto "ledger moons" 1fr "tools tools" auto / minmax(0, 1fr) auto; }
 }
