@@ -35,3 +35,13 @@ test "moons are added, moved and weighed from the list" {
   expect tab.texts(css(".moon b")) == ["Mimas", "Janus", "Pan", "Atlas", "Rhea", "Dione"]
   expect tab.is_disabled("Add moon")
 }
+
+test "a moon that's removed while the GPU is away leaves the list and the labels at once" {
+  set_time_limit(48m)
+  tab = open_world()
+  tab.lose_gpu(missing_for: 5s)
+  wait(100ms)
+  tab.click("Remove Pan")
+  wait(200ms)
+  expect tab.texts(css(".moon b")) == ["Mimas"] and not tab.screen().contains("Pan")
+}
