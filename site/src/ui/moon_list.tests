@@ -45,3 +45,23 @@ test "a moon that's removed while the GPU is away leaves the list and the labels
   wait(200ms)
   expect tab.texts(css(".moon b")) == ["Mimas"] and not tab.screen().contains("Pan")
 }
+
+test "each control shows its effect in the same way, with or without the GPU" {
+  set_time_limit(48m)
+  tab = open_world()
+  if each(false, true) { tab.lose_gpu(missing_for: 5s) }
+  wait(100ms)
+  for (button, names) in [
+    ("Add moon", "Mimas Pan Janus"),
+    ("Remove Mimas", "Pan Janus"),
+    ("Start over", "Mimas Pan"),
+  ] {
+    tab.click(button)
+    wait(200ms)
+    expect tab.texts(css(".moon b")).join(" ") == names
+  }
+
+  tab.click("Start with no ice")
+  wait(400ms)
+  expect tab.texts(css(".accounts .total dd")) == ["0"]
+}
