@@ -28,7 +28,7 @@ view Page() {
     if play.has_gpu == false {
       <p class="no-gpu">"This page needs WebGPU."</p>
     } else {
-      if play.settings.has_labels { <Labels/> }
+      if play.settings.has_labels and play.has_gpu == true { <Labels/> }
       <div class="corners">
         <hgroup class="title">
           <h1>"Moons That Carve Rings"</h1>

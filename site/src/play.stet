@@ -63,17 +63,20 @@ pub fn run(canvas: HTMLCanvasElement) {
     seconds = min(now - last_frame, 100.0) / 1000.0
     last_frame = now
     for command in replace(edit @commands, []) { session.obey(command, @settings) }
-    if @has_gpu != true { continue }
 
-    session.advance(seconds, size_of(canvas), @settings)
+    // While the GPU is away the world stands still, but the controls still show what they've done.
+    if @has_gpu == false { continue }
+    if @has_gpu == true { session.advance(seconds, size_of(canvas), @settings) }
     publish(session)
     if now >= next_count {
       count_ice(session.world.ring)
       next_count = now + count_interval
     }
 
-    graphics.resize_to_display(canvas)
-    scene.draw(canvas, session, @settings)
+    if @has_gpu == true {
+      graphics.resize_to_display(canvas)
+      scene.draw(canvas, session, @settings)
+    }
   }
 }
 
