@@ -40,3 +40,52 @@ test "ice can be poured with only a keyboard, for as long as the space bar is he
   patch = color(tab, 246.0, 0.5)
   expect patch.b > patch.r + 20
 }
+
+fn first_label(tab: BrowserTab) -> (F64, F64) {
+  wait(200ms)
+  box = tab.bounding_box(css(".labels li", text: "Mimas 3:1"))
+  (box.x, box.y)
+}
+
+fn drag_by_keys(tab: BrowserTab, key: Str, times: Int) {
+  tab.key_down("space")
+  press_times(tab, key, times)
+  tab.key_up("space")
+  wait(200ms)
+}
+
+test "the keys do every other thing that a pointer does: zoom, pan, place, carry and drop" {
+  set_time_limit(48m)
+  tab = open_by_keys()
+  home = first_label(tab)
+  tab.press("+")
+  zoomed = first_label(tab)
+  expect zoomed.0 > home.0 + 20.0
+  drag_by_keys(tab, "left", 3)
+  expect first_label(tab) == (zoomed.0 - 30.0, zoomed.1)
+  tab.press("0")
+  expect first_label(tab) == home
+
+  // The places (80, 380) and (180, 380) are 410 and 315 lanes from the planet's middle.
+  press_times(tab, "left", 37)
+  press_times(tab, "down", 8)
+  tab.press("space")
+  wait(200ms)
+  expect tab.value("Orbit of Janus") == "410"
+  drag_by_keys(tab, "right", 10)
+  expect tab.value("Orbit of Janus") == "314"
+  drag_by_keys(tab, "up", 8)
+  drag_by_keys(tab, "right", 30)
+  expect tab.texts(css(".moon b")) == ["Mimas", "Pan"]
+}
+
+test "a press by the space bar ends when the focus moves on" {
+  set_time_limit(48m)
+  tab = open_by_keys()
+  before = poured(tab)
+  press_times(tab, "left", 24)
+  tab.key_down("space")
+  tab.press("tab")
+  after = poured(tab)
+  expect after != before and poured(tab) == after
+}
