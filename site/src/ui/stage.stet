@@ -1,27 +1,85 @@
-// The canvas, which turns pointers and the wheel into commands.
+// The canvas, which turns pointers, the wheel and keys into commands.
 import browser
 import shading { Vec2, vec2 }
 import extra/gestures { Motion }
 import ../play
 
+// An arrow key moves the crosshair this many pixels.
+const stride: F32 = 10
+
+table arrow(key: Str) -> Vec2? {
+  "ArrowLeft"  => vec2(-1, 0)
+  "ArrowRight" => vec2(1, 0)
+  "ArrowUp"    => vec2(0, -1)
+  "ArrowDown"  => vec2(0, 1)
+  else         => none
+}
+
 pub view Stage() {
   var pointers = gestures.Pointers.new()
+
+  // The crosshair is the keyboard's pointer, and the space bar is its button.
+  var crosshair: Vec2? = none
+  var is_space_down = false
 
   // A second finger makes a pinch, which ends whatever the first one was doing.
   fn press(event: PointerEvent) {
     if event.button != 0 { return }
+    put_crosshair_away()
     @pointers.press(event)
     play.send(if @pointers.count() == 1 { :press(pixel(event)) } else { :leave })
   }
 
   fn move(event: PointerEvent) {
+    if @is_space_down { return }
     if @pointers.count() <= 1 { play.send(:hover(pixel(event))) }
     if @pointers.move(event) is some(motion) { follow(motion) }
   }
 
+  fn move_crosshair(step: Vec2) -> Vec2 {
+    (width, height) = Window.size()
+    window = vec2(F32(width), F32(height))
+    to = ((@crosshair else window / 2) + step).max(Vec2.zero()).min(window)
+    @crosshair = to
+    play.send(:hover(to))
+    to
+  }
+
+  fn put_crosshair_away() {
+    if @crosshair is not none { play.send(:leave) }
+    (@crosshair, @is_space_down) = (none, false)
+  }
+
+  fn key_down(event: KeyEvent) {
+    if event.ctrl or event.alt or event.meta or @pointers.count() > 0 { return }
+    if arrow(event.key) is some(way) {
+      from = move_crosshair(Vec2.zero())
+      to = move_crosshair(way * stride)
+      if @is_space_down { play.send(:drag(from, to)) }
+    } else if event.key == " " {
+      if not @is_space_down { play.send(:press(move_crosshair(Vec2.zero()))) }
+      @is_space_down = true
+    } else {
+      zoom = gestures.key(event, 0.0, 0.0) else return
+      at = move_crosshair(Vec2.zero())
+      play.send(:zoom(at, at, F32(zoom.scale)))
+    }
+
+    event.prevent_default()
+  }
+
+  fn key_up(event: KeyEvent) {
+    if event.key == "Tab" { _ = move_crosshair(Vec2.zero()) }
+    if event.key == " " and @is_space_down {
+      @is_space_down = false
+      play.send(:release)
+    }
+  }
+
   <canvas
-    role="img"
+    role="application"
     aria-label="A ringed planet and its moons"
+    tabindex="0"
     class.can-carry={play.intent is :carry(_)}
     class.can-pour={play.intent is :pour}
     class.can-place={play.intent is :place_moon}
@@ -36,9 +94,17 @@ pub view Stage() {
       @pointers.cancel(event)
       play.send(:leave)
     }
-    on.pointerleave={play.send(:leave)}
+    on.pointerleave={if not @is_space_down { play.send(:leave) }}
     on.wheel.prevent={follow(gestures.wheel(event, always_zooms: true))}
+    on.keydown={key_down(event)}
+    on.keyup={key_up(event)}
+    on.blur={put_crosshair_away()}
   ></canvas>
+  if @crosshair is some(at) {
+    <p class="crosshair" style.left="{at.x}px" style.top="{at.y}px">
+      <span>"Arrows move, Space presses, + and − zoom"</span>
+    </p>
+  }
 }
 
 fn follow(motion: Motion) {
