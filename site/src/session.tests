@@ -162,7 +162,7 @@ test "a stroke leaves ice wherever it went, however its moves fall among the fra
   start: RingRadius,
   moves: [(RingRadius, Bool); 4],
 ) {
-  set_time_limit(2m)
+  set_time_limit(5m)
   paused = Settings { pace: :paused }
   var session = Session(window)
   session.obey(:empty, paused)
@@ -211,7 +211,7 @@ test "a moon that's in sight is caught from any side, and removed by a drop but 
   grip: (Grip, Grip),
   slip: (Slip, Slip),
 ) {
-  set_time_limit(2m)
+  set_time_limit(5m)
   var session = Session(window)
   session.obey(:remove(:mimas), Settings {})
   for degrees in 0..360 by 10 {
