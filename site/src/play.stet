@@ -13,7 +13,7 @@ import ./profile { Stratum }
 import ./ring { Ledger, Ring }
 import ./session { Gesture, Session }
 
-// Counting visits every cell, so it's only done this often, in milliseconds.
+// The figures and the cross-section are redrawn this often, in milliseconds.
 const count_interval = 200.0
 
 pub var has_gpu: Bool? = none
@@ -30,9 +30,9 @@ var commands: List<Command> = []
 
 pub fn choose(chosen: Settings) { @settings = chosen }
 
-// With no GPU there's no picture to press on. All else is kept, so that a press can still end.
+// With no GPU there's no picture to point at. All else is kept, so that a press can still end.
 pub fn send(command: Command) {
-  if @has_gpu == true or command is not :press(_) { @commands.push(command) }
+  if @has_gpu == true or command is not :press(_) | :hover(_) { @commands.push(command) }
 }
 
 // A browser may take its GPU away, as after a long sleep, and then have none for a while.

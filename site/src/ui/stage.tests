@@ -89,3 +89,16 @@ test "a press by the space bar ends when the focus moves on" {
   after = poured(tab)
   expect after != before and poured(tab) == after
 }
+
+test "a stroke pours nothing while the GPU is away and there's no picture to aim at" {
+  set_time_limit(48m)
+  tab = open_world()
+  viewer.point(tab, 250.0, 0.5)
+  tab.pointer_down()
+  wait(200ms)
+  tab.lose_gpu(missing_for: 5s)
+  before = poured(tab)
+  viewer.point(tab, 330.0, 0.4)
+  tab.pointer_up()
+  expect poured(tab) == before
+}
