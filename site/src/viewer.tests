@@ -61,6 +61,16 @@ pub fn point(tab: BrowserTab, radius: F64, angle: F64) {
   tab.point_at(css("canvas"), x, y)
 }
 
+pub fn touch(tab: BrowserTab, radius: F64, angle: F64, finger: Int = 1) {
+  (x, y) = pixel(radius, angle)
+  tab.finger_down(css("canvas"), x, y, finger: finger)
+}
+
+pub fn slide(tab: BrowserTab, radius: F64, angle: F64, finger: Int = 1) {
+  (x, y) = pixel(radius, angle)
+  tab.finger_move(css("canvas"), x, y, finger: finger)
+}
+
 // The mean brightness of eight places that are `step` lanes apart. That evens out the crests and
 // troughs of a wake, or catches a line that's only a pixel wide.
 pub fn brightness_across(tab: BrowserTab, first_radius: F64, angle: F64, step: F64 = 2.0) -> Int {

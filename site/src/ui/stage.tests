@@ -1,5 +1,5 @@
 import test_tabs { BrowserTab, css, wait }
-import ../viewer { color, look, open_world }
+import ../viewer { arc, color, look, open_world, slide, touch }
 
 with test_tabs
 
@@ -101,4 +101,53 @@ test "a stroke pours nothing while the GPU is away and there's no picture to aim
   viewer.point(tab, 330.0, 0.4)
   tab.pointer_up()
   expect poured(tab) == before
+}
+
+// ## Fingers
+
+// Time stands still, with Mimas at the angle 0.991 and Pan at 0.775.
+fn open_by_touch() -> BrowserTab {
+  tab = open_world(has_touch_screen: true)
+  tab.press("p")
+  tab
+}
+
+test "a pinch on the ring zooms and pours nothing, even if one finger stays down after it" {
+  set_time_limit(48m)
+  tab = open_by_touch()
+  tab.click("Start with no ice")
+  home = first_label(tab)
+  touch(tab, 250.0, 0.5)
+  wait(100ms)
+  touch(tab, 250.0, 0.0, finger: 2)
+  slide(tab, 330.0, 0.0, finger: 2)
+  tab.finger_up(finger: 2)
+  slide(tab, 250.0, 0.7)
+  wait(400ms)
+  tab.finger_up()
+  expect poured(tab) == ["0"] and first_label(tab).0 > home.0 + 50.0
+}
+
+test "a pinch that begins on a moon, and slips, leaves it where it was" {
+  set_time_limit(48m)
+  tab = open_by_touch()
+  look(tab)
+  before = arc(tab, 432.0, 0.97, 1.01)
+  expect before.any(color => color.r > 200)
+  touch(tab, 432.0, 0.99)
+  slide(tab, 424.0, 0.99)
+  wait(100ms)
+  touch(tab, 250.0, 0.0, finger: 2)
+  slide(tab, 150.0, 0.0, finger: 2)
+  tab.finger_up(finger: 2)
+  tab.finger_up()
+  wait(400ms)
+  expect tab.value("Orbit of Mimas") == "432"
+
+  // Once the view is zoomed out again, Mimas is drawn on the same pixels.
+  tab.scroll_by(css("canvas"), 0.0, 2000.0)
+  tab.hover("Pause")
+  look(tab)
+  expect arc(tab, 432.0, 0.97, 1.01).map(color => color.r > 200)
+    == before.map(color => color.r > 200)
 }
