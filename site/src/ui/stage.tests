@@ -151,3 +151,36 @@ test "a pinch that begins on a moon, and slips, leaves it where it was" {
   expect arc(tab, 432.0, 0.97, 1.01).map(color => color.r > 200)
     == before.map(color => color.r > 200)
 }
+
+// The account, and each moon's name and orbit.
+fn figures(tab: BrowserTab) -> List<Text> {
+  wait(300ms)
+  tab.texts(css(".accounts dd"))
+    + tab.texts(css(".moon b")).map(name => "{name} {tab.value("Orbit of {name}")}")
+}
+
+test "a pinch changes only the view, whatever it begins on and however it ends" {
+  set_time_limit(48m)
+  tab = open_by_touch()
+  (before, home) = (figures(tab), first_label(tab))
+
+  // The first finger is on the ring, a moon, the sky, the space inside the ring or the planet.
+  for (radius, angle) in [(250.0, 0.5), (432.0, 0.99), (420.0, 0.5), (145.0, 0.5), (60.0, 0.5)] {
+    for (delay, lifts_first, lifts_last) in [(0ms, 1, 2), (200ms, 2, 1)] {
+      touch(tab, radius, angle)
+      slide(tab, radius - 3.0, angle)
+      wait(delay)
+      touch(tab, 200.0, 0.0, finger: 2)
+      slide(tab, if angle == 0.5 { 340.0 } else { 100.0 }, 0.0, finger: 2)
+      tab.finger_up(finger: lifts_first)
+
+      // The finger that's left rests on the planet, where a moon that it held would be removed.
+      slide(tab, 0.0, 0.0, finger: lifts_last)
+      expect figures(tab) == before
+      tab.finger_up(finger: lifts_last)
+      expect figures(tab) == before and first_label(tab) != home
+      tab.scroll_by(css("canvas"), 0.0, 2000.0)
+      expect first_label(tab) == home
+    }
+  }
+}
