@@ -20,10 +20,13 @@ pub data Settings {
 }
 
 // The places here are in the window. A `drag` is one pointer moving while it's pressed, and a
-// `zoom` is a pinch or a turn of the wheel.
+// `zoom` is a pinch or a turn of the wheel. A `touch` is a press by a finger, and a `tick` says
+// that no second finger had landed by then. Their times are the page's, in milliseconds.
 pub type Command =
   | hover(Vec2)
   | press(Vec2)
+  | touch(at: Vec2, time: F64)
+  | tick(time: F64)
   | release
   | leave
   | drag(from: Vec2, to: Vec2)

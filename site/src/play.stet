@@ -32,7 +32,9 @@ pub fn choose(chosen: Settings) { @settings = chosen }
 
 // With no GPU there's no picture to point at. All else is kept, so that a press can still end.
 pub fn send(command: Command) {
-  if @has_gpu == true or command is not :press(_) | :hover(_) { @commands.push(command) }
+  if @has_gpu == true or command is not :press(_) | :touch(_, _) | :hover(_) {
+    @commands.push(command)
+  }
 }
 
 // A browser may take its GPU away, as after a long sleep, and then have none for a while.
@@ -63,6 +65,7 @@ pub fn run(canvas: HTMLCanvasElement) {
     seconds = min(now - last_frame, 100.0) / 1000.0
     last_frame = now
     for command in replace(edit @commands, []) { session.obey(command, @settings) }
+    session.obey(:tick(now), @settings)
 
     // While the GPU is away the world stands still, but the controls still show what they've done.
     if @has_gpu == false { continue }

@@ -20,8 +20,15 @@ const pour_rate = 14.0
 // The splashes of a stroke are at most this many lanes apart.
 const splash_spacing = pour_spread / 2.0
 
+// A finger waits this many milliseconds for a second one.
+const pinch_delay = 200.0
+
 // What a press does. It's chosen by what is under the pointer, and lasts until the release.
 pub type Gesture = pour | carry(Name) | place_moon | pan | nothing
+
+// A finger that may be the first of a pinch. Its gesture is chosen as it lands, but mustn't change
+// the world yet, so a moon that it has caught goes on orbiting, and what it pours is kept here.
+type Touch { landed_at: F64, splashes: List<Splash> = [] }
 
 // `poured_at` is where the last splash of the present stroke landed, in the ring's plane. `grip`
 // runs from the pointer to the moon that it carries, so that a moon doesn't jump when it's caught.
@@ -35,6 +42,7 @@ pub type Session {
   viewpoint: Viewpoint = Viewpoint {},
   poured_at: Vec2? = none,
   grip: Vec2 = Vec2.zero(),
+  waiting: Touch? = none,
 }
 
 pub fn Session.new(window: Vec2) -> Session {
@@ -52,15 +60,38 @@ pub fn Session.obey(edit self, command: Command, settings: Settings) {
   claim (old self).may_lead_to(command, @world.moons)
 
   // Pouring begins only with a press, and every gesture ends with the release.
-  claim if @gesture is some(:pour) { command is :press(_) or old @gesture is some(:pour) }
+  claim if @gesture is some(:pour) {
+    command is :press(_) | :touch(_, _) or old @gesture is some(:pour)
+  }
+
   claim if command is :release | :leave { @gesture is none }
+
+  // A pinch changes only the view. Its first finger waits, its second ends the gesture, and neither
+  // they nor any move or lift that comes between or after them changes the world.
+  claim if command is :touch(_, time) { identical(@waiting?.landed_at, some(time)) }
+  claim if command is :touch(_, _) | :leave | :drag(_, _) | :zoom(_, _, _) {
+    identical(@world, old @world)
+  }
+
+  claim if command is :hover(_) | :drag(_, _) | :zoom(_, _, _) | :tick(_) | :release {
+    if old @gesture is none {
+      identical(@world, old @world) and @gesture is none
+    } else if old @waiting is some(touch) and not touch.is_alone_after(command) {
+      identical(@world, old @world) and identical(@waiting?.landed_at, some(touch.landed_at))
+    }
+  }
+
+  // A lone finger waits no longer than that, and the mouse and the keys don't wait at all.
+  claim if old @waiting is some(touch) and touch.is_alone_after(command) { @waiting is none }
+  claim if command is :press(_) { @waiting is none }
+  claim if command is :tick(_) { @gesture == old @gesture }
 
   // Only starting again begins a new account, and only a press adds ice, of the chosen color.
   claim match command {
     :empty => every layer in @world.ring.layers { layer.poured == 0 }
     :start_over => true
     :press(_) => @world.ring.only_gained(settings.ice, old @world.ring)
-    :hover(_) | :release if old @gesture is some(:pour) =>
+    :hover(_) | :tick(_) | :release if old @gesture is some(:pour) =>
       @world.ring.only_gained(settings.ice, old @world.ring)
     else => identical(@world.ring, old @world.ring)
   }
@@ -68,18 +99,27 @@ pub fn Session.obey(edit self, command: Command, settings: Settings) {
   if command is :hover(_) | :release { @catch_up_stroke(settings.ice) }
   match command {
     :hover(pixel) => @hover(pixel)
-    :press(pixel) => @press(pixel, settings)
-    :release => @release()
-    :leave => (@pointer, @gesture) = (none, none)
+    :press(pixel) => @press(pixel, none, settings)
+    :touch(pixel, time) => @press(pixel, Touch { landed_at: time }, settings)
+    :tick(time) => if @waiting is some(touch) and time - touch.landed_at > pinch_delay {
+      @stop_waiting(settings.ice)
+    }
+    :release => @release(settings.ice)
+    :leave => (@pointer, @gesture, @waiting) = (none, none, none)
     :add_moon => @world.moons.add_next()
     :set_orbit(name, orbit) => @world.moons.change(name, moon => Moon { ..moon, orbit })
     :set_mass(name, mass) => @world.moons.change(name, moon => Moon { ..moon, mass })
     :remove(name) => @world.moons.remove(name)
     :empty => @world.ring = Ring()
-    :start_over => (@world, @gesture) = (World(), none)
+    :start_over => (@world, @gesture, @waiting) = (World(), none, none)
     :drag(from, to) => @drag(from, to)
     :zoom(from, to, factor) => @move_view(from, to, factor)
   }
+}
+
+// A finger is no part of a pinch if it lifts, or if a fifth of a second passes without a second.
+spec fn Touch.is_alone_after(self, command: Command) -> Bool {
+  command is :release or (command is :tick(time) and time - @landed_at > 200.0)
 }
 
 // Each command does what it says to the moon that it's about, and changes no other.
@@ -97,19 +137,27 @@ spec fn Session.may_lead_to(self, command: Command, now: Moons) -> Bool {
     ) and leaves_others(was, now, name)
     :add_moon => keeps_all(was, now)
     :hover(_) => match @gesture {
-      some(:carry(name)) =>
-        now.get(name)?.mass == was.get(name)?.mass and leaves_others(was, now, name)
+      some(:carry(name)) => only_moves(was, now, name)
+      else => identical(now, was)
+    }
+    :tick(_) => match @gesture {
+      some(:carry(name)) if @waiting is not none => only_moves(was, now, name)
       else => identical(now, was)
     }
     :release => match @gesture {
       some(:carry(name)) if @is_held_over_planet() =>
         not now.has(name) and leaves_others(was, now, name)
+      some(:carry(name)) if @waiting is not none => only_moves(was, now, name)
       some(:place_moon) => keeps_all(was, now)
       else => identical(now, was)
     }
     :start_over => true
     else => identical(now, was)
   }
+}
+
+spec fn only_moves(was: Moons, now: Moons, name: Name) -> Bool {
+  now.get(name)?.mass == was.get(name)?.mass and leaves_others(was, now, name)
 }
 
 pub fn Session.advance(edit self, seconds: F64, window: Vec2, settings: Settings) {
@@ -129,6 +177,14 @@ pub fn Session.advance(edit self, seconds: F64, window: Vec2, settings: Settings
   claim if old @gesture is not some(:pour) and not settings.has_comets {
     @world.ring.has_no_new_ice(old @world.ring)
   }
+
+  // A finger that's waiting goes on waiting, and neither pours nor holds a moon back.
+  claim identical(@waiting?.landed_at, old @waiting?.landed_at) and @gesture == old @gesture
+  claim if old @waiting is not none {
+    Comet.debris called or @world.ring.has_no_new_ice(old @world.ring)
+  }
+
+  claim before World.advance(_, _, held) { held is none or old @waiting is none }
 
   @clock += seconds
   @viewpoint.tilt(settings.is_from_above, F32(seconds))
@@ -187,8 +243,10 @@ fn Session.is_held_over_planet(self) -> Bool {
 }
 
 fn Session.carried(self) -> Name? {
-  if @gesture is some(:carry(name)) { name } else { none }
+  if @gesture is some(:carry(name)) and @waiting is none { name } else { none }
 }
+
+pub fn Session.is_pouring(self) -> Bool { @gesture is some(:pour) and @waiting is none }
 
 // The moon whose lanes are worth showing. It may be one that a tap would place.
 pub fn Session.moon_of_interest(self, settings: Settings) -> Moon? {
@@ -221,10 +279,10 @@ fn Session.hover(edit self, pixel: Vec2) {
   @world.moons.put(@moved_to(moon, pixel + @grip))
 }
 
-fn Session.press(edit self, pixel: Vec2, settings: Settings) {
-  (@pointer, @gesture, @poured_at) = (pixel, none, none)
+fn Session.press(edit self, pixel: Vec2, touch: Touch?, settings: Settings) {
+  (@pointer, @gesture, @poured_at, @waiting) = (pixel, none, none, touch)
   @gesture = @intent()
-  if @carried() is some(name) and @world.moons.get(name) is some(moon) {
+  if @gesture is some(:carry(name)) and @world.moons.get(name) is some(moon) {
     @grip = @pixel_of(moon) - pixel
   }
 
@@ -232,7 +290,27 @@ fn Session.press(edit self, pixel: Vec2, settings: Settings) {
   if @gesture is some(:pour) { @pour(settings.ice, 0.15) }
 }
 
-fn Session.release(edit self) {
+// The finger is alone, so the world catches up with all that it has done since it landed.
+fn Session.stop_waiting(edit self, ice: Ice) {
+  claim @gesture == old @gesture and @is_held_over_planet() == old @is_held_over_planet()
+  claim match old @gesture {
+    some(:carry(name)) if old @waiting is not none =>
+      only_moves(old @world.moons, @world.moons, name)
+    else => identical(@world.moons, old @world.moons)
+  }
+
+  touch = @waiting.take() else return
+  if @gesture is some(:pour) {
+    for splash in touch.splashes { Splash { ..splash, ice }.land(edit @world.ring, @world.time) }
+  } else if @pointer is some(pixel) {
+    @hover(pixel)
+  }
+}
+
+fn Session.release(edit self, ice: Ice) {
+  claim (old self).may_lead_to(:release, @world.moons)
+
+  @stop_waiting(ice)
   match @gesture.take() {
     some(:carry(name)) if @is_held_over_planet() => @world.moons.remove(name)
     some(:place_moon) => if @new_moon() is some(moon) { @world.moons.put(moon) }
@@ -270,6 +348,11 @@ fn Session.pour(edit self, ice: Ice, seconds: F64) {
   for k in 1..=count {
     at = from.mix(to, F32(k) / F32(count))
     (radius, angle) = (F64(at.length()), F64(angle_of(at)))
-    Splash { ice, radius, angle, spread: pour_spread, depth }.land(edit @world.ring, @world.time)
+    splash = Splash { ice, radius, angle, spread: pour_spread, depth }
+    if edit @waiting is some(touch) {
+      touch.splashes.push(splash)
+    } else {
+      splash.land(edit @world.ring, @world.time)
+    }
   }
 }

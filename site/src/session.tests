@@ -232,3 +232,119 @@ test "a moon that's in sight is caught from any side, and removed by a drop but 
     expect session.orbits().is_empty()
   }
 }
+
+// ## Fingers
+
+fn Session.pixel_at(self, radius: F32, angle: F32) -> Vec2 {
+  @camera.to_window(@camera.project(polar(radius, angle)))
+}
+
+// This is a frame as the page runs one. The page's clock is the session's, in milliseconds.
+fn Session.frame(edit self, seconds: F64, settings: Settings) {
+  @obey(:tick((@clock + seconds) * 1000.0), settings)
+  @advance(seconds, window, settings)
+}
+
+test "a finger pours once a fifth of a second has passed, and the mouse at once" {
+  var session = Session(window)
+  session.obey(:empty, Settings {})
+  session.obey(:touch(session.pixel_at(250, 0.5), 1000.0), Settings {})
+  session.obey(:tick(1200.0), Settings {})
+  expect session.poured(:aqua) == 0 and not session.is_pouring()
+  session.obey(:tick(1201.0), Settings {})
+  poured = session.poured(:aqua)
+  expect poured > 0 and session.is_pouring()
+
+  // A second finger that comes now ends the stroke, and takes nothing back.
+  session.obey(:leave, Settings {})
+  session.frame(0.1, Settings {})
+  expect session.poured(:aqua) == poured
+  session.press_at(300, 0.5)
+  expect session.poured(:aqua) > poured
+}
+
+test "a finger catches the moon that it landed on, however far that has gone while it waited" {
+  fast = Settings { pace: :fast }
+  var session = Session(window)
+  session.world.moons.put(Moon { name: :pan, orbit: 140, mass: 2, angle: 0.7 })
+  landed = session.pixel_at(140, 0.7)
+  session.obey(:touch(landed, 0.0), fast)
+  session.frame(0.19, fast)
+  expect (session.pixel_of(session.world.moons.all[1]) - landed).length() > 45
+  session.frame(0.1, fast)
+  expect (session.pixel_of(session.world.moons.all[1]) - landed).length() < 0.1
+  session.point(300, 0.6)
+  expect session.orbits() == [432, 300]
+}
+
+type Place = ring | outer_edge | mimas | pan | sky | inside_ring | planet
+
+table spot(place: Place) -> (F32, F32) {
+  :ring        => (250, 0.4)
+  :outer_edge  => (355, 0.6)
+  :mimas       => (440, mimas_angle)
+  :pan         => (232, 0.76)
+  :sky         => (420, 0.3)
+  :inside_ring => (145, 0.5)
+  :planet      => (20, 0.0)
+}
+
+// The pointer goes somewhere, and then a frame of 0.06 seconds may come.
+type Moves = List<(Place, Bool)> where it.size <= 6
+
+fn Session.pixel_for(self, place: Place) -> Vec2 { @pixel_at(spot(place).0, spot(place).1) }
+
+fn Session.follow(edit self, moves: [(Place, Bool)], settings: Settings) {
+  for (place, has_frame) in moves {
+    (from, to) = (@pointer else window / 2, @pixel_for(place))
+    @obey(:hover(to), settings)
+    if from != to { @obey(:drag(from, to), settings) }
+    if has_frame { @frame(0.06, settings) }
+  }
+}
+
+fn expect_same_world(a: Session, b: Session) {
+  expect a.world.ring == b.world.ring and a.orbits() == b.orbits()
+  for k, moon in a.world.moons.all {
+    expect moon.angle.is_near(b.world.moons.all[k].angle, 0.0001)
+  }
+}
+
+test "a lone finger does just what the mouse would, to the grain" (moves: Moves) {
+  set_time_limit(10m)
+  (first, paused) = (Session(window), Settings { pace: :paused })
+  for start in Place.all {
+    var mouse = copy first, finger = copy first
+    mouse.obey(:press(first.pixel_for(start)), paused)
+    finger.obey(:touch(first.pixel_for(start), 0.0), paused)
+    mouse.follow(moves, paused)
+    finger.follow(moves, paused)
+    mouse.let_go()
+    finger.let_go()
+    expect_same_world(finger, mouse)
+  }
+}
+
+test "a world that's pinched as it runs goes on just as one that's left alone" (
+  before: [(Place, Bool); 3],
+  after: [(Place, Bool); 2],
+) {
+  set_time_limit(10m)
+  first = Session(window)
+  var untouched = copy first
+  for _ in 0..before.count(move => move.1) + after.count(move => move.1) {
+    untouched.frame(0.06, Settings {})
+  }
+
+  for start in Place.all {
+    var pinched = copy first
+    pinched.obey(:touch(first.pixel_for(start), 0.0), Settings {})
+    pinched.follow(before, Settings {})
+    pinched.obey(:leave, Settings {})
+    pinched.obey(:zoom(window / 2, window / 2, 2), Settings {})
+    pinched.let_go()
+    pinched.follow(after, Settings {})
+    pinched.let_go()
+    expect_same_world(pinched, untouched)
+  }
+}

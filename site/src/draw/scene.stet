@@ -52,7 +52,7 @@ fn draw_hand(edit pass: RenderPass, session: Session, settings: Settings, light:
     guides.draw_spout(edit pass, aim, pour_spread, settings.ice, light)
   }
 
-  if session.gesture is some(:pour) {
+  if session.is_pouring() {
     sparks.draw_shower(edit pass, aim, pour_spread, settings.ice, F32(session.clock), light)
   }
 }

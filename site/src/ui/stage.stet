@@ -22,12 +22,20 @@ pub view Stage() {
   var crosshair: Vec2? = none
   var is_space_down = false
 
-  // A second finger makes a pinch, which ends whatever the first one was doing.
+  // A second finger makes a pinch, which ends whatever the first one was doing. Its own time says
+  // whether it came soon enough for that to be forgotten, since a frame may be slow to come.
   fn press(event: PointerEvent) {
     if event.button != 0 { return }
     put_crosshair_away()
     @pointers.press(event)
-    play.send(if @pointers.count() == 1 { :press(pixel(event)) } else { :leave })
+    if @pointers.count() == 1 {
+      play.send(
+        if event.touch { :touch(pixel(event), event.time_stamp) } else { :press(pixel(event)) }
+      )
+    } else {
+      play.send(:tick(event.time_stamp))
+      play.send(:leave)
+    }
   }
 
   fn move(event: PointerEvent) {

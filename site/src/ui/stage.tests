@@ -145,8 +145,7 @@ test "a pinch that begins on a moon, and slips, leaves it where it was" {
   expect tab.value("Orbit of Mimas") == "432"
 
   // Once the view is zoomed out again, Mimas is drawn on the same pixels.
-  tab.scroll_by(css("canvas"), 0.0, 2000.0)
-  tab.hover("Pause")
+  tab.press_in(css("canvas"), "0")
   look(tab)
   expect arc(tab, 432.0, 0.97, 1.01).map(color => color.r > 200)
     == before.map(color => color.r > 200)
@@ -179,8 +178,63 @@ test "a pinch changes only the view, whatever it begins on and however it ends" 
       expect figures(tab) == before
       tab.finger_up(finger: lifts_last)
       expect figures(tab) == before and first_label(tab) != home
-      tab.scroll_by(css("canvas"), 0.0, 2000.0)
+      tab.press_in(css("canvas"), "0")
       expect first_label(tab) == home
     }
   }
+}
+
+test "a quick tap pours, and a quick stroke pours from where the finger landed" {
+  set_time_limit(48m)
+  tab = open_by_touch()
+  tab.click("Start with no ice")
+  touch(tab, 300.0, 0.0)
+  wait(50ms)
+  tab.finger_up()
+  touch(tab, 200.0, 0.5)
+  wait(50ms)
+  slide(tab, 330.0, 0.5)
+  wait(50ms)
+  tab.finger_up()
+  look(tab)
+  expect color(tab, 300.0, 0.0).b > 150 and color(tab, 250.0, 0.0).b < 80
+  for radius in 195..=335 by 5 { expect color(tab, F64(radius), 0.5).b > 150 }
+  expect color(tab, 180.0, 0.5).b < 80
+}
+
+test "a second finger that comes late ends the stroke, and what was poured stays" {
+  set_time_limit(48m)
+  tab = open_by_touch()
+  tab.click("Start with no ice")
+
+  // No frame comes between the end of the wait and the second finger.
+  wait(10ms)
+  touch(tab, 250.0, 0.5)
+  wait(210ms)
+  touch(tab, 250.0, 0.0, finger: 2)
+  after = poured(tab)
+  slide(tab, 330.0, 0.5)
+  tab.finger_up(finger: 2)
+  slide(tab, 250.0, 0.7)
+  tab.finger_up()
+  expect after != ["0"] and poured(tab) == after
+}
+
+test "a finger that stays down acts before it lifts, but not while the GPU is away" {
+  set_time_limit(48m)
+  tab = open_by_touch()
+  touch(tab, 432.0, 0.99)
+  slide(tab, 400.0, 0.99)
+  wait(100ms)
+  expect tab.value("Orbit of Mimas") == "432"
+  wait(200ms)
+  expect tab.value("Orbit of Mimas") == "400"
+  tab.finger_up()
+
+  before = poured(tab)
+  tab.lose_gpu(missing_for: 5s)
+  touch(tab, 250.0, 0.5)
+  wait(300ms)
+  tab.finger_up()
+  expect poured(tab) == before
 }
