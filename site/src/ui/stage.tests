@@ -1,5 +1,5 @@
 import test_tabs { BrowserTab, css, wait }
-import ../viewer { arc, color, look, open_world, slide, touch }
+import ../viewer { arc, color, look, open_world, point, slide, touch }
 
 with test_tabs
 
@@ -93,12 +93,12 @@ test "a press by the space bar ends when the focus moves on" {
 test "a stroke pours nothing while the GPU is away and there's no picture to aim at" {
   set_time_limit(48m)
   tab = open_world()
-  viewer.point(tab, 250.0, 0.5)
+  point(tab, 250.0, 0.5)
   tab.pointer_down()
   wait(200ms)
   tab.lose_gpu(missing_for: 5s)
   before = poured(tab)
-  viewer.point(tab, 330.0, 0.4)
+  point(tab, 330.0, 0.4)
   tab.pointer_up()
   expect poured(tab) == before
 }
@@ -237,4 +237,38 @@ test "a finger that stays down acts before it lifts, but not while the GPU is aw
   wait(300ms)
   tab.finger_up()
   expect poured(tab) == before
+}
+
+// ## Between the planet and the ring
+
+fn hint(tab: BrowserTab) -> Text {
+  wait(200ms)
+  tab.texts(css(".title p")).join("")
+}
+
+fn click_at(tab: BrowserTab, radius: F64) {
+  point(tab, radius, 0.5)
+  tab.pointer_down()
+  tab.pointer_up()
+  wait(200ms)
+}
+
+test "a tap between the planet and the ring places a moon, and one at the ring's edge pours" {
+  set_time_limit(48m)
+  tab = open_world()
+  tab.press("p")
+  before = poured(tab)
+  point(tab, 145.0, 0.5)
+  expect hint(tab).starts_with("Tap to place a moon here.")
+  click_at(tab, 145.0)
+  expect (tab.value("Orbit of Janus"), tab.value("Mass of Janus")) == ("145", "3")
+  expect tab.texts(css(".labels li", showing: "Janus")) == ["Janus 3:4", "Janus 2:3", "Janus 1:2"]
+
+  tab.click("Remove Janus")
+  click_at(tab, 132.0)
+  expect tab.value("Orbit of Janus") == "140" and poured(tab) == before
+
+  tab.click("Remove Janus")
+  click_at(tab, 156.0)
+  expect tab.texts(css(".moon b")) == ["Mimas", "Pan"] and poured(tab) != before
 }
