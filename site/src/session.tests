@@ -233,6 +233,64 @@ test "a moon that's in sight is caught from any side, and removed by a drop but 
   }
 }
 
+type Degrees = Int where 0 <= it < 360
+
+// The ring is empty, and the moons are well out of the way.
+fn with_distant_moons(count: Int) -> Session {
+  var session = Session(window)
+  session.obey(:empty, Settings {})
+  for name in [Name.mimas, :pan, :janus, :atlas, :rhea, :dione][..count] {
+    session.world.moons.put(Moon { name, orbit: farthest_orbit, mass: 1, angle: 0.0 })
+  }
+
+  session
+}
+
+test "at any radius a tap does what's offered: it pours on the ring, and places a moon beside it" (
+  degrees: Degrees,
+  is_sky_full: Bool,
+) {
+  set_time_limit(10m)
+  var session = with_distant_moons(if is_sky_full { 6 } else { 2 })
+  (angle, orbits) = (F64(degrees) / 360.0, session.orbits())
+  for whole in 0..400 {
+    radius = F32(whole) + 0.25
+    place = polar(radius, F32(angle))
+    is_hidden = radius < 128 or (place.y <= 0 and vec2(place.x, place.y / 2).length() < 128)
+    is_ring = not is_hidden and 152 <= radius <= 360
+    gets_moon = not is_hidden and not is_ring and not is_sky_full
+
+    poured = session.poured(:aqua)
+    session.point(radius, F32(angle))
+    offer = session.intent()
+    session.press_at(radius, F32(angle))
+    session.let_go()
+    expect (offer is :pour) == (session.poured(:aqua) > poured) and (offer is :pour) == is_ring
+    expect (offer is :place_moon) == gets_moon
+    expect session.orbits() == if gets_moon { orbits + [max(whole, 140)] } else { orbits }
+
+    if gets_moon { session.obey(:remove(:janus), Settings {}) }
+    if is_ring { session.obey(:empty, Settings {}) }
+  }
+}
+
+test "a drag from between the planet and the ring pans, and a stroke from the ring may cross there" {
+  var session = with_distant_moons(each(2, 6))
+  orbits = session.orbits()
+  session.obey(:zoom(window / 2, window / 2, 1.2), Settings {})
+  session.press_at(145, 0.5)
+  session.obey(:drag(vec2(300, 330), vec2(330, 340)), Settings {})
+  session.let_go()
+  expect (session.camera.center - vec2(510, 310)).length() < 0.01 and session.poured(:aqua) == 0
+
+  session.press_at(170, 0.5)
+  session.point(145, 0.5)
+  session.advance(0.01, window, Settings {})
+  session.point(300, 0.6)
+  session.let_go()
+  expect session.world.ring.lane_grains(:aqua, 140) > 100_000 and session.orbits() == orbits
+}
+
 // ## Fingers
 
 fn Session.pixel_at(self, radius: F32, angle: F32) -> Vec2 {
