@@ -49,6 +49,7 @@ fn hint() -> Text {
     :carry(name) =>
       "Drag {name.title} in or out, and its gaps follow. Drop it on the planet to remove it."
     :place_moon => "Tap to place a moon here. It opens a gap wherever the ice keeps time with it."
+    :no_room => "The sky is full. Drop a moon on the planet to make room for another."
     :pour =>
       "Press to pour ice. Inner lanes orbit faster, so a stroke across them winds into a spiral."
     :pan | :nothing =>

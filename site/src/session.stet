@@ -3,7 +3,7 @@ import shading { Vec2 }
 import ./camera { Camera, Viewpoint, angle_of, polar }
 import ./comet { Comet }
 import ./controls { Command, Settings }
-import ./grid { outer_radius, planet_radius }
+import ./grid { inner_radius, outer_radius, planet_radius }
 import ./moons { Moon, Moons, Name, farthest_orbit, keeps_all, leaves_others, nearest_orbit }
 import ./ring { Ice, Ring }
 import ./splash { Splash }
@@ -13,6 +13,10 @@ import ./world { World }
 const catching_distance: F32 = 26
 
 pub const pour_spread = 13.0
+
+// A press pours from this many lanes outside either edge of the ring, which its patch still
+// reaches.
+const pour_margin = 8
 
 // How many times the ring's usual depth is poured in a second.
 const pour_rate = 14.0
@@ -24,7 +28,8 @@ const splash_spacing = pour_spread / 2.0
 const pinch_delay = 200.0
 
 // What a press does. It's chosen by what is under the pointer, and lasts until the release.
-pub type Gesture = pour | carry(Name) | place_moon | pan | nothing
+// `no_room` is a press that would place a moon if the sky weren't full.
+pub type Gesture = pour | carry(Name) | place_moon | no_room | pan | nothing
 
 // A finger that may be the first of a pinch. Its gesture is chosen as it lands, but mustn't change
 // the world yet, so a moon that it has caught goes on orbiting, and what it pours is kept here.
@@ -207,10 +212,10 @@ pub fn Session.intent(self) -> Gesture {
   pointer = @pointer else return :nothing
   if @moon_near(pointer) is some(name) { return :carry(name) }
   if @is_on_planet(pointer) { return :nothing }
-  aim = @place_at(pointer)
-  if aim.length() <= outer_radius + 8 { return :pour }
-  has_room = @world.moons.free_name() is not none
-  if has_room and aim.length() <= farthest_orbit + 10 { :place_moon } else { :nothing }
+  radius = @place_at(pointer).length()
+  if inner_radius - pour_margin <= radius <= outer_radius + pour_margin { return :pour }
+  if radius > farthest_orbit + 10 { return :nothing }
+  if @world.moons.free_name() is none { :no_room } else { :place_moon }
 }
 
 // A moon that's behind the planet can only be caught from beside it.
@@ -320,7 +325,7 @@ fn Session.release(edit self, ice: Ice) {
 
 // A press that turns into a drag was never meant to place a moon.
 fn Session.drag(edit self, from: Vec2, to: Vec2) {
-  if @gesture is not some(:place_moon | :nothing | :pan) { return }
+  if @gesture is not some(:place_moon | :no_room | :nothing | :pan) { return }
   @gesture = :pan
   @move_view(from, to, 1)
 }

@@ -272,3 +272,16 @@ test "a tap between the planet and the ring places a moon, and one at the ring's
   click_at(tab, 156.0)
   expect tab.texts(css(".moon b")) == ["Mimas", "Pan"] and poured(tab) != before
 }
+
+test "with six moons, a tap on either side of the ring does nothing, and the hint says why" {
+  set_time_limit(48m)
+  tab = open_world()
+  tab.press("p")
+  viewer.fill_sky(tab)
+  before = figures(tab)
+  for radius in [145.0, 400.0] {
+    click_at(tab, radius)
+    expect hint(tab) == "The sky is full. Drop a moon on the planet to make room for another."
+    expect figures(tab) == before
+  }
+}
