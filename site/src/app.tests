@@ -173,6 +173,22 @@ test "the world is kept while the GPU is away, and is drawn again when it's back
   expect tab.texts(css(".moon b")) == ["Mimas"] and brightness_across(tab, 285.0, 0.5) > 100
 }
 
+const waiting_words = "Waiting for the graphics to come back. Your ring is safe."
+
+test "while the GPU is away for long, the page says that the ring is safe, and it is" {
+  set_time_limit(48m)
+  tab = open_world()
+  tab.press("p")
+  tab.type("Orbit of Pan", "250")
+  wait(400ms)
+  before = tab.screen()
+  tab.lose_gpu(missing_for: 8s)
+  wait(3s)
+  expect tab.texts(css(".no-gpu")) == [waiting_words]
+  wait(8s)
+  expect tab.screen() == before
+}
+
 test "a press that ends while the GPU is away pours no more, and a moon can be removed meanwhile" {
   set_time_limit(48m)
   tab = open_world()
