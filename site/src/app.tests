@@ -22,6 +22,8 @@ test "a browser with no GPU is told why there's no picture" {
   tab.visit("/")
   wait(100ms)
   expect tab.is_visible("This page needs WebGPU.")
+  wait(10s)
+  expect tab.texts(css(".no-gpu")) == ["This page needs WebGPU."]
 }
 
 test "the ring casts a striped shadow on the planet, and the planet shades and hides the ring" {
@@ -187,6 +189,21 @@ test "while the GPU is away for long, the page says that the ring is safe, and i
   expect tab.texts(css(".no-gpu")) == [waiting_words]
   wait(8s)
   expect tab.screen() == before
+}
+
+test "a page that has drawn never says that it needs WebGPU, however long or often that goes" {
+  set_time_limit(48m)
+  tab = open_world()
+  tab.press("p")
+  for absence in [1s, 2s, 5s, 30s] {
+    tab.lose_gpu(missing_for: absence)
+    for _ in 0..(absence + 3s).ms() / 500 {
+      wait(500ms)
+      expect tab.texts(css(".no-gpu")) == if tab.is_visible("Pause") { [] } else { [waiting_words] }
+    }
+
+    expect tab.count(css(".labels li")) == 10
+  }
 }
 
 test "a press that ends while the GPU is away pours no more, and a moon can be removed meanwhile" {
