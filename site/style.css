@@ -27,7 +27,7 @@ html, body { margin: 0; height: 100%; overflow: hidden; background: #03040c; }
 .title { grid-area: title; place-self: start; text-shadow: 0 1px 6px #03040c; }
 .title h1 { margin: 0; font-size: 26px; font-weight: 400; letter-spacing: 0.01em; color: #f5ead2; }
 .title p { margin: 4px 0 0; max-width: 25rem; color: #a4adc8; }
-.no-gpu { position: fixed; inset: 45% 0 auto; text-align: center; }
+.no-gpu { position: fixed; inset: 45% 20px auto; text-align: center; }
 
 @media (max-width: 760px) {
   .corners {

@@ -26,7 +26,13 @@ view Page() {
   >
     <Stage/>
     if play.has_gpu == false {
-      <p class="no-gpu">"This page needs WebGPU."</p>
+      <p class="no-gpu" role="status">
+        if play.has_drawn {
+          "Waiting for the graphics to come back. Your ring is safe."
+        } else {
+          "This page needs WebGPU."
+        }
+      </p>
     } else {
       if play.settings.has_labels and play.has_gpu == true { <Labels/> }
       <div class="corners">

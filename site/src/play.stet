@@ -17,6 +17,7 @@ import ./session { Gesture, Session }
 const count_interval = 200.0
 
 pub var has_gpu: Bool? = none
+pub var has_drawn = false
 pub var settings = Settings {}
 pub var marks: List<Mark> = []
 pub var intent: Gesture = :nothing
@@ -79,6 +80,7 @@ pub fn run(canvas: HTMLCanvasElement) {
     if @has_gpu == true {
       graphics.resize_to_display(canvas)
       scene.draw(canvas, session, @settings)
+      @has_drawn = true
     }
   }
 }
