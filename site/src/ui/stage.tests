@@ -21,7 +21,7 @@ fn open_by_keys() -> BrowserTab {
   tab
 }
 
-test "ice can be poured with only a keyboard, for as long as the space bar is held" {
+test "the keyboard pours where its crosshair is shown, for as long as the space bar is held" {
   set_time_limit(48m)
   tab = open_by_keys()
   before = poured(tab)
@@ -29,6 +29,8 @@ test "ice can be poured with only a keyboard, for as long as the space bar is he
   // This comes to (240, 350), in the amber band.
   press_times(tab, "left", 24)
   press_times(tab, "down", 5)
+  crosshair = tab.bounding_box(css(".crosshair"))
+  expect (crosshair.x, crosshair.y) == (240.0, 350.0)
   expect poured(tab) == before
   tab.key_down("space")
   wait(300ms)
@@ -39,6 +41,8 @@ test "ice can be poured with only a keyboard, for as long as the space bar is he
   look(tab)
   patch = color(tab, 246.0, 0.5)
   expect patch.b > patch.r + 20
+  under_crosshair = tab.color_at(css("canvas"), crosshair.x, crosshair.y)
+  expect under_crosshair.b > under_crosshair.r + 20
 }
 
 fn first_label(tab: BrowserTab) -> (F64, F64) {
