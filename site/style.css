@@ -10,7 +10,7 @@ html, body { margin: 0; height: 100%; overflow: hidden; background: #03040c; }
   position: fixed;
   inset: 0;
   display: grid;
-  grid-template: "title tools" auto ". ." 1fr "ledger moons" auto / minmax(0, 1fr) auto;
+  grid-template: "title tools" auto "title moons" 1fr "ledger moons" auto / minmax(0, 1fr) auto;
   gap: 8px;
   padding: 18px 20px;
   pointer-events: none;
@@ -24,9 +24,10 @@ html, body { margin: 0; height: 100%; overflow: hidden; background: #03040c; }
   pointer-events: auto;
 }
 
-.title { grid-area: title; place-self: start; text-shadow: 0 1px 6px #03040c; }
+/* The heading is as dark as a panel, so that it can be read over clouds, but the pointer goes through it. */
+.title { grid-area: title; place-self: start; padding: 7px 14px 9px; border-radius: 14px; background: #090c1aeb; }
 .title h1 { margin: 0; font-size: 26px; font-weight: 400; letter-spacing: 0.01em; color: #f5ead2; }
-.title p { margin: 4px 0 0; max-width: 25rem; color: #a4adc8; }
+.title p { margin: 4px 0 0; max-width: 25rem; color: #b9c1d9; }
 .no-gpu { position: fixed; inset: 45% 20px auto; text-align: center; }
 
 @media (max-width: 760px) {
@@ -37,6 +38,7 @@ html, body { margin: 0; height: 100%; overflow: hidden; background: #03040c; }
 }
 
 @media (max-width: 760px), (max-height: 500px) {
+  .title { padding: 4px 10px 6px; }
   .title h1 { font-size: 21px; }
   .title p { font-size: 12px; }
 }

@@ -41,7 +41,10 @@ def read_png(path):
 
 def photograph(name, steps, places):
     """Takes the steps in the first sky, paused. Returns its picture, and the numbers in `places`."""
-    line = f'tab = open_world(); tab.press("p"); {steps}; tab.screenshot("{name}"); ("at", {places})'
+    line = (
+        f'tab = open_world(); tab.press("p"); {steps}; '
+        f'tab.set_gpu_drawing(true); wait(200ms); tab.screenshot("{name}"); ("at", {places})'
+    )
     command = ["stet", "eval", "site/src/ui/labels.stet", "--for", "10m", line]
     printed = subprocess.run(command, stdout=subprocess.PIPE, text=True).stdout
     found = re.search(r'=> \("at", (.*)', printed) or sys.exit(f"No picture was taken:\n{printed}")
@@ -61,4 +64,27 @@ def a_forming_gap_has_a_hollow_dot():
     assert solid == (0xB9, 0xF5, 0x9B), f"The middle of Pan 1:1's dot is {solid}, not Pan's green."
 
 
+def luminance(color):
+    linear = [part / 3294.6 if part < 11 else ((part + 14.025) / 269.025) ** 2.4 for part in color]
+    return 0.2126 * linear[0] + 0.7152 * linear[1] + 0.0722 * linear[2]
+
+
+def the_heading_can_be_read_over_the_clouds():
+    pixel, numbers = photograph(
+        "clouds",
+        'for _ in 0..8 { tab.scroll_by(css("canvas"), 0.0, -400.0) }',
+        'tab.bounding_box(css(".title h1")), tab.bounding_box(css(".title p"))',
+    )
+
+    assert luminance(pixel(10, 50)) > 0.5, "The heading should be over bright clouds."
+    for left, top, width, height in [map(int, numbers[:4]), map(int, numbers[4:])]:
+        box = [pixel(left + x, top + y) for x in range(width) for y in range(height)]
+        levels = sorted(map(luminance, box))
+
+        # Most of a box is background, and its brightest hundredth is ink. WCAG's best grade asks for 7.
+        contrast = (levels[-len(levels) // 100] + 0.05) / (levels[len(levels) * 2 // 3] + 0.05)
+        assert contrast >= 7, f"The words at {left}, {top} have a contrast of {contrast:.1f}."
+
+
 a_forming_gap_has_a_hollow_dot()
+the_heading_can_be_read_over_the_clouds()

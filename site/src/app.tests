@@ -92,6 +92,21 @@ test "the wheel zooms in" {
   expect brightness(color(tab, 380.0, 0.5)) > 100
 }
 
+test "the pointer reaches the ring through the heading" {
+  set_time_limit(48m)
+  tab = open_world()
+  tab.click("Start with no ice")
+  tab.resize(568, 320)
+  tab.scroll_by(css("canvas"), 0.0, -100.0)
+  tab.click("View from above")
+  wait(1s)
+  hint = tab.bounding_box(css(".title p"))
+  tab.point_at(css("canvas"), hint.x + 150.0, hint.y + 10.0)
+  tab.pointer_down()
+  wait(300ms)
+  expect tab.texts(css(".accounts .total dd")) != ["0"]
+}
+
 test "each gap is labeled where it is, and a moon that's dropped on the planet takes its labels" {
   set_time_limit(48m)
   tab = open_world()
