@@ -1,11 +1,14 @@
 .moons { grid-area: moons; place-self: end; width: 330px; max-width: 100%; padding: 6px 6px 6px 14px; font-size: 12.5px; }
 .foot, .moon { display: grid; grid-template-columns: 86px 2.4fr 1fr 28px; gap: 8px; align-items: center; }
 .foot { color: #8690ad; }
-.foot button { margin-left: -10px; padding-inline: 6px; justify-self: start; white-space: nowrap; }
-.lonely { grid-column: span 3; }
+.add { margin-left: -10px; padding-inline: 6px; justify-self: start; white-space: nowrap; }
+.lonely { grid-column: span 2; }
 b { font-weight: 500; }
 .moon button { color: #8690ad; }
 input { width: 100%; min-width: 0; margin: 0; }
+.folded { width: auto; padding: 0; }
+.folded .foot { display: flex; }
+.folded button { border-radius: inherit; }
 
 @media (max-width: 760px), (max-height: 500px) {
   .rows { max-height: 84px; overflow-y: auto; }

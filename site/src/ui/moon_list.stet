@@ -5,29 +5,64 @@ import ../moons { Moon, Name, farthest_orbit, nearest_orbit }
 import ../play
 import ./tint { tint }
 
-pub view MoonList() {
-  <section class="panel moons" aria-label="Moons">
-    <div class="rows">
-      for moon in play.moon_list { <Row moon={moon}/> }
-    </div>
+// This is kept out of the view, which goes while the GPU is away.
+var is_folded = false
 
-    // This comes last, so that the button stays under the pointer as the list grows upward.
+pub view MoonList() {
+  <section class="panel moons" class.folded={@is_folded} aria-label="Moons">
+    if not @is_folded {
+      <div class="rows">
+        for moon in play.moon_list { <Row moon={moon}/> }
+      </div>
+    }
+
+    // This comes last, so that its buttons stay under the pointer as the list grows upward.
     <div class="foot">
-      <button
-        class="ghost small"
-        disabled={play.moon_list.size == Name.all.size}
-        on.click={play.send(:add_moon)}
-      >
-        <Icon name={icons.plus}/>"Add moon"
-      </button>
-      if play.moon_list.is_empty() {
-        <span class="lonely">"Nothing holds the gaps open."</span>
-      } else {
-        <span>"Orbit"</span>
-        <span>"Mass"</span>
+      if not @is_folded {
+        <button
+          class="ghost small add"
+          disabled={play.moon_list.size == Name.all.size}
+          on.click={play.send(:add_moon)}
+        >
+          <Icon name={icons.plus}/>"Add moon"
+        </button>
+        if play.moon_list.is_empty() {
+          <span class="lonely">"Nothing holds the gaps open."</span>
+        } else {
+          <span>"Orbit"</span>
+          <span>"Mass"</span>
+        }
       }
+      <FoldButton/>
     </div>
   </section>
+}
+
+// It's the same button whether the list is open or folded, so it keeps the focus.
+view FoldButton() {
+  live count = if play.moon_list.is_empty() {
+    "No moons"
+  } else {
+    play.moon_list.size.with_noun("moon")
+  }
+
+  <button
+    class="ghost small"
+    class.icon={not @is_folded}
+    aria-label={if @is_folded { @count } else { "Fold the list" }}
+    aria-expanded={not @is_folded}
+    on.click={
+      spotlight(none)
+      @is_folded = not @is_folded
+    }
+  >
+    if @is_folded {
+      {@count}
+      <Icon name={icons.chevron_up}/>
+    } else {
+      <Icon name={icons.chevron_down}/>
+    }
+  </button>
 }
 
 view Row(moon: Moon) {

@@ -1,5 +1,5 @@
 import test_tabs { css, wait }
-import ../viewer { brightness_across, look, open_world }
+import ../viewer { brightness_across, fill_sky, look, open_world }
 
 with test_tabs
 
@@ -64,4 +64,67 @@ test "each control shows its effect in the same way, with or without the GPU" {
   tab.click("Start with no ice")
   wait(400ms)
   expect tab.texts(css(".accounts .total dd")) == ["0"]
+}
+
+test "a folded list counts the moons, and leaves its room to the pointer and the labels" {
+  set_time_limit(48m)
+  tab = open_world(has_touch_screen: true)
+  tab.press("p")
+  tab.resize(780, 360)
+  fill_sky(tab)
+  open = tab.bounding_box(css(".moons"))
+  tab.click("Fold the list")
+  wait(300ms)
+  expect tab.texts(css(".moons")) == ["6 moons"]
+    and tab.count(css(".moons :is(button, input)")) == 1
+  labels = tab.bounding_boxes(css(".labels li"))
+  expect labels.any(label => label.overlaps(open))
+  for cover in tab.bounding_boxes(css(".panel, .title")) {
+    expect not labels.any(label => label.overlaps(cover))
+  }
+
+  // The amber band passes here, under where the list was.
+  (canvas, total, x, y) = (css("canvas"), css(".accounts .total dd"), 500.0, 225.0)
+  expect x > open.x and y > open.y
+  before = tab.texts(total)
+  tab.finger_down(canvas, x, y)
+  tab.finger_up()
+  wait(400ms)
+  expect tab.texts(total) != before
+
+  // Mimas is dropped on the planet.
+  tab.finger_down(canvas, 684.0, 129.0)
+  tab.finger_move(canvas, 390.0, 170.0)
+  tab.finger_up()
+  wait(200ms)
+  tab.click("5 moons")
+  names: List<Text> = ["Pan", "Janus", "Atlas", "Rhea", "Dione"]
+  expect tab.texts(css(".moon b")) == names
+  for name in names.reversed() {
+    tab.click("Remove {name}")
+    wait(200ms)
+  }
+
+  expect tab.is_visible("Nothing holds the gaps open.")
+}
+
+test "the list folds by the keys too, down to one moon or none, and stays folded without the GPU" {
+  set_time_limit(48m)
+  tab = open_world()
+  for (name, count) in [("Pan", "1 moon"), ("Mimas", "No moons")] {
+    tab.click("Remove {name}")
+    wait(200ms)
+    expect tab.attribute("Fold the list", "aria-expanded") == "true"
+    tab.press_in("Fold the list", "enter")
+    expect tab.texts(css(".moons")) == [count] and tab.is_focused(count)
+    expect tab.attribute(count, "aria-expanded") == "false"
+    tab.press("enter")
+  }
+
+  tab.click("Fold the list")
+  tab.lose_gpu(missing_for: 3s)
+  wait(3s)
+  expect tab.count(css(".moons")) == 0
+  wait(3s)
+  expect tab.texts(css(".moons")) == ["No moons"]
 }
