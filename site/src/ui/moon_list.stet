@@ -1,5 +1,6 @@
 // A row of controls for each moon. They do all that dragging does, and work from the keyboard.
 import icons { Icon }
+import page
 import ../controls { Settings }
 import ../moons { Moon, Name, farthest_orbit, nearest_orbit }
 import ../play
@@ -10,11 +11,7 @@ var is_folded = false
 
 pub view MoonList() {
   <section class="panel moons" class.folded={@is_folded} aria-label="Moons">
-    if not @is_folded {
-      <div class="rows">
-        for moon in play.moon_list { <Row moon={moon}/> }
-      </div>
-    }
+    if not @is_folded { <Rows/> }
 
     // This comes last, so that its buttons stay under the pointer as the list grows upward.
     <div class="foot">
@@ -47,7 +44,7 @@ view FoldButton() {
   }
 
   <button
-    class="ghost small"
+    class="ghost small fold"
     class.icon={not @is_folded}
     aria-label={if @is_folded { @count } else { "Fold the list" }}
     aria-expanded={not @is_folded}
@@ -63,6 +60,45 @@ view FoldButton() {
       <Icon name={icons.chevron_down}/>
     }
   </button>
+}
+
+// In a small window the rows scroll. A phone shows no scroll bar, so a line says what's out of
+// sight.
+view Rows() {
+  var above = 0
+  var below = 0
+
+  task count_rows_out_of_sight {
+    await page.watch_rect(".moons .rows > div", all => (@above, @below) = rows_out_of_sight(all))
+  }
+
+  <div class="rows">
+    <div>
+      for moon in play.moon_list { <Row moon={moon}/> }
+    </div>
+  </div>
+  if @above + @below > 0 {
+    <p class="more">
+      if @above > 0 {
+        <span><Icon name={icons.arrow_up}/>"{@above} more above"</span>
+      }
+      if @below > 0 {
+        <span><Icon name={icons.arrow_down}/>"{@below} more below"</span>
+      }
+    </p>
+  }
+}
+
+// How many rows are cut off at the top and at the bottom. `all` is the box around every row.
+fn rows_out_of_sight(all: page.Rect?) -> (Int, Int) {
+  (some(rows), some(shown)) = (all, page.rect(".moons .rows")) else return (0, 0)
+  count = play.moon_list.size
+  height = rows.height / F64(count)
+  tops = List.filled_by(count, k => rows.y + F64(k) * height)
+  (
+    tops.count(top => top < shown.y - 2.0),
+    tops.count(top => top + height > shown.y + shown.height + 2.0),
+  )
 }
 
 view Row(moon: Moon) {

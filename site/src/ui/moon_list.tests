@@ -1,4 +1,4 @@
-import test_tabs { css, wait }
+import test_tabs { BrowserTab, css, wait }
 import ../viewer { brightness_across, fill_sky, look, open_world }
 
 with test_tabs
@@ -127,4 +127,40 @@ test "the list folds by the keys too, down to one moon or none, and stays folded
   expect tab.count(css(".moons")) == 0
   wait(3s)
   expect tab.texts(css(".moons")) == ["No moons"]
+}
+
+fn more(tab: BrowserTab) -> List<Text> {
+  wait(300ms)
+  tab.texts(css(".more span"))
+}
+
+test "the list says how many rows are out of sight, as it's filled, scrolled and resized" {
+  set_time_limit(48m)
+  tab = open_world(has_touch_screen: true)
+  (width, height) = each((390, 780), (780, 360))
+  tab.resize(width, height)
+  expect more(tab).is_empty()
+  tab.click("Add moon")
+  expect more(tab) == ["1 more below"]
+  for _ in 0..3 { tab.click("Add moon") }
+  expect more(tab) == ["4 more below"]
+
+  // The wheel scrolls by one row, and then a finger drags the names to their end.
+  rows = css(".rows")
+  tab.scroll_by(rows, 0.0, 36.0)
+  expect more(tab) == ["1 more above", "3 more below"]
+  tab.finger_down(rows, 20.0, 70.0)
+  tab.finger_move(rows, 20.0, -100.0)
+  tab.finger_up()
+  expect more(tab) == ["4 more above"]
+  (last, shown) = (tab.bounding_box(css(".moon:last-child")), tab.bounding_box(rows))
+  expect (last.y + last.height).is_near(shown.y + shown.height, 1.0)
+  tab.click("Remove Dione")
+  expect more(tab) == ["3 more above"]
+
+  tab.click("Fold the list")
+  tab.click("5 moons")
+  expect more(tab) == ["3 more below"]
+  tab.resize(960, 600)
+  expect more(tab).is_empty()
 }
