@@ -188,6 +188,40 @@ test "a pinch changes only the view, whatever it begins on and however it ends" 
   }
 }
 
+test "a pinch with either finger on a panel pours nothing, but a later finger there ends nothing" {
+  set_time_limit(48m)
+  tab = open_by_touch()
+  tab.click("Start with no ice")
+  for (is_panel_first, delay) in [(true, 100ms), (false, 100ms), (true, 300ms), (false, 300ms)] {
+    before = poured(tab)
+    if is_panel_first {
+      tab.finger_down(css(".accounts"), 100.0, 20.0, finger: 2)
+    } else {
+      touch(tab, 250.0, 0.0)
+    }
+
+    wait(delay)
+    if is_panel_first {
+      touch(tab, 250.0, 0.0)
+    } else {
+      tab.finger_down(css(".accounts"), 100.0, 20.0, finger: 2)
+    }
+
+    landed = poured(tab)
+    slide(tab, 330.0, if is_panel_first { 0.1 } else { 0.9 })
+    tab.finger_up(finger: 2)
+    tab.finger_up()
+    expect if delay == 100ms { poured(tab) == before } else { poured(tab) != landed }
+  }
+
+  // One finger after another is no pinch, however quick they are.
+  before = poured(tab)
+  tab.tap("Rose ice")
+  touch(tab, 250.0, 0.5)
+  tab.finger_up()
+  expect poured(tab) != before
+}
+
 test "a quick tap pours, and a quick stroke pours from where the finger landed" {
   set_time_limit(48m)
   tab = open_by_touch()
