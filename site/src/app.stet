@@ -22,6 +22,9 @@ view Page() {
 
   <main
     class="dark"
+    on.pointerdown={stage.notice_landing(event)}
+    on.pointerup={stage.notice_lift()}
+    on.pointercancel={stage.notice_lift()}
     on.keydown={if @keys.press(event, actions.commands) is some(action) { actions.perform(action) }}
   >
     <Stage/>

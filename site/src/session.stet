@@ -25,7 +25,7 @@ const pour_rate = 14.0
 const splash_spacing = pour_spread / 2.0
 
 // A finger waits this many milliseconds for a second one.
-const pinch_delay = 200.0
+pub const pinch_delay = 200.0
 
 // What a press does. It's chosen by what is under the pointer, and lasts until the release.
 // `no_room` is a press that would place a moon if the sky weren't full.

@@ -3,6 +3,7 @@ import browser
 import shading { Vec2, vec2 }
 import extra/gestures { Motion }
 import ../play
+import ../session { pinch_delay }
 
 // An arrow key moves the crosshair this many pixels.
 const stride: F32 = 10
@@ -14,6 +15,18 @@ table arrow(key: Str) -> Vec2? {
   "ArrowDown"  => vec2(0, 1)
   else         => none
 }
+
+// When the latest finger landed anywhere on the page, unless one has lifted since.
+var last_landing: F64? = none
+
+// One finger of a pinch may be on a panel, where the canvas doesn't hear of it.
+pub fn notice_landing(event: PointerEvent) {
+  if not event.touch { return }
+  if @last_landing is some(time) and event.time_stamp - time <= pinch_delay { play.send(:leave) }
+  @last_landing = event.time_stamp
+}
+
+pub fn notice_lift() { @last_landing = none }
 
 pub view Stage() {
   var pointers = gestures.Pointers.new()
