@@ -40,7 +40,7 @@ def read_png(path):
 
 
 def photograph(name, steps, places):
-    """Takes the steps in the first sky, paused. Returns its picture, and the numbers in `places`."""
+    """Takes steps in the first sky, paused. Returns a picture and the numbers in `places`."""
     line = (
         f'tab = open_world(); tab.press("p"); {steps}; '
         f'tab.set_gpu_drawing(true); wait(200ms); tab.screenshot("{name}"); ("at", {places})'
@@ -81,7 +81,7 @@ def the_heading_can_be_read_over_the_clouds():
         box = [pixel(left + x, top + y) for x in range(width) for y in range(height)]
         levels = sorted(map(luminance, box))
 
-        # Most of a box is background, and its brightest hundredth is ink. WCAG's best grade asks for 7.
+        # Most of a box is background, and its brightest hundredth is ink. WCAG's AAA asks for 7.
         contrast = (levels[-len(levels) // 100] + 0.05) / (levels[len(levels) * 2 // 3] + 0.05)
         assert contrast >= 7, f"The words at {left}, {top} have a contrast of {contrast:.1f}."
 

@@ -14,8 +14,7 @@ const catching_distance: F32 = 26
 
 pub const pour_spread = 13.0
 
-// A press pours from this many lanes outside either edge of the ring, which its patch still
-// reaches.
+// A press this many lanes outside either edge still reaches the ring, and so it pours.
 const pour_margin = 8
 
 // How many times the ring's usual depth is poured in a second.
@@ -78,12 +77,15 @@ pub fn Session.obey(edit self, command: Command, settings: Settings) {
     identical(@world, old @world)
   }
 
-  claim if command is :hover(_) | :drag(_, _) | :zoom(_, _, _) | :tick(_) | :release {
-    if old @gesture is none {
-      identical(@world, old @world) and @gesture is none
-    } else if old @waiting is some(touch) and not touch.is_alone_after(command) {
-      identical(@world, old @world) and identical(@waiting?.landed_at, some(touch.landed_at))
-    }
+  spec must_wait = old @waiting is some(touch) and not touch.is_alone_after(command)
+  claim if command is :hover(_) | :tick(_) | :release and (must_wait or old @gesture is none) {
+    identical(@world, old @world)
+  }
+
+  // Nothing but a new press cuts a wait short, or begins another gesture.
+  claim if command is not :press(_) | :touch(_, _) and @gesture is not none {
+    old @gesture is not none
+      and (not must_wait or identical(@waiting?.landed_at, old @waiting?.landed_at))
   }
 
   // A lone finger waits no longer than that, and the mouse and the keys don't wait at all.
@@ -189,7 +191,9 @@ pub fn Session.advance(edit self, seconds: F64, window: Vec2, settings: Settings
     Comet.debris called or @world.ring.has_no_new_ice(old @world.ring)
   }
 
-  claim before World.advance(_, _, held) { held is none or old @waiting is none }
+  claim before World.advance(_, _, held) {
+    held is none or (old @gesture is some(:carry(_)) and old @waiting is none)
+  }
 
   @clock += seconds
   @viewpoint.tilt(settings.is_from_above, F32(seconds))

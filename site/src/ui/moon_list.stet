@@ -62,8 +62,7 @@ view FoldButton() {
   </button>
 }
 
-// In a small window the rows scroll. A phone shows no scroll bar, so a line says what's out of
-// sight.
+// The rows scroll in a small window. A phone has no scroll bar, so a line says what's out of sight.
 view Rows() {
   var above = 0
   var below = 0
