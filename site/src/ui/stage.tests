@@ -244,9 +244,6 @@ test "a second finger that comes late ends the stroke, and what was poured stays
   set_time_limit(48m)
   tab = open_by_touch()
   tab.click("Start with no ice")
-
-  // No frame comes between the end of the wait and the second finger.
-  wait(10ms)
   touch(tab, 250.0, 0.5)
   wait(210ms)
   touch(tab, 250.0, 0.0, finger: 2)
