@@ -35,5 +35,7 @@ pub type Command =
   | set_orbit(Name, Orbit)
   | set_mass(Name, Mass)
   | remove(Name)
+  | next_gap
+  | stop_following
   | empty
   | start_over

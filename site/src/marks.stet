@@ -73,7 +73,7 @@ spec fn has_no_room(gap: Gap, marks: [Mark], camera: Camera, covers: [Cover]) ->
   }
 }
 
-pub fn Mark.label(self) -> Text { "{@gap.moon.name.title} {@gap.ratio.label()}" }
+pub fn Mark.label(self) -> Text { @gap.id().label() }
 
 fn find_room(gap: Gap, taken: [Mark], camera: Camera, covers: [Cover]) -> (Vec2, Bool)? {
   for k in 0..tries {

@@ -1,6 +1,6 @@
 // Finds the lanes that keep time with a moon. It's all in whole numbers, so the answers are exact.
 import ./grid { Lane, inner_radius, lane_count }
-import ./moons { Moon, Moons, Orbit }
+import ./moons { Moon, Moons, Name, Orbit }
 
 pub type Laps = Int where 1 <= it <= 5
 type Weight = Int where 1 <= it <= 12
@@ -81,6 +81,29 @@ proof fn nearer_keeps_up(near: Size, far: Size, ratio: Ratio, orbit: Orbit) {
 // A lane where a moon is opening a gap. Only this module can make one.
 pub type Gap { pub readonly moon: Moon, pub readonly ratio: Ratio, pub readonly lane: Lane }
   claim keeps_time(@lane, @ratio, @moon.orbit)
+
+// What a gap is known by, wherever its moon takes it.
+pub data GapId { moon: Name, ratio: Ratio }
+
+pub fn Gap.id(self) -> GapId { GapId { moon: @moon.name, ratio: @ratio } }
+
+pub fn GapId.label(self) -> Text { "{@moon.title} {@ratio.label()}" }
+
+// This is none if the moon is out of the sky, or the lane would be out of the ring.
+pub fn GapId.find(self, moons: Moons) -> Gap? {
+  claim if result is some(gap) {
+    gap.id() == self and (any moon in moons.all { identical(gap.moon, moon) })
+  }
+
+  claim every moon in moons.all {
+    every lane in 0..lane_count {
+      if moon.name == @moon and keeps_time(lane, @ratio, moon.orbit) { result?.lane == lane }
+    }
+  }
+
+  moon = try moons.get(@moon)
+  Gap { moon, ratio: @ratio, lane: try matching_lane(@ratio, moon.orbit) }
+}
 
 // Gaps are never stored. They're found afresh from the moons, so none can outlast its moon.
 pub fn gaps(moons: Moons) -> List<Gap> {

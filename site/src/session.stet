@@ -5,8 +5,10 @@ import ./comet { Comet }
 import ./controls { Command, Settings }
 import ./grid { inner_radius, outer_radius, planet_radius }
 import ./moons { Moon, Moons, Name, farthest_orbit, keeps_all, leaves_others, nearest_orbit }
+import ./resonance { GapId }
 import ./ring { Ice, Ring }
 import ./splash { Splash }
+import ./study { Study, next_gap }
 import ./world { World }
 
 // A moon is caught from this many pixels away.
@@ -36,13 +38,14 @@ type Touch { landed_at: F64, splashes: List<Splash> = [] }
 
 // `poured_at` is where the last splash of the present stroke landed, in the ring's plane. `grip`
 // runs from the pointer to the moon that it carries, so that a moon doesn't jump when it's caught.
-// `clock` keeps running while the world is paused.
+// `clock` keeps running while the world is paused. `study` is of the gap that's being followed.
 pub type Session {
   pub readonly world: World,
   pub readonly camera: Camera,
   pub readonly pointer: Vec2? = none,
   pub readonly gesture: Gesture? = none,
   pub readonly clock: F64 = 0.0,
+  pub readonly study: Study? = none,
   viewpoint: Viewpoint = Viewpoint {},
   poured_at: Vec2? = none,
   grip: Vec2 = Vec2.zero(),
@@ -117,11 +120,15 @@ pub fn Session.obey(edit self, command: Command, settings: Settings) {
     :set_orbit(name, orbit) => @world.moons.change(name, moon => Moon { ..moon, orbit })
     :set_mass(name, mass) => @world.moons.change(name, moon => Moon { ..moon, mass })
     :remove(name) => @world.moons.remove(name)
+    :next_gap => if next_gap(@study?.id, @world.moons) is some(id) { @follow_gap(id) }
+    :stop_following => @study = none
     :empty => @world.ring = Ring()
-    :start_over => (@world, @gesture, @waiting) = (World(), none, none)
+    :start_over => (@world, @gesture, @waiting, @study) = (World(), none, none, none)
     :drag(from, to) => @drag(from, to)
     :zoom(from, to, factor) => @move_view(from, to, factor)
   }
+
+  @keep_up_study()
 }
 
 // A finger is no part of a pinch if it lifts, or if a fifth of a second passes without a second.
@@ -202,6 +209,13 @@ pub fn Session.advance(edit self, seconds: F64, window: Vec2, settings: Settings
   @world.advance(seconds * settings.pace.speed, held: @carried())
   if @gesture is some(:pour) { @pour(settings.ice, seconds * max(settings.pace.speed, 1.0)) }
 }
+
+// ## Following a gap
+
+fn Session.follow_gap(edit self, id: GapId) { @study = Study.begin(id, @world.moons) }
+
+// This comes after each command, since a gap that's gone may be back before the next frame.
+fn Session.keep_up_study(edit self) { @study = @study?.kept_up(@world.moons) }
 
 // ## What's under the pointer
 
