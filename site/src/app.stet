@@ -37,7 +37,7 @@ view Page() {
         }
       </p>
     } else {
-      if play.settings.has_labels and play.has_gpu == true { <Labels/> }
+      if play.shows_labels { <Labels/> }
       <div class="corners">
         <hgroup class="title">
           <h1>"Moons That Carve Rings"</h1>

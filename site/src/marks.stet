@@ -4,11 +4,14 @@ import ./camera { Camera, polar }
 import ./grid { Lane, inner_radius, lane_count, planet_radius }
 import ./moons { Moons, Name }
 import ./push
-import ./resonance { Gap }
+import ./resonance { Gap, GapId }
 import ./ring { Ice, Ring }
 
 // A label has a dot that sits in its gap, at `at`, and its words run off to one side.
-pub data Mark { gap: Gap, at: Vec2, runs_left: Bool, is_open: Bool }
+pub data Mark { gap: Gap, at: Vec2, runs_left: Bool, is_open: Bool, is_followed: Bool }
+
+// The label of the gap that's followed. It keeps the `angle` that it had, if it was in view.
+pub data Pin { id: GapId, angle: F32? = none }
 
 // A part of the window that something else is drawn over, such as a panel.
 pub data Cover { middle: Vec2, size: Vec2 }
@@ -26,7 +29,13 @@ table home_angle(name: Name) -> F32 {
   :dione => 0.67
 }
 
-pub fn lay_out(moons: Moons, ring: Ring, camera: Camera, covers: [Cover]) -> List<Mark> {
+pub fn lay_out(
+  moons: Moons,
+  ring: Ring,
+  camera: Camera,
+  covers: [Cover],
+  pin: Pin? = none,
+) -> List<Mark> {
   // Every marked gap names a moon that is in the sky, and a Gap's own claim vouches for the ratio.
   claim every mark in result {
     any moon in moons.all { identical(mark.gap.moon, moon) }
@@ -35,7 +44,7 @@ pub fn lay_out(moons: Moons, ring: Ring, camera: Camera, covers: [Cover]) -> Lis
   // Each is at one of its own gap's places, as this camera sees them, and says how clear it is.
   claim every mark in result {
     any k in 0..tries {
-      identical(place(mark.gap, k, camera), some((mark.at, mark.runs_left)))
+      identical(place(mark.gap, k, camera, pin), some((mark.at, mark.runs_left)))
     }
   }
 
@@ -46,38 +55,65 @@ pub fn lay_out(moons: Moons, ring: Ring, camera: Camera, covers: [Cover]) -> Lis
   // None is under a panel, or on top of an earlier one.
   claim every k, mark in result { not is_taken(mark.at, mark.runs_left, result[..k], covers) }
 
-  // A gap goes unmarked only if each of its places is out of view or taken.
-  claim every gap in resonance.gaps(moons) { is_marked_if_possible(gap, result, camera, covers) }
+  // While a gap is followed, only its moon's gaps are marked, and it alone is marked as followed.
+  claim every mark in result {
+    (pin is none or mark.gap.moon.name == pin?.id.moon)
+      and mark.is_followed == (mark.gap.id() == pin?.id)
+  }
+
+  // Otherwise, a gap goes unmarked only if each of its places is out of view or taken.
+  claim every gap in resonance.gaps(moons) {
+    if pin is none or gap.moon.name == pin?.id.moon {
+      is_marked_if_possible(gap, result, camera, covers, pin)
+    }
+  }
 
   var marks = List<Mark>()
-  (gaps, in_ring) = (resonance.gaps(moons), ring.ledger().in_ring)
+  (gaps, in_ring) = (to_mark(moons, pin), ring.ledger().in_ring)
   for done, gap in gaps {
     invariant every earlier in gaps[..done] {
-      is_marked_if_possible(earlier, marks, camera, covers)
+      is_marked_if_possible(earlier, marks, camera, covers, pin)
     }
 
-    (at, runs_left) = find_room(gap, marks, camera, covers) else continue
-    marks.push(Mark { gap, at, runs_left, is_open: is_open(gap, ring, in_ring) })
+    (at, runs_left) = find_room(gap, marks, camera, covers, pin) else continue
+    is_followed = gap.id() == pin?.id
+    marks.push(Mark { gap, at, runs_left, is_open: is_open(gap, ring, in_ring), is_followed })
   }
 
   marks
 }
 
-spec fn is_marked_if_possible(gap: Gap, marks: [Mark], camera: Camera, covers: [Cover]) -> Bool {
-  (any mark in marks { identical(mark.gap, gap) }) or has_no_room(gap, marks, camera, covers)
+// The followed gap has the first choice of places.
+fn to_mark(moons: Moons, pin: Pin?) -> List<Gap> {
+  all = resonance.gaps(moons)
+  id = pin?.id else return all
+  all.filter(gap => gap.id() == id)
+    + all.filter(gap => gap.moon.name == id.moon and gap.ratio != id.ratio)
 }
 
-spec fn has_no_room(gap: Gap, marks: [Mark], camera: Camera, covers: [Cover]) -> Bool {
+spec fn is_marked_if_possible(
+  gap: Gap,
+  marks: [Mark],
+  camera: Camera,
+  covers: [Cover],
+  pin: Pin?,
+) -> Bool {
+  (any mark in marks { identical(mark.gap, gap) }) or has_no_room(gap, marks, camera, covers, pin)
+}
+
+spec fn has_no_room(gap: Gap, marks: [Mark], camera: Camera, covers: [Cover], pin: Pin?) -> Bool {
   every k in 0..tries {
-    if place(gap, k, camera) is some((at, runs_left)) { is_taken(at, runs_left, marks, covers) }
+    if place(gap, k, camera, pin) is some((at, runs_left)) {
+      is_taken(at, runs_left, marks, covers)
+    }
   }
 }
 
 pub fn Mark.label(self) -> Text { @gap.id().label() }
 
-fn find_room(gap: Gap, taken: [Mark], camera: Camera, covers: [Cover]) -> (Vec2, Bool)? {
+fn find_room(gap: Gap, taken: [Mark], camera: Camera, covers: [Cover], pin: Pin?) -> (Vec2, Bool)? {
   for k in 0..tries {
-    (at, runs_left) = place(gap, k, camera) else continue
+    (at, runs_left) = place(gap, k, camera, pin) else continue
     if not is_taken(at, runs_left, taken, covers) { return (at, runs_left) }
   }
 
@@ -86,10 +122,11 @@ fn find_room(gap: Gap, taken: [Mark], camera: Camera, covers: [Cover]) -> (Vec2,
 
 // A gap's places go back and forth along it, ever farther from the home angle. This gives where the
 // dot would be and whether the words would run left, unless that's on the planet or out of view.
-fn place(gap: Gap, k: Int, camera: Camera) -> (Vec2, Bool)? {
+fn place(gap: Gap, k: Int, camera: Camera, pin: Pin?) -> (Vec2, Bool)? {
+  pinned = if gap.id() == pin?.id { pin?.angle } else { none }
+  home = pinned else home_angle(gap.moon.name)
   detour = F32((k + 1) / 2) / tries * (if k % 2 == 0 { 1 } else { -1 })
-  point =
-    camera.project(polar(F32(inner_radius + gap.lane) + 0.5, home_angle(gap.moon.name) + detour))
+  point = camera.project(polar(F32(inner_radius + gap.lane) + 0.5, home + detour))
   at = camera.to_window(point).map(shading.round)
   runs_left = point.x < 0
   is_in_view = point.length() > planet_radius + 6 and fits(middle_of(at, runs_left), camera.window)

@@ -27,6 +27,8 @@ pub var strata: List<Stratum> = []
 // The angles are left out, so that this only changes when the viewer changes a moon.
 pub var moon_list: List<Moon> = []
 
+pub live shows_labels = @settings.has_labels and @has_gpu == true
+
 var commands: List<Command> = []
 
 pub fn choose(chosen: Settings) { @settings = chosen }
@@ -65,6 +67,7 @@ pub fn run(canvas: HTMLCanvasElement) {
     // A hidden tab gets no frames, so the gap is limited.
     seconds = min(now - last_frame, 100.0) / 1000.0
     last_frame = now
+    session.notice_labels(if @shows_labels { @marks } else { [] })
     for command in replace(edit @commands, []) { session.obey(command, @settings) }
     session.obey(:tick(now), @settings)
 
@@ -88,16 +91,17 @@ pub fn run(canvas: HTMLCanvasElement) {
 // Copies what the views show out of the loop.
 fn publish(session: Session) {
   // The labels are for the sky, the ring and the camera that this frame is drawn with.
-  claim before lay_out(moons, ring, camera, _) {
+  claim before lay_out(moons, ring, camera, _, pin) {
     identical(moons, session.world.moons)
       and identical(ring, session.world.ring)
       and identical(camera, session.camera)
+      and pin?.id == session.study?.id
   }
 
   claim last lay_out returned laid_out and identical(@marks, laid_out)
   claim @moon_list.map(moon => (moon.name, moon.orbit, moon.mass)) == session.world.moons.roster()
 
-  @marks = lay_out(session.world.moons, session.world.ring, session.camera, covers())
+  @marks = lay_out(session.world.moons, session.world.ring, session.camera, covers(), pin: session.pin())
   @intent = session.intent()
   @moon_list = session.world.moons.all.map(moon => Moon { ..moon, angle: 0.0 })
 }

@@ -4,6 +4,7 @@ import ./camera { Camera, Viewpoint, angle_of, polar }
 import ./comet { Comet }
 import ./controls { Command, Settings }
 import ./grid { inner_radius, outer_radius, planet_radius }
+import ./marks { Mark, Pin }
 import ./moons { Moon, Moons, Name, farthest_orbit, keeps_all, leaves_others, nearest_orbit }
 import ./resonance { GapId }
 import ./ring { Ice, Ring }
@@ -38,7 +39,8 @@ type Touch { landed_at: F64, splashes: List<Splash> = [] }
 
 // `poured_at` is where the last splash of the present stroke landed, in the ring's plane. `grip`
 // runs from the pointer to the moon that it carries, so that a moon doesn't jump when it's caught.
-// `clock` keeps running while the world is paused. `study` is of the gap that's being followed.
+// `clock` keeps running while the world is paused. `study` is of the gap that's being followed, and
+// `label_angle` is where its label stays. `labels` are those that the viewer can see.
 pub type Session {
   pub readonly world: World,
   pub readonly camera: Camera,
@@ -50,6 +52,8 @@ pub type Session {
   poured_at: Vec2? = none,
   grip: Vec2 = Vec2.zero(),
   waiting: Touch? = none,
+  labels: List<Mark> = [],
+  label_angle: F32? = none,
 }
 
 pub fn Session.new(window: Vec2) -> Session {
@@ -212,7 +216,16 @@ pub fn Session.advance(edit self, seconds: F64, window: Vec2, settings: Settings
 
 // ## Following a gap
 
-fn Session.follow_gap(edit self, id: GapId) { @study = Study.begin(id, @world.moons) }
+pub fn Session.notice_labels(edit self, shown: [Mark]) { @labels = shown }
+
+pub fn Session.pin(self) -> Pin? { Pin { id: try @study?.id, angle: @label_angle } }
+
+// The label stays where it is, though other moons' labels go and leave it more room.
+fn Session.follow_gap(edit self, id: GapId) {
+  @study = Study.begin(id, @world.moons)
+  label = @labels.first_where(mark => mark.gap.id() == id)
+  @label_angle = label.map(mark => angle_of(@place_at(mark.at)))
+}
 
 // This comes after each command, since a gap that's gone may be back before the next frame.
 fn Session.keep_up_study(edit self) { @study = @study?.kept_up(@world.moons) }

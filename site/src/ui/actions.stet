@@ -1,10 +1,10 @@
-// What the toolbar's buttons and their keys do.
+// What the panels' buttons and their keys do.
 import widgets/shortcuts { Command, Keys }
 import ../controls { Settings }
 import ../play
 import ../ring { Ice }
 
-pub type Action = choose(Ice) | pause | hurry | look_down | label | comets | empty | start_over
+pub type Action = choose(Ice) | pause | hurry | look_down | label | comets | next_gap | close | empty | start_over
 
 pub const commands: List<Command<Action>> = [
   Command { id: :choose(:frost), label: "Frost ice", keys: "1" },
@@ -16,6 +16,8 @@ pub const commands: List<Command<Action>> = [
   Command { id: :look_down, label: "View from above", keys: "v" },
   Command { id: :label, label: "Label the gaps", keys: "l" },
   Command { id: :comets, label: "Let comets bring ice", keys: "c" },
+  Command { id: :next_gap, label: "Next gap", keys: "g" },
+  Command { id: :close, label: "Close", keys: "escape" },
   Command { id: :empty, label: "Start with no ice" },
   Command { id: :start_over, label: "Start over" },
 ]
@@ -33,7 +35,7 @@ pub fn is_on(action: Action, settings: Settings) -> Bool? {
     :look_down => settings.is_from_above
     :label => settings.has_labels
     :comets => settings.has_comets
-    :empty | :start_over => none
+    :next_gap | :close | :empty | :start_over => none
   }
 }
 
@@ -47,6 +49,8 @@ pub fn perform(action: Action) {
     :look_down => settings.is_from_above = turns_on
     :label => settings.has_labels = turns_on
     :comets => settings.has_comets = turns_on
+    :next_gap => play.send(:next_gap)
+    :close => play.send(:stop_following)
     :empty => play.send(:empty)
     :start_over => play.send(:start_over)
   }

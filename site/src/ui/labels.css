@@ -21,3 +21,7 @@ b { color: white; font-weight: 600; }
 /* A lane that keeps time, but hasn't been cleared yet, has a hollow dot. */
 li.forming { opacity: 0.7; }
 li.forming::before { background: #05060f; box-shadow: inset 0 0 0 1.5px currentColor; }
+
+/* The followed gap's label is filled with its moon's color. It's no larger, so it keeps its place. */
+li[aria-current="true"] { opacity: 1; }
+[aria-current="true"] span { background: currentColor; box-shadow: 0 0 0 1.5px #05060f, 0 0 12px 2px currentColor; -webkit-text-fill-color: #05060f; }

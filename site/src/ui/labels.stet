@@ -9,6 +9,7 @@ pub view Labels() {
         style.color="{tint(mark.gap.moon.name.color)}"
         class.runs-left={mark.runs_left}
         class.forming={not mark.is_open}
+        aria-current={mark.is_followed}
         style.left="{mark.at.x}px"
         style.top="{mark.at.y}px"
       >

@@ -127,3 +127,18 @@ test "no panel or heading covers a label, in wide and narrow windows as the view
     tab.scroll_by(css("canvas"), 0.0, -100.0)
   }
 }
+
+test "G leaves one moon's labels and fills the followed one, and Escape brings the others back" {
+  set_time_limit(48m)
+  tab = open_world()
+  (labels, followed) = (css(".labels li"), css(".labels [aria-current=true]"))
+  tab.press("p")
+  expect tab.count(followed) == 0
+  for _ in 0..4 { tab.press("g") }
+  wait(200ms)
+  expect tab.texts(labels) == ["Mimas 3:1", "Mimas 2:1", "Mimas 5:3", "Mimas 3:2"]
+  expect tab.texts(followed) == ["Mimas 3:1"]
+  tab.press("escape")
+  wait(200ms)
+  expect tab.count(labels) == 10 and tab.count(followed) == 0
+}
