@@ -95,7 +95,7 @@ fn publish(session: Session) {
     identical(moons, session.world.moons)
       and identical(ring, session.world.ring)
       and identical(camera, session.camera)
-      and pin?.id == session.study?.id
+      and pin?.id == session.study?.id()
   }
 
   claim last lay_out returned laid_out and identical(@marks, laid_out)

@@ -124,7 +124,7 @@ pub fn Session.obey(edit self, command: Command, settings: Settings) {
     :set_orbit(name, orbit) => @world.moons.change(name, moon => Moon { ..moon, orbit })
     :set_mass(name, mass) => @world.moons.change(name, moon => Moon { ..moon, mass })
     :remove(name) => @world.moons.remove(name)
-    :next_gap => if next_gap(@study?.id, @world.moons) is some(id) { @follow_gap(id) }
+    :next_gap => if next_gap(@study?.id(), @world.moons) is some(id) { @follow_gap(id) }
     :stop_following => @study = none
     :empty => @world.ring = Ring()
     :start_over => (@world, @gesture, @waiting, @study) = (World(), none, none, none)
@@ -211,6 +211,7 @@ pub fn Session.advance(edit self, seconds: F64, window: Vec2, settings: Settings
   @camera = @viewpoint.camera(window)
   @world.has_comets = settings.has_comets
   @world.advance(seconds * settings.pace.speed, held: @carried())
+  @keep_up_study()
   if @gesture is some(:pour) { @pour(settings.ice, seconds * max(settings.pace.speed, 1.0)) }
 }
 
@@ -218,17 +219,17 @@ pub fn Session.advance(edit self, seconds: F64, window: Vec2, settings: Settings
 
 pub fn Session.notice_labels(edit self, shown: [Mark]) { @labels = shown }
 
-pub fn Session.pin(self) -> Pin? { Pin { id: try @study?.id, angle: @label_angle } }
+pub fn Session.pin(self) -> Pin? { Pin { id: try @study?.id(), angle: @label_angle } }
 
 // The label stays where it is, though other moons' labels go and leave it more room.
 fn Session.follow_gap(edit self, id: GapId) {
-  @study = Study.begin(id, @world.moons)
+  if @study?.id() != id { @study = Study.begin(id, @world.moons, @world.time) }
   label = @labels.first_where(mark => mark.gap.id() == id)
   @label_angle = label.map(mark => angle_of(@place_at(mark.at)))
 }
 
 // This comes after each command, since a gap that's gone may be back before the next frame.
-fn Session.keep_up_study(edit self) { @study = @study?.kept_up(@world.moons) }
+fn Session.keep_up_study(edit self) { @study = @study?.kept_up(@world.moons, @world.time, @carried()) }
 
 // ## What's under the pointer
 
@@ -347,6 +348,9 @@ fn Session.release(edit self, ice: Ice) {
   claim (old self).may_lead_to(:release, @world.moons)
 
   @stop_waiting(ice)
+
+  // Even a finger's quickest tap holds a moon for a moment.
+  @keep_up_study()
   match @gesture.take() {
     some(:carry(name)) if @is_held_over_planet() => @world.moons.remove(name)
     some(:place_moon) => if @new_moon() is some(moon) { @world.moons.put(moon) }

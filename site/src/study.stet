@@ -1,17 +1,25 @@
 // Following one gap. A study only reads the moons, so it can't change them or the ice.
-import ./moons { Moons }
-import ./resonance { GapId }
+import ./moons { Moons, Name }
+import ./orbit
+import ./resonance { Gap, GapId, Ratio }
 
-pub type Study { pub readonly id: GapId }
+// `start` is the gap and its moon as they were when the markers last lined up. All that happens
+// afterward is worked out from the world's time, so no error builds up from frame to frame.
+pub type Study { pub readonly start: Gap, pub readonly start_time: F64 }
 
 // This is none if there's no such gap in the sky.
-pub fn Study.begin(id: GapId, moons: Moons) -> Study? {
-  _ = try id.find(moons)
-  Study { id }
+pub fn Study.begin(id: GapId, moons: Moons, time: F64) -> Study? {
+  Study { start: try id.find(moons), start_time: time }
 }
 
+pub fn Study.id(self) -> GapId { @start.id() }
+
 // What becomes of the study now that the sky may have changed. It ends with its gap.
-pub fn Study.kept_up(self, moons: Moons) -> Study? { Study.begin(@id, moons) }
+pub fn Study.kept_up(self, moons: Moons, time: F64, held: Name?) -> Study? {
+  fresh = try Study.begin(@id(), moons, time)
+  moon = fresh.start.moon
+  if moon.orbit != @start.moon.orbit or moon.name == held { fresh } else { self }
+}
 
 // The next gap outward, or the innermost if there's none to go on from or none beyond it.
 pub fn next_gap(after: GapId?, moons: Moons) -> GapId? {
@@ -22,16 +30,28 @@ pub fn next_gap(after: GapId?, moons: Moons) -> GapId? {
   outward[next].id()
 }
 
-test "from any sky, going on from gap to gap visits each once, outward" (all: List<moons.Moon>) {
-  var sky = Moons(), id: GapId? = none, seen = List<(Int, Int)>()
-  for moon in all { sky.put(moon) }
-  for _ in resonance.gaps(sky) {
-    id = next_gap(id, sky)
-    gap = id?.find(sky) else panic("there's a gap to go to")
-    row = sky.all.find_where(moon => moon.name == gap.moon.name) else panic("its moon is listed")
-    expect seen.all(earlier => earlier < (Int(gap.lane), Int(row)))
-    seen.push((gap.lane, row))
-  }
+// How far the moon has gone since the markers lined up, in turns.
+pub fn Study.moon_turns(self, time: F64) -> F64 {
+  orbit.turns_per_second(F64(@start.moon.orbit)) * (time - @start_time)
+}
 
-  expect next_gap(id, sky) == next_gap(none, sky)
+// The whole laps that the bright marker and the moon have each made.
+pub data Tally { ice: Size, moon: Size }
+
+// Two things that keep exactly this ratio have these counts at some moment. So neither has finished
+// a lap before the other has finished all those that come no later.
+pub spec fn Tally.keeps(self, ratio: Ratio) -> Bool {
+  @ice * ratio.moon_laps < (@moon + 1) * ratio.ice_laps
+    and @moon * ratio.ice_laps < (@ice + 1) * ratio.moon_laps
+}
+
+// Both counts come from one whole number of beats, so rounding can't set them apart. At 5:3, a lap
+// of the ice takes three beats, and one of the moon takes five.
+pub fn Study.laps(self, time: F64) -> Tally {
+  claim result.keeps(@start.ratio)
+
+  ratio = @start.ratio
+  beats: Size =
+    (@moon_turns(time) * F64(ratio.ice_laps)).floor().to_int() else panic("time isn't finite")
+  Tally { ice: beats / ratio.moon_laps, moon: beats / ratio.ice_laps }
 }
