@@ -41,9 +41,21 @@ html, body { margin: 0; height: 100%; overflow: hidden; background: #03040c; }
   .title { padding: 4px 10px 6px; }
   .title h1 { font-size: 21px; }
   .title p { font-size: 12px; }
+
+  /* The card takes the list's place, so that the ring stays in view. */
+  .following .moons { display: none; }
 }
 
 /* A phone on its side has no room to stack all the panels. */
 @media (min-width: 560px) and (max-width: 760px) and (max-height: 500px) {
   .corners { grid-template: "title title" auto "ledger moons" 1fr "tools tools" auto / minmax(0, 1fr) auto; }
+  .following { grid-template: "title moons" auto "ledger moons" 1fr "tools tools" auto / minmax(0, 1fr) auto; }
+}
+
+/* A larger window has the card under the heading, which mustn't move it as the hint changes. */
+@media (min-width: 761px) and (min-height: 501px) {
+  .following { grid-template: "title tools" auto "title moons" auto "study moons" minmax(0, 1fr) "ledger moons" auto / minmax(0, 1fr) auto; }
+  @media (max-width: 880px) { .following .title p { min-height: 3lh; } }
+  @media (max-height: 580px) { .following .accounts svg { display: none; } }
+  @media (max-width: 880px) and (max-height: 640px) { .following .accounts { display: none; } }
 }

@@ -7,6 +7,7 @@ import ./ring { Ring }
 import ./session { Session }
 import ./ui/accounts { Accounts }
 import ./ui/actions
+import ./ui/gap_card { GapCard }
 import ./ui/labels { Labels }
 import ./ui/moon_list { MoonList }
 import ./ui/stage { Stage }
@@ -38,12 +39,13 @@ view Page() {
       </p>
     } else {
       if play.shows_labels { <Labels/> }
-      <div class="corners">
+      <div class="corners" class.following={play.card is not none}>
         <hgroup class="title">
           <h1>"Moons That Carve Rings"</h1>
           <p>{hint()}</p>
         </hgroup>
         <Toolbar/>
+        if play.card is some(card) { <GapCard card={card}/> }
         <Accounts/>
         <MoonList/>
       </div>

@@ -156,7 +156,7 @@ fn overlaps(label: Vec2, box: Vec2, size: Vec2) -> Bool {
 
 // A gap is open once its lane has less than half as much ice as one of its banks. A wider gap may
 // have cleared those too, so it's also open with less than a tenth of the ring's average.
-fn is_open(gap: Gap, ring: Ring, in_ring: Int) -> Bool {
+pub fn is_open(gap: Gap, ring: Ring, in_ring: Int) -> Bool {
   left = grains_in(gap.lane, ring)
   inner_bank = max(gap.lane - push.reach(gap), 0)
   outer_bank = min(gap.lane + push.reach(gap), lane_count - 1)

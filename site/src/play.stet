@@ -5,6 +5,7 @@ import gpu
 import graphics
 import page
 import shading { Vec2, vec2 }
+import ./card { Card }
 import ./controls { Command, Settings }
 import ./draw/scene
 import ./marks { Cover, Mark, lay_out }
@@ -20,6 +21,7 @@ pub var has_gpu: Bool? = none
 pub var has_drawn = false
 pub var settings = Settings {}
 pub var marks: List<Mark> = []
+pub var card: Card? = none
 pub var intent: Gesture = :nothing
 pub var ledger: Ledger = Ledger.empty()
 pub var strata: List<Stratum> = []
@@ -102,6 +104,7 @@ fn publish(session: Session) {
   claim @moon_list.map(moon => (moon.name, moon.orbit, moon.mass)) == session.world.moons.roster()
 
   @marks = lay_out(session.world.moons, session.world.ring, session.camera, covers(), pin: session.pin())
+  @card = if session.study is some(study) { Card.of(study, session.world) } else { none }
   @intent = session.intent()
   @moon_list = session.world.moons.all.map(moon => Moon { ..moon, angle: 0.0 })
 }
@@ -115,7 +118,7 @@ fn count_ice(ring: Ring) {
 
 // The heading and the panels lie over the labels.
 fn covers() -> List<Cover> {
-  [".title", ".tools", ".accounts", ".moons"].filter_map(selector => {
+  [".title", ".tools", ".accounts", ".moons", ".study"].filter_map(selector => {
     box = try page.rect(selector)
     size = vec2(F32(box.width), F32(box.height))
     Cover { middle: vec2(F32(box.x), F32(box.y)) + size / 2, size }

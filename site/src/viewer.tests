@@ -92,3 +92,20 @@ pub fn fill_sky(tab: BrowserTab) {
   for _ in 0..4 { tab.click("Add moon") }
   wait(300ms)
 }
+
+// Presses G until a gap is followed.
+pub fn follow(tab: BrowserTab, label: Str) {
+  for _ in 0..30 {
+    tab.press("g")
+    wait(100ms)
+    if tab.texts(css(".study h2")) == [label] { return }
+  }
+
+  panic("G never comes to that gap")
+}
+
+// The card's title and its figures: the radius, the orbit, and the laps of the ice and the moon.
+pub fn card(tab: BrowserTab) -> Text {
+  wait(200ms)
+  tab.texts(css(".study :is(h2, dd)")).join(", ")
+}
