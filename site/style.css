@@ -28,6 +28,12 @@ html, body { margin: 0; height: 100%; overflow: hidden; background: #03040c; }
 .title { grid-area: title; place-self: start; padding: 7px 14px 9px; border-radius: 14px; background: #090c1aeb; }
 .title h1 { margin: 0; font-size: 26px; font-weight: 400; letter-spacing: 0.01em; color: #f5ead2; }
 .title p { margin: 4px 0 0; max-width: 25rem; color: #b9c1d9; }
+
+/* It keeps the size of its longest hint. Otherwise pointing at a label could move that label, or the card. */
+.title p { display: grid; }
+.title p::after { content: attr(data-longest); visibility: hidden; }
+.title p::after, .title p span { grid-area: 1 / 1; }
+
 .no-gpu { position: fixed; inset: 45% 20px auto; text-align: center; }
 
 @media (max-width: 760px) {
@@ -52,10 +58,12 @@ html, body { margin: 0; height: 100%; overflow: hidden; background: #03040c; }
   .following { grid-template: "title moons" auto "ledger moons" 1fr "tools tools" auto / minmax(0, 1fr) auto; }
 }
 
-/* A larger window has the card under the heading, which mustn't move it as the hint changes. */
+/* A larger window has the card under the heading. If that's cramped, its neighbors make room. */
 @media (min-width: 761px) and (min-height: 501px) {
   .following { grid-template: "title tools" auto "title moons" auto "study moons" minmax(0, 1fr) "ledger moons" auto / minmax(0, 1fr) auto; }
-  @media (max-width: 880px) { .following .title p { min-height: 3lh; } }
-  @media (max-height: 580px) { .following .accounts svg { display: none; } }
-  @media (max-width: 880px) and (max-height: 640px) { .following .accounts { display: none; } }
+  @media (max-height: 580px) {
+    .following .accounts svg { display: none; }
+    .following .title p { font-size: 12px; }
+  }
+  @media (max-width: 880px) and (max-height: 660px) { .following .accounts { display: none; } }
 }

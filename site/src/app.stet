@@ -42,7 +42,7 @@ view Page() {
       <div class="corners" class.following={play.card is not none}>
         <hgroup class="title">
           <h1>"Moons That Carve Rings"</h1>
-          <p>{hint()}</p>
+          <p data-longest={longest_hint}><span>{hint()}</span></p>
         </hgroup>
         <Toolbar/>
         if play.card is some(card) { <GapCard card={card}/> }
@@ -54,16 +54,22 @@ view Page() {
   </main>
 }
 
+const general_hint = "Drag a moon, press on the ring to pour ice, or tap beside it to place another moon."
+
+// A finger can't hover over a label to learn what it does, so this offers it too.
+const longest_hint = "{general_hint} Press a label to follow its gap."
+
 // A sentence or two about whatever the pointer is on.
 fn hint() -> Text {
   match play.intent {
     :carry(name) =>
       "Drag {name.title} in or out, and its gaps follow. Drop it on the planet to remove it."
+    :follow(id) => "Press to follow {id.label()}, and watch it keep time. Drag it to carry the gap."
+    :carry_gap(id) => "Drag {id.label()} in or out, and {id.moon.title} changes its orbit to match."
     :place_moon => "Tap to place a moon here. It opens a gap wherever the ice keeps time with it."
     :no_room => "The sky is full. Drop a moon on the planet to make room for another."
     :pour =>
       "Press to pour ice. Inner lanes orbit faster, so a stroke across them winds into a spiral."
-    :pan | :nothing =>
-      "Drag a moon, press on the ring to pour ice, or tap beside it to place another moon."
+    :pan | :nothing => if play.shows_labels and not play.marks.is_empty() { longest_hint } else { general_hint }
   }
 }

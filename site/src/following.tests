@@ -2,6 +2,8 @@
 import shading { Vec2, vec2 }
 import ./camera { polar }
 import ./controls { Command, Settings }
+import ./marks { Mark, lay_out }
+import ./moons { Name }
 import ./session { Session }
 
 const window = vec2(960, 600)
@@ -133,4 +135,135 @@ test "a finger's tap on the moon lines the markers up, but a pinch that begins t
   session.advance(0.1, window, Settings {})
   send(edit session, [ending])
   expect seconds_since_lining_up(session) == seconds
+}
+
+// ## Pressing a label
+
+// The page does this on each frame.
+fn show_labels(edit session: Session) -> List<Mark> {
+  shown = lay_out(session.world.moons, session.world.ring, session.camera, [], pin: session.pin())
+  session.notice_labels(shown)
+  shown
+}
+
+fn dot_of(edit session: Session, label: Str) -> Vec2 {
+  show_labels(edit session).first_where(mark => mark.label() == label)?.at else panic("no label")
+}
+
+fn is_untouched(session: Session, first: Session) -> Bool {
+  session.world.ring == first.world.ring and session.world.moons == first.world.moons
+}
+
+test "a shaky tap on any label follows its gap, and changes no ice and no moon" {
+  set_time_limit(2m)
+  is_finger = each(false, true)
+  var first = Session(window)
+  send(edit first, [:set_orbit(:mimas, 433)])
+  for mark in show_labels(edit first) {
+    var session = copy first
+    words = mark.at + vec2(if mark.runs_left { -40 } else { 40 }, 3)
+    send(edit session, [if is_finger { :touch(words, 0.0) } else { :press(words) }])
+    expect followed(session) == if is_finger { "nothing" } else { mark.label() }
+    send(edit session, [:hover(words + vec2(4, -4))])
+    session.advance(0.1, window, paused)
+    send(edit session, [:release])
+    expect followed(session) == mark.label() and is_untouched(session, first)
+  }
+}
+
+test "a moon within reach is caught before a label, and a stroke passes over one" {
+  var session = Session(window)
+  dot = dot_of(edit session, "Mimas 2:1")
+  send(edit session, [:empty, :press(pixel_at(session, 300, 0.8)), :hover(dot)])
+  session.advance(0.1, window, paused)
+  send(edit session, [:release])
+  expect followed(session) == "nothing" and session.world.ring.lane_grains(:aqua, 112) > 100_000
+
+  send(edit session, [
+    :press(pixel_of_mimas(session)),
+    :hover(dot + vec2(0, 20)),
+    :release,
+    :press(dot),
+  ])
+  expect session.gesture == some(:carry(:mimas)) and followed(session) == "nothing"
+}
+
+test "a second press on the followed label, or a pinch on another, doesn't disturb the markers" {
+  var session = following("Mimas 2:1")
+  session.advance(0.3, window, Settings {})
+  (same, other) = (dot_of(edit session, "Mimas 2:1"), dot_of(edit session, "Mimas 3:1"))
+  send(edit session, [:press(same), :release, :touch(other, 0.0), :tick(200.0), :leave, :release])
+  expect followed(session) == "Mimas 2:1" and seconds_since_lining_up(session) == 0.3
+}
+
+// ## Dragging a label
+
+fn orbit_of(session: Session, name: Name) -> Int { session.world.moons.get(name)?.orbit else 0 }
+
+test "a label that's caught by its words carries its gap without a jump, and comes along" {
+  set_time_limit(2m)
+  var first = Session(window)
+  first.advance(0.0, each(window, vec2(390, 780)), paused)
+  for mark in show_labels(edit first) {
+    var session = copy first
+    grip = vec2(if mark.runs_left { -55 } else { 55 }, -8)
+    send(edit session, [
+      :press(mark.at + grip),
+      :hover(mark.at + grip * 1.2),
+      :hover(mark.at + grip),
+    ])
+    expect session.study?.start.lane == mark.gap.lane
+
+    elsewhere = pixel_at(session, F32(160 + mark.gap.lane) + 0.5, 0.02)
+    send(edit session, [:hover(elsewhere + grip), :release])
+    expect (dot_of(edit session, mark.label()) - elsewhere).length() < 2
+  }
+}
+
+test "a moon goes on circling while its gap is carried, and only a new orbit lines the markers up" {
+  var session = Session(window)
+  send(edit session, [
+    :press(dot_of(edit session, "Mimas 2:1")),
+    :hover(pixel_at(session, 250.5, 0.9)),
+  ])
+  session.advance(0.3, window, Settings {})
+  send(edit session, [:hover(pixel_at(session, 250.5, 0.8))])
+  expect orbit_of(session, :mimas) == 397 and seconds_since_lining_up(session) == 0.3
+  send(edit session, [:hover(pixel_at(session, 260.5, 0.8))])
+  expect seconds_since_lining_up(session) == 0.0
+}
+
+test "a drag moves nothing more once its gap is no longer followed" {
+  commands: List<Command> =
+    each([:stop_following], [:next_gap], [:remove(:mimas), :add_moon], [:start_over], [:leave])
+  var session = Session(window)
+  send(edit session, [:press(dot_of(edit session, "Mimas 2:1"))])
+  send(edit session, commands)
+  (before, label) = (copy session, followed(session))
+  send(edit session, [:hover(pixel_at(session, 200, 0.9)), :release])
+  expect is_untouched(session, before) and followed(session) == label
+}
+
+type Across = Int where -200 <= it <= 1160
+type Down = Int where -200 <= it <= 800
+
+test "wherever a label is dragged, by a finger or the mouse, only its moon's orbit changes" (
+  path: [(Across, Down); 3],
+) {
+  set_time_limit(10m)
+  var first = Session(window)
+  for mark in show_labels(edit first) {
+    var mouse = copy first, finger = copy first, expected = copy first
+    moves = path.map(((x, y)) => Command.hover(vec2(F32(x), F32(y))))
+    send(edit mouse, [Command.press(mark.at)] + moves + [Command.release])
+    send(edit finger, [Command.touch(mark.at, 0.0)] + moves)
+    expect is_untouched(finger, first) and followed(finger) == "nothing"
+    send(edit finger, [:release])
+
+    name = mark.gap.moon.name
+    send(edit expected, [:set_orbit(name, orbit_of(mouse, name))])
+    for session in [mouse, finger] {
+      expect is_untouched(session, expected) and followed(session) == mark.label()
+    }
+  }
 }

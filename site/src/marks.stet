@@ -7,8 +7,9 @@ import ./push
 import ./resonance { Gap, GapId }
 import ./ring { Ice, Ring }
 
-// A label has a dot that sits in its gap, at `at`, and its words run off to one side.
-pub data Mark { gap: Gap, at: Vec2, runs_left: Bool, is_open: Bool, is_followed: Bool }
+// A label has a dot that sits in its gap, at `at`, and its words run off to one side. `angle` is
+// how far around the ring that is.
+pub data Mark { gap: Gap, at: Vec2, runs_left: Bool, angle: F32, is_open: Bool, is_followed: Bool }
 
 // The label of the gap that's followed. It keeps the `angle` that it had, if it was in view.
 pub data Pin { id: GapId, angle: F32? = none }
@@ -44,7 +45,7 @@ pub fn lay_out(
   // Each is at one of its own gap's places, as this camera sees them, and says how clear it is.
   claim every mark in result {
     any k in 0..tries {
-      identical(place(mark.gap, k, camera, pin), some((mark.at, mark.runs_left)))
+      identical(place(mark.gap, k, camera, pin), some((mark.at, mark.runs_left, mark.angle)))
     }
   }
 
@@ -75,9 +76,16 @@ pub fn lay_out(
       is_marked_if_possible(earlier, marks, camera, covers, pin)
     }
 
-    (at, runs_left) = find_room(gap, marks, camera, covers, pin) else continue
+    (at, runs_left, angle) = find_room(gap, marks, camera, covers, pin) else continue
     is_followed = gap.id() == pin?.id
-    marks.push(Mark { gap, at, runs_left, is_open: is_open(gap, ring, in_ring), is_followed })
+    marks.push(Mark {
+      gap,
+      at,
+      runs_left,
+      angle,
+      is_open: is_open(gap, ring, in_ring),
+      is_followed,
+    })
   }
 
   marks
@@ -103,34 +111,64 @@ spec fn is_marked_if_possible(
 
 spec fn has_no_room(gap: Gap, marks: [Mark], camera: Camera, covers: [Cover], pin: Pin?) -> Bool {
   every k in 0..tries {
-    if place(gap, k, camera, pin) is some((at, runs_left)) {
+    if place(gap, k, camera, pin) is some((at, runs_left, _)) {
       is_taken(at, runs_left, marks, covers)
     }
   }
 }
 
+// How wide a moon's labels are drawn, from the far side of the dot to the end of the words.
+table label_width(name: Name) -> F32 {
+  :mimas           => 77
+  :janus or :dione => 74
+  :atlas or :rhea  => 70
+  :pan             => 64
+}
+
+// Whether a press here is on the label. It may miss by two pixels.
+pub fn Mark.is_under(self, pixel: Vec2) -> Bool {
+  offset = pixel - @at
+  along = if @runs_left { -offset.x } else { offset.x }
+  -6 <= along <= label_width(@gap.moon.name) - 2 and offset.y.abs() <= label_size.y / 2
+}
+
+// The dot is drawn on a whole pixel, which may be a lane or two off. This is the nearest place that
+// is really in its lane.
+pub fn Mark.dot_in_lane(self, camera: Camera) -> Vec2 {
+  (drawn, inner) = (camera.unproject(camera.from_window(@at)), F32(inner_radius + @gap.lane))
+  radius = drawn.length().clamp(inner + 0.1, inner + 0.9)
+  camera.to_window(camera.project(drawn.normalize_or_zero() * radius))
+}
+
 pub fn Mark.label(self) -> Text { @gap.id().label() }
 
-fn find_room(gap: Gap, taken: [Mark], camera: Camera, covers: [Cover], pin: Pin?) -> (Vec2, Bool)? {
+fn find_room(
+  gap: Gap,
+  taken: [Mark],
+  camera: Camera,
+  covers: [Cover],
+  pin: Pin?,
+) -> (Vec2, Bool, F32)? {
   for k in 0..tries {
-    (at, runs_left) = place(gap, k, camera, pin) else continue
-    if not is_taken(at, runs_left, taken, covers) { return (at, runs_left) }
+    (at, runs_left, angle) = place(gap, k, camera, pin) else continue
+    if not is_taken(at, runs_left, taken, covers) { return (at, runs_left, angle) }
   }
 
   none
 }
 
 // A gap's places go back and forth along it, ever farther from the home angle. This gives where the
-// dot would be and whether the words would run left, unless that's on the planet or out of view.
-fn place(gap: Gap, k: Int, camera: Camera, pin: Pin?) -> (Vec2, Bool)? {
+// dot would be, whether the words would run left and the angle, unless that's on the planet or out
+// of view.
+fn place(gap: Gap, k: Int, camera: Camera, pin: Pin?) -> (Vec2, Bool, F32)? {
   pinned = if gap.id() == pin?.id { pin?.angle } else { none }
-  home = pinned else home_angle(gap.moon.name)
   detour = F32((k + 1) / 2) / tries * (if k % 2 == 0 { 1 } else { -1 })
-  point = camera.project(polar(F32(inner_radius + gap.lane) + 0.5, home + detour))
+  angle = (pinned else home_angle(gap.moon.name)) + detour
+  point = camera.project(polar(F32(inner_radius + gap.lane) + 0.5, angle))
   at = camera.to_window(point).map(shading.round)
   runs_left = point.x < 0
   is_in_view = point.length() > planet_radius + 6 and fits(middle_of(at, runs_left), camera.window)
-  if is_in_view { (at, runs_left) } else { none }
+  if is_in_view { (at, runs_left, angle) } else { none }
 }
 
 fn is_taken(at: Vec2, runs_left: Bool, marks: [Mark], covers: [Cover]) -> Bool {

@@ -104,11 +104,10 @@ test "a followed gap's label keeps its place in a full sky, and only its moon's 
   var moons = Moons()
   for _ in 0..6 { moons.add_next() }
   for mark in lay_out(moons, Ring(), slanted, []) {
-    angle = camera.angle_of(slanted.unproject(slanted.from_window(mark.at)))
-    left = lay_out(moons, Ring(), slanted, [], pin: Pin { id: mark.gap.id(), angle })
+    left = lay_out(moons, Ring(), slanted, [], pin: Pin { id: mark.gap.id(), angle: mark.angle })
     expect left.map(other => other.gap).sorted_by(gap => gap.lane)
       == resonance.gaps_of(mark.gap.moon)
     [followed] = left.filter(other => other.is_followed) else panic("just one is followed")
-    expect followed.gap == mark.gap and (followed.at - mark.at).length() <= 1
+    expect followed.gap == mark.gap and followed.at == mark.at
   }
 }

@@ -1,6 +1,6 @@
 // Finds the lanes that keep time with a moon. It's all in whole numbers, so the answers are exact.
 import ./grid { Lane, inner_radius, lane_count }
-import ./moons { Moon, Moons, Name, Orbit }
+import ./moons { Moon, Moons, Name, Orbit, farthest_orbit, nearest_orbit }
 
 pub type Laps = Int where 1 <= it <= 5
 type Weight = Int where 1 <= it <= 12
@@ -81,6 +81,40 @@ proof fn nearer_keeps_up(near: Size, far: Size, ratio: Ratio, orbit: Orbit) {
 // A lane where a moon is opening a gap. Only this module can make one.
 pub type Gap { pub readonly moon: Moon, pub readonly ratio: Ratio, pub readonly lane: Lane }
   claim keeps_time(@lane, @ratio, @moon.orbit)
+
+// The orbit that puts this gap nearest a lane, and the smaller on a tie.
+pub fn Gap.orbit_nearest(self, wanted: Lane) -> Orbit {
+  // The gap stays in the ring, and no other orbit does better.
+  claim any lane in 0..lane_count {
+    keeps_time(lane, @ratio, result) and is_best(result, lane, @ratio, wanted, farthest_orbit + 1)
+  }
+
+  var best = @moon.orbit, best_lane = @lane
+  for orbit in nearest_orbit..=farthest_orbit {
+    invariant keeps_time(best_lane, @ratio, best)
+      and is_best(best, best_lane, @ratio, wanted, orbit)
+
+    lane = matching_lane(@ratio, orbit) else continue
+    (miss, best_miss) = ((lane - wanted).abs(), (best_lane - wanted).abs())
+    if miss < best_miss or (miss == best_miss and orbit < best) {
+      (best, best_lane) = (orbit, lane)
+    }
+  }
+
+  best
+}
+
+// Every orbit under `limit` puts the gap farther from the wanted lane, or as far and is no smaller.
+spec fn is_best(orbit: Int, lane: Int, ratio: Ratio, wanted: Int, limit: Int) -> Bool {
+  every other: Orbit {
+    every other_lane in 0..lane_count {
+      if other < limit and keeps_time(other_lane, ratio, other) {
+        (lane - wanted).abs() < (other_lane - wanted).abs()
+          or ((lane - wanted).abs() == (other_lane - wanted).abs() and orbit <= other)
+      }
+    }
+  }
+}
 
 // What a gap is known by, wherever its moon takes it.
 pub data GapId { moon: Name, ratio: Ratio }

@@ -21,3 +21,18 @@ test "a gap's lane really makes its laps while the moon makes its own" (moon_orb
     expect (laps / F64(gap.ratio.ice_laps) - 1.0).abs() < 0.005
   }
 }
+
+test "a gap is carried by the orbit that puts it nearest, and the smaller on a tie" {
+  // Both 397 and 398 put 2:1 at 250. No orbit puts 1:2 at 224, but 141 and 142 give 223 and 225.
+  (ratio, from, radius, expected) = each(
+    (Ratio.two_to_one, 398, 250, 397),
+    (Ratio.two_to_one, 432, 351, 520),
+    (Ratio.two_to_one, 255, 160, 254),
+    (Ratio.one_to_two, 142, 224, 141),
+    (Ratio.one_to_two, 200, 160, 140),
+    (Ratio.three_to_two, 432, 351, 460),
+  )
+  gap = gaps_of(Moon { name: :mimas, orbit: from, mass: 3 })
+    .first_where(found => found.ratio == ratio)
+  expect gap?.orbit_nearest(radius - inner_radius) == expected
+}

@@ -3,7 +3,7 @@ import shading { Vec2 }
 import ./camera { Camera, Viewpoint, angle_of, polar }
 import ./comet { Comet }
 import ./controls { Command, Settings }
-import ./grid { inner_radius, outer_radius, planet_radius }
+import ./grid { inner_radius, lane_count, outer_radius, planet_radius }
 import ./marks { Mark, Pin }
 import ./moons { Moon, Moons, Name, farthest_orbit, keeps_all, leaves_others, nearest_orbit }
 import ./resonance { GapId }
@@ -26,19 +26,23 @@ const pour_rate = 14.0
 // The splashes of a stroke are at most this many lanes apart.
 const splash_spacing = pour_spread / 2.0
 
+// A press on a label is still a tap while it stays within this many pixels.
+const tap_slack: F32 = 6
+
 // A finger waits this many milliseconds for a second one.
 pub const pinch_delay = 200.0
 
 // What a press does. It's chosen by what is under the pointer, and lasts until the release.
-// `no_room` is a press that would place a moon if the sky weren't full.
-pub type Gesture = pour | carry(Name) | place_moon | no_room | pan | nothing
+// `no_room` is a press that would place a moon if the sky weren't full. `follow` is on a label, and
+// turns into `carry_gap` if it's dragged.
+pub type Gesture = pour | carry(Name) | follow(GapId) | carry_gap(GapId) | place_moon | no_room | pan | nothing
 
 // A finger that may be the first of a pinch. Its gesture is chosen as it lands, but mustn't change
 // the world yet, so a moon that it has caught goes on orbiting, and what it pours is kept here.
 type Touch { landed_at: F64, splashes: List<Splash> = [] }
 
 // `poured_at` is where the last splash of the present stroke landed, in the ring's plane. `grip`
-// runs from the pointer to the moon that it carries, so that a moon doesn't jump when it's caught.
+// runs from the pointer to the moon or the dot that it carries, so that neither jumps when caught.
 // `clock` keeps running while the world is paused. `study` is of the gap that's being followed, and
 // `label_angle` is where its label stays. `labels` are those that the viewer can see.
 pub type Session {
@@ -50,6 +54,7 @@ pub type Session {
   pub readonly study: Study? = none,
   viewpoint: Viewpoint = Viewpoint {},
   poured_at: Vec2? = none,
+  pressed_at: Vec2 = Vec2.zero(),
   grip: Vec2 = Vec2.zero(),
   waiting: Touch? = none,
   labels: List<Mark> = [],
@@ -224,8 +229,7 @@ pub fn Session.pin(self) -> Pin? { Pin { id: try @study?.id(), angle: @label_ang
 // The label stays where it is, though other moons' labels go and leave it more room.
 fn Session.follow_gap(edit self, id: GapId) {
   if @study?.id() != id { @study = Study.begin(id, @world.moons, @world.time) }
-  label = @labels.first_where(mark => mark.gap.id() == id)
-  @label_angle = label.map(mark => angle_of(@place_at(mark.at)))
+  @label_angle = @labels.first_where(mark => mark.gap.id() == id)?.angle
 }
 
 // This comes after each command, since a gap that's gone may be back before the next frame.
@@ -243,6 +247,7 @@ pub fn Session.intent(self) -> Gesture {
   if @gesture is some(gesture) { return gesture }
   pointer = @pointer else return :nothing
   if @moon_near(pointer) is some(name) { return :carry(name) }
+  if @label_under(pointer) is some(mark) { return :follow(mark.gap.id()) }
   if @is_on_planet(pointer) { return :nothing }
   radius = @place_at(pointer).length()
   if inner_radius - pour_margin <= radius <= outer_radius + pour_margin { return :pour }
@@ -257,6 +262,8 @@ fn Session.moon_near(self, pointer: Vec2) -> Name? {
   reach = max(catching_distance, nearest.radius() * @camera.scale)
   if (@pixel_of(nearest) - pointer).length() <= reach { nearest.name } else { none }
 }
+
+fn Session.label_under(self, pointer: Vec2) -> Mark? { @labels.first_where(mark => mark.is_under(pointer)) }
 
 fn Session.pixel_of(self, moon: Moon) -> Vec2 {
   @camera.to_window(@camera.project(polar(F32(moon.orbit), F32(moon.angle))))
@@ -311,16 +318,41 @@ fn Session.moved_to(self, moon: Moon, pixel: Vec2) -> Moon {
 
 fn Session.hover(edit self, pixel: Vec2) {
   @pointer = pixel
+  if @gesture is some(:follow(id)) and (pixel - @pressed_at).length() > tap_slack {
+    @gesture = :carry_gap(id)
+  }
+
+  @pull(pixel)
+}
+
+// Whatever is being carried comes to the pointer.
+fn Session.pull(edit self, pixel: Vec2) {
+  if @gesture is some(:carry_gap(id)) and @waiting is none { @carry_gap(id, pixel + @grip) }
   name = @carried() else return
   moon = @world.moons.get(name) else return
   @world.moons.put(@moved_to(moon, pixel + @grip))
 }
 
+// A drag does nothing once its gap is no longer followed, as after Escape.
+fn Session.carry_gap(edit self, id: GapId, dot: Vec2) {
+  if @study?.id() != id { return }
+  gap = id.find(@world.moons) else return
+  aim = @place_at(dot)
+  orbit = gap.orbit_nearest((aim.length() - inner_radius).to_int_clamped(0, lane_count - 1))
+  @world.moons.change(id.moon, moon => Moon { ..moon, orbit })
+  @label_angle = angle_of(aim)
+}
+
 fn Session.press(edit self, pixel: Vec2, touch: Touch?, settings: Settings) {
-  (@pointer, @gesture, @poured_at, @waiting) = (pixel, none, none, touch)
+  (@pointer, @pressed_at, @gesture, @poured_at, @waiting) = (pixel, pixel, none, none, touch)
   @gesture = @intent()
   if @gesture is some(:carry(name)) and @world.moons.get(name) is some(moon) {
     @grip = @pixel_of(moon) - pixel
+  }
+
+  if @gesture is some(:follow(id)) and @label_under(pixel) is some(mark) {
+    @grip = mark.dot_in_lane(@camera) - pixel
+    if @waiting is none { @follow_gap(id) }
   }
 
   // Even a tap that's over before the next frame leaves a mark.
@@ -337,10 +369,11 @@ fn Session.stop_waiting(edit self, ice: Ice) {
   }
 
   touch = @waiting.take() else return
+  if @gesture is some(:follow(id) | :carry_gap(id)) { @follow_gap(id) }
   if @gesture is some(:pour) {
     for splash in touch.splashes { Splash { ..splash, ice }.land(edit @world.ring, @world.time) }
   } else if @pointer is some(pixel) {
-    @hover(pixel)
+    @pull(pixel)
   }
 }
 

@@ -128,8 +128,8 @@ test "the fullest card fits windows of every shape" {
   follow(tab, "Mimas 5:3")
   expect tab.texts(css(".neighbors")).join("").split(',').list().size == 11
   for (width, height) in [
-    (320, 640), (390, 780), (568, 320), (667, 375), (780, 360), (760, 501), (761, 501), (761, 641),
-    (881, 501), (960, 600),
+    (320, 640), (390, 780), (568, 320), (667, 375), (780, 360), (760, 501), (761, 501), (761, 661),
+    (881, 501), (881, 581), (960, 600),
   ] {
     expect_card_to_fit(tab, width, height)
   }

@@ -1,5 +1,6 @@
 import test_tabs { BrowserTab, css, wait }
-import ../viewer { brightness, look, open_world }
+import ./gap_card { expect_card_to_fit }
+import ../viewer { brightness, card, look, open_world }
 
 with test_tabs
 
@@ -141,4 +142,141 @@ test "G leaves one moon's labels and fills the followed one, and Escape brings t
   tab.press("escape")
   wait(200ms)
   expect tab.count(labels) == 10 and tab.count(followed) == 0
+}
+
+fn click_at(tab: BrowserTab, x: F64, y: F64) {
+  tab.point_at(css("canvas"), x, y)
+  tab.pointer_down()
+  tab.pointer_up()
+}
+
+test "a click on a label follows its gap and pours nothing, and the card counts the laps" {
+  set_time_limit(48m)
+  tab = open_world()
+  (labels, total) = (css(".labels li"), css(".accounts .total dd"))
+  tab.press("p")
+  wait(400ms)
+  (poured, (x, y)) = (tab.texts(total), dot_of(tab, "Mimas 2:1"))
+  expect tab.has_text(css(".title p"), "Press a label to follow its gap.")
+  click_at(tab, x + 40.0, y)
+  expect card(tab) == "Mimas 2:1, 272, 432, 0, 0"
+  expect tab.is_visible("Ice here makes 2 laps while Mimas makes 1.")
+  expect tab.texts(labels) == ["Mimas 2:1", "Mimas 3:1", "Mimas 5:3", "Mimas 3:2"]
+  expect tab.texts(total) == poured and dot_of(tab, "Mimas 2:1") == (x, y)
+
+  // These come to 26, 27 and 53 seconds.
+  for (fast, normal, laps) in [(8s, 2s, "0, 0"), (0s, 1s, "1, 0"), (8s, 2s, "2, 1")] {
+    for (key, time) in [("f", fast), ("f", normal)] {
+      tab.press(key)
+      wait(time)
+    }
+
+    tab.press("p")
+    expect card(tab) == "Mimas 2:1, 272, 432, {laps}"
+  }
+
+  tab.press("escape")
+  expect card(tab) == "" and tab.count(labels) == 10
+}
+
+fn is_offered_at(tab: BrowserTab, label: Str, x: F64, y: F64) -> Bool {
+  tab.point_at(css("canvas"), x, y)
+  wait(100ms)
+  tab.has_text(css(".title p"), "Press to follow {label},")
+}
+
+test "the hint offers a label just where it's drawn, and a hidden label is ice like any other" {
+  set_time_limit(48m)
+  tab = open_world()
+  tab.press("p")
+  viewer.fill_sky(tab)
+  for label in ["Pan 3:2", "Janus 3:1", "Atlas 2:1", "Rhea 2:1", "Dione 1:2", "Mimas 2:1"] {
+    box = tab.bounding_box(css(".labels li", text: label))
+    (right, bottom) = (box.x + box.width, box.y + box.height)
+    expect is_offered_at(tab, label, box.x, box.y) and is_offered_at(tab, label, right, bottom)
+    for (x, y) in [
+      (box.x - 5.0, box.y),
+      (right + 5.0, box.y),
+      (box.x, box.y - 4.0),
+      (box.x, bottom + 4.0),
+    ] {
+      expect not is_offered_at(tab, label, x, y)
+    }
+  }
+
+  (poured, (x, y)) = (tab.texts(css(".accounts .total dd")), dot_of(tab, "Mimas 2:1"))
+  tab.press("l")
+  click_at(tab, x, y)
+  wait(200ms)
+  expect card(tab) == "" and tab.texts(css(".accounts .total dd")) != poured
+}
+
+fn orbits(tab: BrowserTab) -> List<Text> {
+  tab.texts(css(".moon b")).map(name => tab.value("Orbit of {name}"))
+}
+
+test "on a phone, a pinch on a label only zooms, and a shaky tap follows its gap" {
+  set_time_limit(48m)
+  tab = open_world(has_touch_screen: true)
+  tab.press("p")
+  tab.resize(390, 780)
+  viewer.fill_sky(tab)
+  (canvas, before, (x, y)) = (css("canvas"), orbits(tab), dot_of(tab, "Mimas 2:1"))
+  tab.finger_down(canvas, x, y)
+  wait(100ms)
+  tab.finger_down(canvas, 290.0, 440.0, finger: 2)
+  tab.finger_move(canvas, x, y - 30.0)
+  tab.finger_move(canvas, 290.0, 500.0, finger: 2)
+  tab.finger_up()
+  tab.finger_up(finger: 2)
+  expect card(tab) == "" and orbits(tab) == before and dot_of(tab, "Mimas 2:1") != (x, y)
+
+  tab.press_in(canvas, "0")
+  wait(200ms)
+  expect dot_of(tab, "Mimas 2:1") == (x, y)
+  tab.finger_down(canvas, x + 30.0, y)
+  tab.finger_move(canvas, x + 32.0, y)
+  tab.finger_up()
+  expect card(tab) == "Mimas 2:1, 272, 432, 0, 0"
+  expect_card_to_fit(tab, 390, 780)
+  expect_card_to_fit(tab, 780, 360)
+  tab.tap("Close")
+  expect card(tab) == "" and orbits(tab) == before
+}
+
+test "the heading keeps its size whatever the hint says, so no label moves as it's pointed at" {
+  set_time_limit(48m)
+  tab = open_world()
+  tab.press("p")
+  tab.resize(780, 360)
+  viewer.fill_sky(tab)
+  (title, labels) = (tab.bounding_box(css(".title")), tab.bounding_boxes(css(".labels li")))
+  (x, y) = dot_of(tab, "Janus 4:3")
+  expect is_offered_at(tab, "Janus 4:3", x, y)
+  wait(200ms)
+  expect tab.bounding_box(css(".title")) == title
+    and tab.bounding_boxes(css(".labels li")) == labels
+}
+
+test "dragging a label carries its gap as far as an orbit can, and never removes the moon" {
+  set_time_limit(48m)
+  tab = open_world()
+  tab.press("p")
+  wait(400ms)
+  (poured, (x, y)) = (tab.texts(css(".accounts .total dd")), dot_of(tab, "Mimas 2:1"))
+  tab.point_at(css("canvas"), x, y)
+  tab.pointer_down()
+  viewer.point(tab, 250.5, 0.93)
+  expect card(tab) == "Mimas 2:1, 250, 397, 0, 0"
+
+  // Mimas is still at the angle 0.991.
+  look(tab)
+  expect brightness(viewer.color(tab, 397.0, 0.991)) > 130
+
+  viewer.point(tab, 400.0, 0.93)
+  expect card(tab) == "Mimas 2:1, 327, 520, 0, 0"
+  viewer.point(tab, 0.0, 0.0)
+  tab.pointer_up()
+  expect card(tab) == "Mimas 2:1, 160, 254, 0, 0" and orbits(tab) == ["254", "232"]
+  expect tab.texts(css(".accounts .total dd")) == poured
 }

@@ -101,7 +101,8 @@ pub view Stage() {
     role="application"
     aria-label="A ringed planet and its moons"
     tabindex="0"
-    class.can-carry={play.intent is :carry(_)}
+    class.can-carry={play.intent is :carry(_) | :carry_gap(_)}
+    class.can-follow={play.intent is :follow(_)}
     class.can-pour={play.intent is :pour}
     class.can-place={play.intent is :place_moon}
     on.mount={await play.run(element)}
