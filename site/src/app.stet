@@ -54,7 +54,8 @@ view Page() {
   </main>
 }
 
-const general_hint = "Drag a moon, press on the ring to pour ice, or tap beside it to place another moon."
+const general_hint =
+  "Drag a moon, press on the ring to pour ice, or tap beside it to place another moon."
 
 // A finger can't hover over a label to learn what it does, so this offers it too.
 const longest_hint = "{general_hint} Press a label to follow its gap."
@@ -70,6 +71,10 @@ fn hint() -> Text {
     :no_room => "The sky is full. Drop a moon on the planet to make room for another."
     :pour =>
       "Press to pour ice. Inner lanes orbit faster, so a stroke across them winds into a spiral."
-    :pan | :nothing => if play.shows_labels and not play.marks.is_empty() { longest_hint } else { general_hint }
+    :pan | :nothing => if play.shows_labels and not play.marks.is_empty() {
+      longest_hint
+    } else {
+      general_hint
+    }
   }
 }

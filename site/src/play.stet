@@ -103,7 +103,8 @@ fn publish(session: Session) {
   claim last lay_out returned laid_out and identical(@marks, laid_out)
   claim @moon_list.map(moon => (moon.name, moon.orbit, moon.mass)) == session.world.moons.roster()
 
-  @marks = lay_out(session.world.moons, session.world.ring, session.camera, covers(), pin: session.pin())
+  @marks =
+    lay_out(session.world.moons, session.world.ring, session.camera, covers(), pin: session.pin())
   @card = if session.study is some(study) { Card.of(study, session.world) } else { none }
   @intent = session.intent()
   @moon_list = session.world.moons.all.map(moon => Moon { ..moon, angle: 0.0 })

@@ -35,7 +35,15 @@ pub const pinch_delay = 200.0
 // What a press does. It's chosen by what is under the pointer, and lasts until the release.
 // `no_room` is a press that would place a moon if the sky weren't full. `follow` is on a label, and
 // turns into `carry_gap` if it's dragged.
-pub type Gesture = pour | carry(Name) | follow(GapId) | carry_gap(GapId) | place_moon | no_room | pan | nothing
+pub type Gesture =
+  | pour
+  | carry(Name)
+  | follow(GapId)
+  | carry_gap(GapId)
+  | place_moon
+  | no_room
+  | pan
+  | nothing
 
 // A finger that may be the first of a pinch. Its gesture is chosen as it lands, but mustn't change
 // the world yet, so a moon that it has caught goes on orbiting, and what it pours is kept here.
@@ -233,7 +241,9 @@ fn Session.follow_gap(edit self, id: GapId) {
 }
 
 // This comes after each command, since a gap that's gone may be back before the next frame.
-fn Session.keep_up_study(edit self) { @study = @study?.kept_up(@world.moons, @world.time, @carried()) }
+fn Session.keep_up_study(edit self) {
+  @study = @study?.kept_up(@world.moons, @world.time, @carried())
+}
 
 // ## What's under the pointer
 
@@ -263,7 +273,9 @@ fn Session.moon_near(self, pointer: Vec2) -> Name? {
   if (@pixel_of(nearest) - pointer).length() <= reach { nearest.name } else { none }
 }
 
-fn Session.label_under(self, pointer: Vec2) -> Mark? { @labels.first_where(mark => mark.is_under(pointer)) }
+fn Session.label_under(self, pointer: Vec2) -> Mark? {
+  @labels.first_where(mark => mark.is_under(pointer))
+}
 
 fn Session.pixel_of(self, moon: Moon) -> Vec2 {
   @camera.to_window(@camera.project(polar(F32(moon.orbit), F32(moon.angle))))

@@ -8,6 +8,7 @@ import ../world { World }
 import ./guides
 import ./ice
 import ./light { Light }
+import ./meetings
 import ./planet
 import ./satellites
 import ./sky
@@ -21,7 +22,12 @@ pub fn draw(canvas: HTMLCanvasElement, session: Session, settings: Settings) {
     pass.camera = session.camera.visible()
     draw_world(edit pass, session.world, strip, light)
     draw_hand(edit pass, session, settings, light)
+    if session.study is some(study) {
+      meetings.draw_line_to_moon(edit pass, study, session.world.time, light)
+    }
+
     satellites.draw(edit pass, session.world.moons, light)
+    if session.study is some(study) { meetings.draw(edit pass, study, session.world.time, light) }
   })
 
   streaked = blur(edit frame, scene, vec2(1, 0), threshold: 0.75)

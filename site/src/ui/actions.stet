@@ -4,7 +4,17 @@ import ../controls { Settings }
 import ../play
 import ../ring { Ice }
 
-pub type Action = choose(Ice) | pause | hurry | look_down | label | comets | next_gap | close | empty | start_over
+pub type Action =
+  | choose(Ice)
+  | pause
+  | hurry
+  | look_down
+  | label
+  | comets
+  | next_gap
+  | close
+  | empty
+  | start_over
 
 pub const commands: List<Command<Action>> = [
   Command { id: :choose(:frost), label: "Frost ice", keys: "1" },

@@ -1,0 +1,94 @@
+import math
+import test_tabs { BrowserTab, TestColor, css, wait }
+import ../viewer { brightness, color, follow, look, open_world, pixel }
+
+with test_tabs
+
+// Where Mimas and Pan are when the first sky is paused.
+const mimas_angle = 0.9908
+const pan_angle = 0.7746
+
+fn is_bright(color: TestColor) -> Bool { color.r > 240 and color.g > 240 and color.b > 200 }
+
+fn is_grey(color: TestColor) -> Bool { 110 < color.r < 215 and (color.b - color.r).abs() < 30 }
+
+// The colors at eight pixels around a place in the ring's plane.
+fn around(tab: BrowserTab, radius: F64, angle: F64, distance: F64) -> List<TestColor> {
+  (x, y) = pixel(radius, angle)
+  List.filled_by(8, k => {
+    way = F64(k) * math.tau / 8.0
+    tab.color_at(css("canvas"), x + way.cos() * distance, y + way.sin() * distance)
+  })
+}
+
+fn has_bright_circle(tab: BrowserTab, radius: F64, angle: F64) -> Bool {
+  around(tab, radius, angle, 10.5).count(is_bright) >= 6
+}
+
+fn has_grey_circle(tab: BrowserTab, radius: F64, angle: F64) -> Bool {
+  around(tab, radius, angle, 4.5).count(is_grey) >= 4 and brightness(color(tab, radius, angle)) < 90
+}
+
+fn run_for(tab: BrowserTab, fast: Duration, normal: Duration) {
+  for time in [fast, normal] {
+    tab.press("f")
+    wait(time)
+  }
+
+  tab.press("p")
+  look(tab)
+}
+
+test "the markers and their circles show on ice and in the dark, and a meeting flashes" {
+  set_time_limit(48m)
+  tab = open_world()
+  tab.press("p")
+  if each(false, true) { tab.click("Start with no ice") }
+  follow(tab, "Mimas 3:1")
+  look(tab)
+  opposite = mimas_angle + 0.5
+  expect is_bright(color(tab, 207.5, mimas_angle)) and is_grey(color(tab, 218.0, mimas_angle))
+  expect has_bright_circle(tab, 207.5, mimas_angle) and has_bright_circle(tab, 207.5, opposite)
+  expect not is_bright(color(tab, 207.5, opposite))
+  for degrees in [31.7, 227.5, 259.2] {
+    expect has_grey_circle(tab, 215.5, mimas_angle + degrees / 360.0)
+  }
+
+  // This circle is behind the planet's blue pole.
+  expect not has_grey_circle(tab, 215.5, mimas_angle + 95.0 / 360.0)
+
+  // The bright marker takes 17.54 seconds to go around, and the grey one 18.54.
+  run_for(tab, 4s, 1s)
+  expect is_bright(color(tab, 207.5, mimas_angle + 13.0 / 17.54))
+  expect is_grey(color(tab, 215.5, mimas_angle + 13.0 / 18.54))
+
+  // A flash is brighter than any ice, and reaches beyond the circle. It's at 26.3 seconds.
+  // Before and after, only the marker's own tail crosses there.
+  run_for(tab, 4s, 1.2s)
+  expect around(tab, 207.5, opposite, 15.0).count(is_bright) <= 1
+  run_for(tab, 0s, 200ms)
+  expect around(tab, 207.5, opposite, 15.0).count(is_bright) == 8
+  run_for(tab, 0s, 1.5s)
+  expect around(tab, 207.5, opposite, 15.0).count(is_bright) <= 1
+
+  tab.click("Remove Mimas")
+  look(tab)
+  expect not has_bright_circle(tab, 207.5, mimas_angle)
+    and not has_bright_circle(tab, 207.5, opposite)
+  expect not is_bright(color(tab, 207.5, mimas_angle + 27.9 / 17.54))
+}
+
+test "at 1:1 the bright marker stays with its moon, has no circle, and is hidden by the planet" {
+  set_time_limit(48m)
+  tab = open_world()
+  tab.press("p")
+  follow(tab, "Pan 1:1")
+  look(tab)
+  expect is_bright(color(tab, 232.5, pan_angle)) and not has_bright_circle(tab, 232.5, pan_angle)
+
+  // Pan takes 20.7 seconds to go around.
+  run_for(tab, 1s, 1s)
+  expect is_bright(color(tab, 232.5, pan_angle + 4.0 / 20.7))
+  run_for(tab, 1s, 2.8s)
+  expect not is_bright(color(tab, 232.5, pan_angle + 9.8 / 20.7))
+}
