@@ -27,6 +27,8 @@ view Page() {
     on.pointerup={stage.notice_lift()}
     on.pointercancel={stage.notice_lift()}
     on.keydown={if @keys.press(event, actions.commands) is some(action) { actions.perform(action) }}
+    // A tooltip that's showing keeps Escape's keydown to itself.
+    on.keyup={if event.key == "Escape" { actions.perform(:close) }}
   >
     <Stage/>
     if play.has_gpu == false {

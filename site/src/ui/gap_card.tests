@@ -134,3 +134,16 @@ test "the fullest card fits windows of every shape" {
     expect_card_to_fit(tab, width, height)
   }
 }
+
+test "one press of Escape closes the card, even while a tooltip is showing" {
+  set_time_limit(48m)
+  tab = open_world()
+  for button in ["Next gap", "Pause"] {
+    follow(tab, "Pan 5:3")
+    tab.hover(button)
+    wait(1s)
+    expect tab.count(test_tabs.role(:tooltip)) == 1
+    tab.press("escape")
+    expect card(tab) == ""
+  }
+}
