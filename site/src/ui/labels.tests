@@ -280,3 +280,32 @@ test "dragging a label carries its gap as far as an orbit can, and never removes
   expect card(tab) == "Mimas 2:1, 160, 254, 0, 0" and orbits(tab) == ["254", "232"]
   expect tab.texts(css(".accounts .total dd")) == poured
 }
+
+test "a finger that rests on a label doesn't press the button that the card puts under it" {
+  set_time_limit(48m)
+  tab = open_world(has_touch_screen: true)
+  canvas = css("canvas")
+  tab.press("p")
+  tab.resize(390, 780)
+  tab.click("Fold the list")
+  for _ in 0..2 { tab.scroll_by(canvas, 0.0, -200.0) }
+  wait(200ms)
+
+  // The view is slid until the label is in place, which may shift along its lane on the way.
+  for _ in 0..2 {
+    (x, y) = dot_of(tab, "Pan 1:1")
+    tab.finger_down(canvas, 240.0, 410.0)
+    tab.finger_move(canvas, 240.0 + 250.0 - x, 410.0 + 672.0 - y)
+    tab.finger_up()
+    wait(300ms)
+  }
+
+  expect dot_of(tab, "Pan 1:1") == (250.0, 672.0)
+
+  tab.finger_down(canvas, 250.0, 672.0)
+  wait(400ms)
+  finger = test_tabs.BoundingBox { x: 250.0, y: 672.0, width: 1.0, height: 1.0 }
+  expect tab.bounding_box("Next gap").overlaps(finger)
+  tab.finger_up()
+  expect card(tab) == "Pan 1:1, 232, 232, 0, 0"
+}

@@ -112,6 +112,8 @@ pub view Stage() {
       @pointers.lift(event)
       play.send(:release)
     }
+    // The card may have come up under a finger, and a browser would click whatever is there now.
+    on.touchend={if play.intent is :follow(_) | :carry_gap(_) { event.prevent_default() }}
     on.pointercancel={
       @pointers.cancel(event)
       play.send(:leave)
