@@ -196,6 +196,19 @@ test "a second press on the followed label, or a pinch on another, doesn't distu
   expect followed(session) == "Mimas 2:1" and seconds_since_lining_up(session) == 0.3
 }
 
+test "the moon's other labels keep off the bright marker's circles" {
+  var session = Session(window)
+  send(edit session, [:remove(:pan)])
+  for degrees in 320..360 by 2 {
+    angle = F32(degrees) / 360
+    send(edit session, [:stop_following, :press(pixel_of_mimas(session))])
+    send(edit session, [:hover(pixel_at(session, 432, angle)), :release, :next_gap, :next_gap])
+    others = show_labels(edit session).filter(mark => mark.label() != "Mimas 2:1")
+    expect others.size == 3
+      and not others.any(mark => mark.is_under(pixel_at(session, 272.5, angle)))
+  }
+}
+
 // ## Dragging a label
 
 fn orbit_of(session: Session, name: Name) -> Int { session.world.moons.get(name)?.orbit else 0 }

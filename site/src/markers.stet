@@ -1,4 +1,6 @@
 // The two markers that circle while a gap is followed, and the places where they meet its moon.
+import shading { Vec2 }
+import ./camera { polar }
 import ./grid { Lane, lane_count }
 import ./orbit { lane_radius, turns_per_second }
 import ./study { Study }
@@ -30,6 +32,9 @@ fn Marker.of(study: Study, time: F64, lane: Lane, pace: F64) -> Marker {
 pub fn Marker.turns(self) -> F64 { @moon_turns * @pace }
 
 pub fn Marker.angle(self) -> F64 { (@start_angle + @turns()).floor_mod(1.0) }
+
+// A place on the marker's lane, in the ring's plane.
+pub fn Marker.place(self, angle: F64) -> Vec2 { polar(F32(lane_radius(@lane)), F32(angle)) }
 
 // The angles of the next meetings, with the soonest first. One that stays with its moon has none.
 pub fn Marker.next_meetings(self) -> List<F64> {

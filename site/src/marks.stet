@@ -11,13 +11,15 @@ import ./ring { Ice, Ring }
 // how far around the ring that is.
 pub data Mark { gap: Gap, at: Vec2, runs_left: Bool, angle: F32, is_open: Bool, is_followed: Bool }
 
-// The label of the gap that's followed. It keeps the `angle` that it had, if it was in view.
-pub data Pin { id: GapId, angle: F32? = none }
+// The label of the gap that's followed. It keeps the `angle` that it had, if it was in view. The
+// other labels keep off the `meetings`, which are places in the ring's plane.
+pub data Pin { id: GapId, angle: F32? = none, meetings: List<Vec2> = [] }
 
 // A part of the window that something else is drawn over, such as a panel.
 pub data Cover { middle: Vec2, size: Vec2 }
 
 const label_size = vec2(84, 21)
+const meeting_size = vec2(24, 24)
 const tries = 96
 
 // Each moon's labels gather around an angle of their own, so they stay put while it orbits.
@@ -158,8 +160,8 @@ fn find_room(
 }
 
 // A gap's places go back and forth along it, ever farther from the home angle. This gives where the
-// dot would be, whether the words would run left and the angle, unless that's on the planet or out
-// of view.
+// dot would be, whether the words would run left and the angle, unless that's on the planet, out of
+// view or on a meeting.
 fn place(gap: Gap, k: Int, camera: Camera, pin: Pin?) -> (Vec2, Bool, F32)? {
   pinned = if gap.id() == pin?.id { pin?.angle } else { none }
   detour = F32((k + 1) / 2) / tries * (if k % 2 == 0 { 1 } else { -1 })
@@ -168,7 +170,20 @@ fn place(gap: Gap, k: Int, camera: Camera, pin: Pin?) -> (Vec2, Bool, F32)? {
   at = camera.to_window(point).map(shading.round)
   runs_left = point.x < 0
   is_in_view = point.length() > planet_radius + 6 and fits(middle_of(at, runs_left), camera.window)
-  if is_in_view { (at, runs_left, angle) } else { none }
+  if is_in_view and not hides_meeting(gap, middle_of(at, runs_left), camera, pin) {
+    (at, runs_left, angle)
+  } else {
+    none
+  }
+}
+
+// The followed label may, since it mustn't jump from under the pointer.
+fn hides_meeting(gap: Gap, middle: Vec2, camera: Camera, pin: Pin?) -> Bool {
+  pin is some(followed)
+    and gap.id() != followed.id
+    and followed.meetings.any(
+      meeting => overlaps(middle, camera.to_window(camera.project(meeting)), meeting_size)
+    )
 }
 
 fn is_taken(at: Vec2, runs_left: Bool, marks: [Mark], covers: [Cover]) -> Bool {

@@ -4,6 +4,7 @@ import ./camera { Camera, Viewpoint, angle_of, polar }
 import ./comet { Comet }
 import ./controls { Command, Settings }
 import ./grid { inner_radius, lane_count, outer_radius, planet_radius }
+import ./markers
 import ./marks { Mark, Pin }
 import ./moons { Moon, Moons, Name, farthest_orbit, keeps_all, leaves_others, nearest_orbit }
 import ./resonance { GapId }
@@ -232,7 +233,15 @@ pub fn Session.advance(edit self, seconds: F64, window: Vec2, settings: Settings
 
 pub fn Session.notice_labels(edit self, shown: [Mark]) { @labels = shown }
 
-pub fn Session.pin(self) -> Pin? { Pin { id: try @study?.id(), angle: @label_angle } }
+pub fn Session.pin(self) -> Pin? {
+  study = try @study
+  marker = markers.bright(study, @world.time)
+  Pin {
+    id: study.id(),
+    angle: @label_angle,
+    meetings: marker.next_meetings().map(angle => marker.place(angle)),
+  }
+}
 
 // The label stays where it is, though other moons' labels go and leave it more room.
 fn Session.follow_gap(edit self, id: GapId) {

@@ -41,14 +41,14 @@ pub fn draw(edit pass: RenderPass, study: Study, time: F64, light: Light) {
   )
 
   circles = both.flat_map(((marker, look)) => marker.next_meetings().map(angle => Token {
-    place: place_of(marker, angle),
+    place: marker.place(angle),
     radius: look.circle,
     half_width: 0.9,
     color: look.color,
   }))
 
   discs = both.map(((marker, look)) => Token {
-    place: place_of(marker, marker.angle()),
+    place: marker.place(marker.angle()),
     radius: 0,
     half_width: look.size,
     color: look.color,
@@ -73,8 +73,6 @@ pub fn draw(edit pass: RenderPass, study: Study, time: F64, light: Light) {
     (pixel, flash) => flash.color_at(pixel.position_2d(), light),
   )
 }
-
-fn place_of(marker: Marker, angle: F64) -> Vec2 { polar(F32(lane_radius(marker.lane)), F32(angle)) }
 
 // A stroke with a dark border, which shows on ice of any color. Both lengths are in CSS pixels.
 fn outlined(color: Rgb, from_middle: F32, half_width: F32) -> Rgba {
@@ -138,7 +136,7 @@ fn Flash.of(marker: Marker, look: Look, study: Study) -> Flash? {
   (angle, moon_turns) = try marker.last_meeting()
   age = moon_turns / turns_per_second(F64(study.start.moon.orbit)) / flash_seconds
   if age >= 1.0 { return none }
-  Flash { place: place_of(marker, angle), age: F32(age), look }
+  Flash { place: marker.place(angle), age: F32(age), look }
 }
 
 // A burst of light that dies away, inside a ripple that spreads.
