@@ -101,6 +101,14 @@ fn publish(session: Session) {
   }
 
   claim last lay_out returned laid_out and identical(@marks, laid_out)
+
+  // The card is for that same world, and so it names a moon that's in its sky.
+  claim if @card is some(shown) {
+    shown.gap.id() == session.study?.id()
+      and shown.laps.keeps(shown.gap.ratio)
+      and (any moon in session.world.moons.all { identical(shown.gap.moon, moon) })
+  }
+
   claim @moon_list.map(moon => (moon.name, moon.orbit, moon.mass)) == session.world.moons.roster()
 
   @marks =

@@ -82,35 +82,35 @@ proof fn nearer_keeps_up(near: Size, far: Size, ratio: Ratio, orbit: Orbit) {
 pub type Gap { pub readonly moon: Moon, pub readonly ratio: Ratio, pub readonly lane: Lane }
   claim keeps_time(@lane, @ratio, @moon.orbit)
 
-// The orbit that puts this gap nearest a lane, and the smaller on a tie.
-pub fn Gap.orbit_nearest(self, wanted: Lane) -> Orbit {
-  // The gap stays in the ring, and no other orbit does better.
-  claim any lane in 0..lane_count {
-    keeps_time(lane, @ratio, result) and is_best(result, lane, @ratio, wanted, farthest_orbit + 1)
-  }
+// The same gap, with its moon at the orbit that puts it nearest a lane, and the smaller on a tie.
+pub fn Gap.carried_to(self, wanted: Lane) -> Gap {
+  claim result.ratio == @ratio
+    and identical(result.moon, Moon { ..@moon, orbit: result.moon.orbit })
+  claim result.beats_orbits_under(farthest_orbit + 1, wanted)
 
-  var best = @moon.orbit, best_lane = @lane
+  var best = self
   for orbit in nearest_orbit..=farthest_orbit {
-    invariant keeps_time(best_lane, @ratio, best)
-      and is_best(best, best_lane, @ratio, wanted, orbit)
+    invariant best.ratio == @ratio
+      and identical(best.moon, Moon { ..@moon, orbit: best.moon.orbit })
+    invariant best.beats_orbits_under(orbit, wanted)
 
     lane = matching_lane(@ratio, orbit) else continue
-    (miss, best_miss) = ((lane - wanted).abs(), (best_lane - wanted).abs())
-    if miss < best_miss or (miss == best_miss and orbit < best) {
-      (best, best_lane) = (orbit, lane)
+    (miss, best_miss) = ((lane - wanted).abs(), (best.lane - wanted).abs())
+    if miss < best_miss or (miss == best_miss and orbit < best.moon.orbit) {
+      best = Gap { moon: Moon { ..@moon, orbit }, ratio: @ratio, lane }
     }
   }
 
   best
 }
 
-// Every orbit under `limit` puts the gap farther from the wanted lane, or as far and is no smaller.
-spec fn is_best(orbit: Int, lane: Int, ratio: Ratio, wanted: Int, limit: Int) -> Bool {
-  every other: Orbit {
-    every other_lane in 0..lane_count {
-      if other < limit and keeps_time(other_lane, ratio, other) {
-        (lane - wanted).abs() < (other_lane - wanted).abs()
-          or ((lane - wanted).abs() == (other_lane - wanted).abs() and orbit <= other)
+// Each of them would put the gap farther from the wanted lane, or as far and is no smaller.
+spec fn Gap.beats_orbits_under(self, limit: Int, wanted: Int) -> Bool {
+  every orbit: Orbit {
+    every lane in 0..lane_count {
+      if orbit < limit and keeps_time(lane, @ratio, orbit) {
+        (@lane - wanted).abs() < (lane - wanted).abs()
+          or ((@lane - wanted).abs() == (lane - wanted).abs() and @moon.orbit <= orbit)
       }
     }
   }

@@ -34,5 +34,5 @@ test "a gap is carried by the orbit that puts it nearest, and the smaller on a t
   )
   gap = gaps_of(Moon { name: :mimas, orbit: from, mass: 3 })
     .first_where(found => found.ratio == ratio)
-  expect gap?.orbit_nearest(radius - inner_radius) == expected
+  expect gap?.carried_to(radius - inner_radius).moon.orbit == expected
 }

@@ -124,6 +124,41 @@ pub fn Session.obey(edit self, command: Command, settings: Settings) {
     else => identical(@world.ring, old @world.ring)
   }
 
+  // Following changes nothing in the world, and nor does a press on a label that stays a tap.
+  claim if command is :next_gap | :stop_following { identical(@world, old @world) }
+  claim if command is :press(_) | :hover(_) | :tick(_) and @gesture is some(:follow(_)) {
+    identical(@world, old @world)
+  }
+
+  claim if old @gesture is some(:follow(_))
+      and command is :hover(pixel)
+      and (pixel - old @pressed_at).length() <= 6 {
+    @gesture == old @gesture
+  }
+
+  // Only G or a label begins to follow a gap, and a finger's press has to be alone first.
+  claim @study is none
+    or @study?.id() == old @study?.id()
+    or command is :next_gap
+    or (command is :press(_) and @gesture is some(:follow(id)) and @study?.id() == id)
+    or (old @waiting is not none
+      and not must_wait
+      and old @gesture is some(:follow(id) | :carry_gap(id))
+      and @study?.id() == id)
+
+  // Following ends when it's closed, on starting over, or with its gap, and at no other time.
+  claim if command is :stop_following | :start_over { @study is none }
+  claim if @study is none and old @study is some(study) {
+    command is :stop_following | :start_over or study.id().find(@world.moons) is none
+  }
+
+  // A moon that's let go was held until then.
+  claim if command is :release and old @gesture is some(:carry(name)) {
+    @has_kept_up(old @study, name)
+  } else {
+    @has_kept_up(old @study, @carried())
+  }
+
   if command is :hover(_) | :release { @catch_up_stroke(settings.ice) }
   match command {
     :hover(pixel) => @hover(pixel)
@@ -170,16 +205,19 @@ spec fn Session.may_lead_to(self, command: Command, now: Moons) -> Bool {
     :add_moon => keeps_all(was, now)
     :hover(_) => match @gesture {
       some(:carry(name)) => only_moves(was, now, name)
+      some(:follow(id) | :carry_gap(id)) => only_carries(was, now, id)
       else => identical(now, was)
     }
     :tick(_) => match @gesture {
       some(:carry(name)) if @waiting is not none => only_moves(was, now, name)
+      some(:carry_gap(id)) if @waiting is not none => only_carries(was, now, id)
       else => identical(now, was)
     }
     :release => match @gesture {
       some(:carry(name)) if @is_held_over_planet() =>
         not now.has(name) and leaves_others(was, now, name)
       some(:carry(name)) if @waiting is not none => only_moves(was, now, name)
+      some(:carry_gap(id)) if @waiting is not none => only_carries(was, now, id)
       some(:place_moon) => keeps_all(was, now)
       else => identical(now, was)
     }
@@ -190,6 +228,25 @@ spec fn Session.may_lead_to(self, command: Command, now: Moons) -> Bool {
 
 spec fn only_moves(was: Moons, now: Moons, name: Name) -> Bool {
   now.get(name)?.mass == was.get(name)?.mass and leaves_others(was, now, name)
+}
+
+// Nothing changes but the orbit of the gap's moon, and the gap stays in the ring.
+spec fn only_carries(was: Moons, now: Moons, id: GapId) -> Bool {
+  only_moves(was, now, id.moon)
+    and identical(now.get(id.moon)?.angle, was.get(id.moon)?.angle)
+    and (id.find(now) is none) == (id.find(was) is none)
+}
+
+// The study is of a moon that's in the sky, at its present orbit. The markers have just lined up if
+// the gap or the orbit is new or the moon is held, and otherwise they're undisturbed.
+spec fn Session.has_kept_up(self, before: Study?, held: Name?) -> Bool {
+  study = @study else return true
+  moon = @world.moons.get(study.id().moon) else return false
+  if before?.id() != study.id() or before?.start.moon.orbit != moon.orbit or moon.name == held {
+    identical(study.start.moon, moon) and identical(study.start_time, @world.time)
+  } else {
+    identical(@study, before)
+  }
 }
 
 pub fn Session.advance(edit self, seconds: F64, window: Vec2, settings: Settings) {
@@ -220,6 +277,10 @@ pub fn Session.advance(edit self, seconds: F64, window: Vec2, settings: Settings
     held is none or (old @gesture is some(:carry(_)) and old @waiting is none)
   }
 
+  // Time neither begins a study nor disturbs one, unless its moon is held.
+  claim @study is none or @study?.id() == old @study?.id()
+  claim @has_kept_up(old @study, @carried())
+
   @clock += seconds
   @viewpoint.tilt(settings.is_from_above, F32(seconds))
   @camera = @viewpoint.camera(window)
@@ -245,7 +306,8 @@ pub fn Session.pin(self) -> Pin? {
 
 // The label stays where it is, though other moons' labels go and leave it more room.
 fn Session.follow_gap(edit self, id: GapId) {
-  if @study?.id() != id { @study = Study.begin(id, @world.moons, @world.time) }
+  fresh = Study.begin(id, @world.moons, @world.time) else return
+  if @study?.id() != id { @study = fresh }
   @label_angle = @labels.first_where(mark => mark.gap.id() == id)?.angle
 }
 
@@ -356,11 +418,13 @@ fn Session.pull(edit self, pixel: Vec2) {
 
 // A drag does nothing once its gap is no longer followed, as after Escape.
 fn Session.carry_gap(edit self, id: GapId, dot: Vec2) {
+  claim only_carries(old @world.moons, @world.moons, id)
+
   if @study?.id() != id { return }
   gap = id.find(@world.moons) else return
   aim = @place_at(dot)
-  orbit = gap.orbit_nearest((aim.length() - inner_radius).to_int_clamped(0, lane_count - 1))
-  @world.moons.change(id.moon, moon => Moon { ..moon, orbit })
+  lane = (aim.length() - inner_radius).to_int_clamped(0, lane_count - 1)
+  @world.moons.put(gap.carried_to(lane).moon)
   @label_angle = angle_of(aim)
 }
 
@@ -386,6 +450,8 @@ fn Session.stop_waiting(edit self, ice: Ice) {
   claim match old @gesture {
     some(:carry(name)) if old @waiting is not none =>
       only_moves(old @world.moons, @world.moons, name)
+    some(:carry_gap(id)) if old @waiting is not none =>
+      only_carries(old @world.moons, @world.moons, id)
     else => identical(@world.moons, old @world.moons)
   }
 
@@ -404,7 +470,7 @@ fn Session.release(edit self, ice: Ice) {
   @stop_waiting(ice)
 
   // Even a finger's quickest tap holds a moon for a moment.
-  @keep_up_study()
+  if @gesture is some(:carry(_)) { @keep_up_study() }
   match @gesture.take() {
     some(:carry(name)) if @is_held_over_planet() => @world.moons.remove(name)
     some(:place_moon) => if @new_moon() is some(moon) { @world.moons.put(moon) }
