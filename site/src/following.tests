@@ -1,10 +1,12 @@
 // A session's side of following a gap.
 import shading { Vec2, vec2 }
 import ./camera { polar }
+import ./card { Card }
 import ./controls { Command, Settings }
 import ./marks { Mark, lay_out }
 import ./moons { Name }
 import ./session { Session }
+import ./study { Tally }
 
 const window = vec2(960, 600)
 const paused = Settings { pace: :paused }
@@ -103,6 +105,17 @@ test "the markers keep the world's time, and nothing but their own moon's orbit 
     :press(pixel_at(session, 250, 0.4)), :release, :remove(:pan),
   ])
   expect seconds_since_lining_up(session) == 0.4
+}
+
+test "after 622 seconds of Pan 5:3, the card has 50 laps and 30, and Pan has really made them" {
+  set_time_limit(20m)
+  var session = following("Pan 5:3")
+  send(edit session, [:remove(:mimas), :empty])
+  for _ in 0..622 { session.advance(1.0, window, Settings { has_comets: false }) }
+  study = session.study else panic("it's still followed")
+  expect Card.of(study, session.world)?.laps == Tally { ice: 50, moon: 30 }
+  turns = study.start.moon.angle + study.moon_turns(session.world.time)
+  expect session.world.moons.all[0].angle.is_near(turns.floor_mod(1.0), 1e-9)
 }
 
 test "the markers line up for another gap, or a new orbit, even one that's changed back at once" {

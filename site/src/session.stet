@@ -277,8 +277,9 @@ pub fn Session.advance(edit self, seconds: F64, window: Vec2, settings: Settings
     held is none or (old @gesture is some(:carry(_)) and old @waiting is none)
   }
 
-  // Time neither begins a study nor disturbs one, unless its moon is held.
-  claim @study is none or @study?.id() == old @study?.id()
+  // Time neither begins nor ends a study, and doesn't disturb one unless its moon is held.
+  claim @study?.id() == (old @study?.id())
+    or (@study is none and old @study?.id().find(@world.moons) is none)
   claim @has_kept_up(old @study, @carried())
 
   @clock += seconds
