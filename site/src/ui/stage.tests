@@ -226,6 +226,9 @@ test "a quick tap pours, and a quick stroke pours from where the finger landed" 
   set_time_limit(48m)
   tab = open_by_touch()
   tab.click("Start with no ice")
+
+  // The stroke begins where the label Pan 3:2 would be.
+  tab.press("l")
   touch(tab, 300.0, 0.0)
   wait(50ms)
   tab.finger_up()
