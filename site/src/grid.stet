@@ -14,6 +14,12 @@ pub type Sector = Int where 0 <= it < sector_count
 // Border n is the inner side of lane n. The first and last borders are the edges of the ring.
 pub type Border = Int where 0 <= it <= lane_count
 
+// The two ways to go straight across the lanes.
+pub table Way | step: Int {
+  inward | -1
+  outward | 1
+}
+
 // A cell's position in a list of all the cells, which goes lane by lane.
 pub type Cell = Int where 0 <= it < cell_count
 

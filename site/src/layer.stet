@@ -1,6 +1,6 @@
 // All the ice of one color, counted in whole grains. Other modules can only change a Layer through
 // the methods here, so its account balances whatever they ask for.
-import ./grid { Border, Cell, Lane, Sector, cell, cell_count, lane_count, sector_count }
+import ./grid { Border, Cell, Lane, Sector, Way, cell, cell_count, lane_count, sector_count }
 
 pub const cell_capacity = 1_000_000
 
@@ -46,6 +46,23 @@ pub fn Layer.pour(edit self, lane: Lane, sector: Sector, grains: Grains) {
   added = min(grains, cell_capacity - @cells[cell(lane, sector)])
   @cells[cell(lane, sector)] += added
   @poured += added
+}
+
+pub fn Layer.carry(edit self, from: Cell, to: Cell, grains: Grains) {
+  require from != to and grains <= @cells[from] and @cells[to] + grains <= cell_capacity
+
+  @cells[from] -= grains
+  @cells[to] += grains
+}
+
+// All the ice in a cell goes over one of the ring's edges.
+pub fn Layer.spill(edit self, from: Cell, way: Way) {
+  match way {
+    :inward => @fallen += @cells[from]
+    :outward => @escaped += @cells[from]
+  }
+
+  @cells[from] = 0
 }
 
 // Moves ice across one border. Beyond the ring's edges there is only empty space, so what crosses

@@ -11,7 +11,8 @@ pub fn turns_per_second(radius: F64) -> F64 {
   nearness * nearness.sqrt() / middle_period
 }
 
-pub fn lane_radius(lane: Lane) -> F64 { F64(inner_radius + lane) + 0.5 }
+// The middle of a lane, or of where one would be if the ring were wider.
+pub fn lane_radius(lane: Int) -> F64 { F64(inner_radius + lane) + 0.5 }
 
 // Each lane carries its sectors around with it, so orbiting never has to move ice between cells.
 // This is the angle at which the lane's first sector begins.

@@ -1,7 +1,7 @@
 // The ring: four colors of ice that share one grid, and spread from crowded cells to emptier ones
 // except where a moon pushes back.
-import ./grid { Border, Cell, Lane, Sector, cell, cell_count, lane_count, sector_count }
-import ./layer { Drift, Drifts, Grains, Layer, fastest_drift, grains_in }
+import ./grid { Border, Cell, Lane, Sector, Way, cell, cell_count, lane_count, sector_count }
+import ./layer { Drift, Drifts, Grains, Layer, cell_capacity, fastest_drift, grains_in }
 import ./moons { Moons }
 import ./orbit
 import ./push
@@ -71,6 +71,25 @@ pub fn Ring.pour(edit self, ice: Ice, lane: Lane, sector: Sector, grains: Grains
   claim @only_gained(ice, old self)
 
   @layers[Int(ice)].pour(lane, sector, grains)
+}
+
+// Moves some of a cell's ice to another, with its colors in the proportions that they had.
+pub fn Ring.carry(edit self, from: Cell, to: Cell, grains: Grains) {
+  require from != to and grains <= @depth(from) and @depth(to) + grains <= cell_capacity
+
+  // Each color's share is of what's still to go, so no grain is left behind by rounding.
+  var wanted = Int(grains), offered = @depth(from)
+  for edit layer in @layers {
+    held = layer.cells[from]
+    share = if held == 0 { 0 } else { wanted * held / offered }
+    layer.carry(from, to, u32(share))
+    wanted -= share
+    offered -= held
+  }
+}
+
+pub fn Ring.spill(edit self, from: Cell, way: Way) {
+  for edit layer in @layers { layer.spill(from, way) }
 }
 
 // The lanes of one zone trade ice with their neighbors. The even borders go first and then the odd

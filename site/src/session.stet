@@ -9,14 +9,12 @@ import ./marks { Mark, Pin }
 import ./moons { Moon, Moons, Name, farthest_orbit, keeps_all, leaves_others, nearest_orbit }
 import ./resonance { GapId }
 import ./ring { Ice, Ring }
-import ./splash { Splash }
+import ./splash { Splash, pour_spread }
 import ./study { Study, next_gap }
 import ./world { World }
 
 // A moon is caught from this many pixels away.
 const catching_distance: F32 = 26
-
-pub const pour_spread = 13.0
 
 // A press this many lanes outside either edge still reaches the ring, and so it pours.
 const pour_margin = 8

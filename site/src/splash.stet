@@ -5,6 +5,9 @@ import ./layer { cell_capacity }
 import ./orbit
 import ./ring { Ice, Ring, usual_depth }
 
+// The patch that the viewer pours on or sweeps reaches this many lanes.
+pub const pour_spread = 13.0
+
 // Pouring stops at this depth. A steeper pile would spread faster than the grid can follow.
 pub const brim = 7 * usual_depth / 2
 
@@ -22,15 +25,20 @@ pub fn Splash.land(self, edit ring: Ring, time: F64) {
 }
 
 fn Splash.land_in_lane(self, edit ring: Ring, lane: Lane, time: F64) {
-  sector_length = orbit.lane_radius(lane) * tau / sector_count
-  reach = (@spread / sector_length + 1.0).to_int_clamped(0, sector_count / 2 - 1)
+  reach = (@spread / sector_length(lane) + 1.0).to_int_clamped(0, sector_count / 2 - 1)
   middle = orbit.sector_at(lane, @angle, time)
   for offset in -reach..=reach {
     sector = (middle + offset).floor_mod(sector_count)
-    distance = (F64(offset) * sector_length).hypot(orbit.lane_radius(lane) - @radius)
-    share = max(1.0 - (distance / @spread).powi(2), 0.0)
+    share = max(1.0 - (distance_from(@radius, lane, offset) / @spread).powi(2), 0.0)
     room = (brim - ring.depth(cell(lane, sector))).clamp(0, cell_capacity)
     grains = (share * share * @depth * usual_depth).to_int_clamped(0, room)
     ring.pour(@ice, lane, sector, u32(grains))
   }
 }
+
+// How far a cell is from the middle of a patch, if it's `offset` sectors along its lane from there.
+pub fn distance_from(radius: F64, lane: Int, offset: Int) -> F64 {
+  (F64(offset) * sector_length(lane)).hypot(orbit.lane_radius(lane) - radius)
+}
+
+fn sector_length(lane: Int) -> F64 { orbit.lane_radius(lane) * tau / sector_count }

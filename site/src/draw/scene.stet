@@ -3,7 +3,8 @@ import browser
 import graphics { Frame, RenderPass, Texture }
 import shading { Vec2, black, exp, transparent, vec2 }
 import ../controls { Settings }
-import ../session { Session, pour_spread }
+import ../session { Session }
+import ../splash { pour_spread }
 import ../world { World }
 import ./guides
 import ./ice
