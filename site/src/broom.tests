@@ -19,6 +19,12 @@ fn even_ring() -> Ring {
   ring
 }
 
+// One press of the broom, which doesn't move.
+fn sweep(edit ring: Ring, patch: Patch) {
+  var track = Track()
+  track.sweep(edit ring, patch)
+}
+
 fn cell_at(radius: Int, angle: F64, time: F64) -> Cell {
   cell(radius - 160, orbit.sector_at(radius - 160, angle, time))
 }
@@ -86,4 +92,80 @@ test "the broom bares just the cells that pouring reaches" (
     expect (swept.depth(at) == 0) == (poured.depth(at) > 0)
     expect swept.depth(at) == 0 or usual_depth <= swept.depth(at) <= 350_000
   }
+}
+
+// ## Strokes
+
+fn stroke(edit ring: Ring, places: [Vec2]) {
+  var track = Track(), last = Patch { place: places[0], time: 0.0 }
+  for place in places {
+    for patch in last.path_to(Patch { place, time: 0.0 }) { track.sweep(edit ring, patch) }
+    last.place = place
+  }
+}
+
+test "a stroke across the lanes pushes its ice ahead of it" {
+  var ring = even_ring()
+  stroke(edit ring, [polar(220, 0.3), polar(265, 0.3)])
+  expect across(ring, 207, 278).all(depth => depth == 0)
+
+  // Only the first patch's inner half is left behind.
+  expect across(ring, 160, 207).sum() == 4_700 + 1_300
+  expect across(ring, 278, 301).all(depth => depth == 350) and across(ring, 301, 303) == [150, 100]
+}
+
+test "a stroke that comes back beside its track heaps no ice there, but the next stroke may" {
+  (there, back) = ([polar(250, 0.27), polar(250, 0.33)], [polar(270, 0.33), polar(270, 0.27)])
+  var once = even_ring(), twice = even_ring()
+  stroke(edit once, there[..] + back)
+  expect across(once, 235, 278).all(depth => depth == 0) and across(once, 278, 279) == [350]
+  stroke(edit twice, there)
+  stroke(edit twice, back)
+  expect across(twice, 251, 252) == [350]
+}
+
+test "once ice has come back to a track, the same stroke heaps more there" {
+  var ring = even_ring(), track = Track()
+  track.sweep(edit ring, Patch { place: polar(250, 0.3), time: 0.0 })
+  ring.pour(:rose, 102, orbit.sector_at(102, 0.3, 0.0), 1)
+  track.sweep(edit ring, Patch { place: polar(276, 0.3), time: 0.0 })
+  expect across(ring, 261, 264) == [0, 350, 0]
+}
+
+// The middle of a cell, before the lanes have begun to turn.
+fn middle_of(at: Cell) -> Vec2 {
+  polar(F32(160 + at / 256) + 0.5, (F32(at % 256) + 0.5) / 256)
+}
+
+fn distance_to_line(place: Vec2, from: Vec2, to: Vec2) -> F32 {
+  way = (to - from).normalize_or_zero()
+  (place - from - way * (place - from).dot(way).clamp(0, (to - from).length())).length()
+}
+
+type Reach = Int where -500 <= it <= 500
+
+test "any stroke leaves a bare track and no heap over the brim, and keeps each color's account" (
+  corners: [(Reach, Reach); 4],
+) {
+  set_time_limit(10m)
+  places = corners.map(((x, y)) => shading.vec2(F32(x), F32(y)))
+  var ring = even_ring()
+  stroke(edit ring, places)
+
+  // A patch is centered on a cell, which may be over four lanes from the pointer.
+  for at in 0..cell_count {
+    away = [0, 1, 2].map(k => distance_to_line(middle_of(at), places[k], places[k + 1]))
+    expect ring.depth(at) == 0 or away.all(lanes => lanes > 8)
+    expect ring.depth(at) >= usual_depth or away.any(lanes => lanes < 18)
+    expect ring.depth(at) <= 350_000
+  }
+
+  expect ring.layers.map(layer => layer.cells.sum(n => Int(n)) + layer.fallen + layer.escaped)
+    == [0, 1_228_800_000, 3_686_400_000, 0]
+}
+
+test "a stroke from far beyond the window is as unbroken as any" {
+  var ring = even_ring()
+  stroke(edit ring, [polar(9000, 0.3), polar(9000, 0.8)])
+  expect across(ring, 160, 352).all(depth => depth == 0)
 }
