@@ -73,6 +73,7 @@ fn hint() -> Text {
     :no_room => "The sky is full. Drop a moon on the planet to make room for another."
     :pour =>
       "Press to pour ice. Inner lanes orbit faster, so a stroke across them winds into a spiral."
+    :sweep => "Press to sweep the ice aside. Collisions fill the track, unless a moon keeps it open."
     :pan | :nothing => if play.shows_labels and not play.marks.is_empty() {
       longest_hint
     } else {

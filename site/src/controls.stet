@@ -9,9 +9,11 @@ pub table Pace | speed: F64 {
   fast         | 3.0
 }
 
-// `spotlight` is a moon whose lanes are shown even though the pointer isn't on it.
+// `ice` stays as it was while the broom is out, for a press that's still pouring. `spotlight` is a
+// moon whose lanes are shown even though the pointer isn't on it.
 pub data Settings {
   ice: Ice = :aqua,
+  has_broom: Bool = false,
   pace: Pace = :normal,
   is_from_above: Bool = false,
   has_labels: Bool = true,

@@ -114,7 +114,7 @@ fn publish(session: Session) {
   @marks =
     lay_out(session.world.moons, session.world.ring, session.camera, covers(), pin: session.pin())
   @card = if session.study is some(study) { Card.of(study, session.world) } else { none }
-  @intent = session.intent()
+  @intent = session.intent(@settings)
   @moon_list = session.world.moons.all.map(moon => Moon { ..moon, angle: 0.0 })
 }
 

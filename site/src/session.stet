@@ -1,5 +1,6 @@
 // One viewer's time with the world: where they're looking, and what their hand is doing.
 import shading { Vec2 }
+import ./broom { Patch, Track }
 import ./camera { Camera, Viewpoint, angle_of, polar }
 import ./comet { Comet }
 import ./controls { Command, Settings }
@@ -16,7 +17,7 @@ import ./world { World }
 // A moon is caught from this many pixels away.
 const catching_distance: F32 = 26
 
-// A press this many lanes outside either edge still reaches the ring, and so it pours.
+// A press this many lanes outside either edge still reaches the ring, and so it pours or sweeps.
 const pour_margin = 8
 
 // How many times the ring's usual depth is poured in a second.
@@ -36,6 +37,7 @@ pub const pinch_delay = 200.0
 // turns into `carry_gap` if it's dragged.
 pub type Gesture =
   | pour
+  | sweep
   | carry(Name)
   | follow(GapId)
   | carry_gap(GapId)
@@ -45,10 +47,11 @@ pub type Gesture =
   | nothing
 
 // A finger that may be the first of a pinch. Its gesture is chosen as it lands, but mustn't change
-// the world yet, so a moon that it has caught goes on orbiting, and what it pours is kept here.
-type Touch { landed_at: F64, splashes: List<Splash> = [] }
+// the world yet, so a moon that it has caught goes on orbiting, and its stroke is kept here.
+type Touch { landed_at: F64, splashes: List<Splash> = [], patches: List<Patch> = [] }
 
-// `poured_at` is where the last splash of the present stroke landed, in the ring's plane. `grip`
+// `poured_at` is where the last splash of the present stroke landed, in the ring's plane. If it's
+// the broom's stroke, `swept_at` is its last patch, and `track` is all that it has swept. `grip`
 // runs from the pointer to the moon or the dot that it carries, so that neither jumps when caught.
 // `clock` keeps running while the world is paused. `study` is of the gap that's being followed, and
 // `label_angle` is where its label stays. `labels` are those that the viewer can see.
@@ -61,6 +64,8 @@ pub type Session {
   pub readonly study: Study? = none,
   viewpoint: Viewpoint = Viewpoint {},
   poured_at: Vec2? = none,
+  swept_at: Patch? = none,
+  track: Track = Track(),
   pressed_at: Vec2 = Vec2.zero(),
   grip: Vec2 = Vec2.zero(),
   waiting: Touch? = none,
@@ -287,6 +292,7 @@ pub fn Session.advance(edit self, seconds: F64, window: Vec2, settings: Settings
   @world.advance(seconds * settings.pace.speed, held: @carried())
   @keep_up_study()
   if @gesture is some(:pour) { @pour(settings.ice, seconds * max(settings.pace.speed, 1.0)) }
+  if @gesture is some(:sweep) { @sweep() }
 }
 
 // ## Following a gap
@@ -323,14 +329,17 @@ pub fn Session.aim(self) -> Vec2? { @place_at(try @pointer) }
 fn Session.place_at(self, pixel: Vec2) -> Vec2 { @camera.unproject(@camera.from_window(pixel)) }
 
 // The gesture that is under way, or else the one that a press would begin.
-pub fn Session.intent(self) -> Gesture {
+pub fn Session.intent(self, settings: Settings) -> Gesture {
   if @gesture is some(gesture) { return gesture }
   pointer = @pointer else return :nothing
   if @moon_near(pointer) is some(name) { return :carry(name) }
   if @label_under(pointer) is some(mark) { return :follow(mark.gap.id()) }
   if @is_on_planet(pointer) { return :nothing }
   radius = @place_at(pointer).length()
-  if inner_radius - pour_margin <= radius <= outer_radius + pour_margin { return :pour }
+  if inner_radius - pour_margin <= radius <= outer_radius + pour_margin {
+    return if settings.has_broom { :sweep } else { :pour }
+  }
+
   if radius > farthest_orbit + 10 { return :nothing }
   if @world.moons.free_name() is none { :no_room } else { :place_moon }
 }
@@ -376,7 +385,7 @@ pub fn Session.is_pouring(self) -> Bool { @gesture is some(:pour) and @waiting i
 
 // The moon whose lanes are worth showing. It may be one that a tap would place.
 pub fn Session.moon_of_interest(self, settings: Settings) -> Moon? {
-  match @intent() {
+  match @intent(settings) {
     :carry(name) => @world.moons.get(name)
     :place_moon => @new_moon()
     else => @world.moons.get(try settings.spotlight)
@@ -405,6 +414,7 @@ fn Session.hover(edit self, pixel: Vec2) {
   }
 
   @pull(pixel)
+  if @gesture is some(:sweep) { @sweep() }
 }
 
 // Whatever is being carried comes to the pointer.
@@ -429,7 +439,7 @@ fn Session.carry_gap(edit self, id: GapId, dot: Vec2) {
 
 fn Session.press(edit self, pixel: Vec2, touch: Touch?, settings: Settings) {
   (@pointer, @pressed_at, @gesture, @poured_at, @waiting) = (pixel, pixel, none, none, touch)
-  @gesture = @intent()
+  @gesture = @intent(settings)
   if @gesture is some(:carry(name)) and @world.moons.get(name) is some(moon) {
     @grip = @pixel_of(moon) - pixel
   }
@@ -441,6 +451,10 @@ fn Session.press(edit self, pixel: Vec2, touch: Touch?, settings: Settings) {
 
   // Even a tap that's over before the next frame leaves a mark.
   if @gesture is some(:pour) { @pour(settings.ice, 0.15) }
+  if @gesture is some(:sweep) {
+    (@swept_at, @track) = (none, Track())
+    @sweep()
+  }
 }
 
 // The finger is alone, so the world catches up with all that it has done since it landed.
@@ -458,6 +472,8 @@ fn Session.stop_waiting(edit self, ice: Ice) {
   if @gesture is some(:follow(id) | :carry_gap(id)) { @follow_gap(id) }
   if @gesture is some(:pour) {
     for splash in touch.splashes { Splash { ..splash, ice }.land(edit @world.ring, @world.time) }
+  } else if @gesture is some(:sweep) {
+    for patch in touch.patches { @track.sweep(edit @world.ring, patch) }
   } else if @pointer is some(pixel) {
     @pull(pixel)
   }
@@ -514,4 +530,19 @@ fn Session.pour(edit self, ice: Ice, seconds: F64) {
       splash.land(edit @world.ring, @world.time)
     }
   }
+}
+
+// The broom catches up with the pointer, and with the ice that has passed under it meanwhile.
+fn Session.sweep(edit self) {
+  place = @aim() else return
+  to = Patch { place, time: @world.time }
+  for patch in (@swept_at else to).path_to(to) {
+    if edit @waiting is some(touch) {
+      touch.patches.push(patch)
+    } else {
+      @track.sweep(edit @world.ring, patch)
+    }
+  }
+
+  @swept_at = to
 }

@@ -262,7 +262,7 @@ test "at any radius a tap does what's offered: it pours on the ring, and places 
 
     poured = session.poured(:aqua)
     session.point(radius, F32(angle))
-    offer = session.intent()
+    offer = session.intent(Settings {})
     session.press_at(radius, F32(angle))
     session.let_go()
     expect (offer is :pour) == (session.poured(:aqua) > poured) and (offer is :pour) == is_ring

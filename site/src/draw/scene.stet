@@ -50,12 +50,13 @@ fn draw_world(edit pass: RenderPass, world: World, strip: Texture, light: Light)
 
 // What the viewer is doing, or is about to do.
 fn draw_hand(edit pass: RenderPass, session: Session, settings: Settings, light: Light) {
+  intent = session.intent(settings)
   if session.moon_of_interest(settings) is some(moon) {
-    guides.draw_lanes(edit pass, moon, if session.intent() is :place_moon { 0.3 } else { 1 }, light)
+    guides.draw_lanes(edit pass, moon, if intent is :place_moon { 0.3 } else { 1 }, light)
   }
 
   aim = session.aim() else return
-  if session.intent() is :pour {
+  if intent is :pour {
     guides.draw_spout(edit pass, aim, pour_spread, settings.ice, light)
   }
 
