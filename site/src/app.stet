@@ -56,11 +56,14 @@ view Page() {
   </main>
 }
 
-const general_hint =
-  "Drag a moon, press on the ring to pour ice, or tap beside it to place another moon."
+const longest_hint = general_hint(has_broom: false, has_labels: true)
 
 // A finger can't hover over a label to learn what it does, so this offers it too.
-const longest_hint = "{general_hint} Press a label to follow its gap."
+fn general_hint(has_broom: Bool, has_labels: Bool) -> Text {
+  deed = if has_broom { "sweep" } else { "pour ice" }
+  words = "Drag a moon, press on the ring to {deed}, or tap beside it to place another moon."
+  if has_labels { "{words} Press a label to follow its gap." } else { words }
+}
 
 // A sentence or two about whatever the pointer is on.
 fn hint() -> Text {
@@ -73,11 +76,9 @@ fn hint() -> Text {
     :no_room => "The sky is full. Drop a moon on the planet to make room for another."
     :pour =>
       "Press to pour ice. Inner lanes orbit faster, so a stroke across them winds into a spiral."
-    :sweep => "Press to sweep the ice aside. Collisions fill the track, unless a moon keeps it open."
-    :pan | :nothing => if play.shows_labels and not play.marks.is_empty() {
-      longest_hint
-    } else {
-      general_hint
-    }
+    :sweep =>
+      "Press to sweep the ice aside. Collisions fill the track, unless a moon keeps it open."
+    :pan | :nothing =>
+      general_hint(play.settings.has_broom, play.shows_labels and not play.marks.is_empty())
   }
 }

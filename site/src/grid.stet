@@ -16,8 +16,8 @@ pub type Border = Int where 0 <= it <= lane_count
 
 // The two ways to go straight across the lanes.
 pub table Way | step: Int {
-  inward | -1
-  outward | 1
+  inward      | -1
+  outward     | 1
 }
 
 // A cell's position in a list of all the cells, which goes lane by lane.

@@ -2,7 +2,7 @@
 import gpu
 import graphics { RenderPass }
 import math { tau }
-import shading { Quad, Rgba, Vec2, cos, smoothstep, srgb, white }
+import shading { Quad, Rgb, Rgba, Vec2, cos, smoothstep, srgb, white }
 import ../camera { angle_of }
 import ../grid { inner_radius }
 import ../moons { Moon }
@@ -40,7 +40,23 @@ fn Circle.color_at(self, point: Vec2, color: Rgba, moon_angle: F32, light: Light
 
 // Outlines the patch of the ring's plane that poured ice would land on.
 pub fn draw_spout(edit pass: RenderPass, aim: Vec2, spread: F32, ice: Ice, light: Light) {
-  color = srgb(ice.color).mix(white, 0.15) * 2
+  draw_outline(edit pass, aim, spread, srgb(ice.color).mix(white, 0.15) * 2, 0, light)
+}
+
+// The broom's outline is dashed, since a white one alone would look like frost's.
+pub fn draw_broom(edit pass: RenderPass, aim: Vec2, spread: F32, light: Light) {
+  draw_outline(edit pass, aim, spread, white * 2.5, 8, light)
+}
+
+// With no dashes, the line is solid.
+fn draw_outline(
+  edit pass: RenderPass,
+  aim: Vec2,
+  spread: F32,
+  color: Rgb,
+  dashes: F32,
+  light: Light,
+) {
   pass.draw_quads(
     gpu.Buffer.of([aim]),
     :alpha,
@@ -48,9 +64,12 @@ pub fn draw_spout(edit pass: RenderPass, aim: Vec2, spread: F32, ice: Ice, light
     (pixel, place) => {
       offset = light.camera.unproject(pixel.position_2d()) - place
       pixels_away = (offset.length() - spread).abs() / light.lanes_per_pixel(offset)
+      dash = smoothstep(-0.1, 0.5, cos(angle_of(offset) * dashes * tau))
 
       // The line has a dark border, so that it shows on ice of its own color.
-      (color * smoothstep(1.4, 0.4, pixels_away)).with_alpha(smoothstep(3, 1.2, pixels_away) * 0.85)
+      (color * (smoothstep(1.4, 0.4, pixels_away) * dash)).with_alpha(
+        smoothstep(3, 1.2, pixels_away) * 0.85
+      )
     },
   )
 }

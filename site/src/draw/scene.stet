@@ -60,6 +60,7 @@ fn draw_hand(edit pass: RenderPass, session: Session, settings: Settings, light:
     guides.draw_spout(edit pass, aim, pour_spread, settings.ice, light)
   }
 
+  if intent is :sweep { guides.draw_broom(edit pass, aim, pour_spread, light) }
   if session.is_pouring() {
     sparks.draw_shower(edit pass, aim, pour_spread, settings.ice, F32(session.clock), light)
   }

@@ -6,6 +6,7 @@ import ../ring { Ice }
 
 pub type Action =
   | choose(Ice)
+  | broom
   | pause
   | hurry
   | look_down
@@ -21,6 +22,7 @@ pub const commands: List<Command<Action>> = [
   Command { id: :choose(:amber), label: "Amber ice", keys: "2" },
   Command { id: :choose(:rose), label: "Rose ice", keys: "3" },
   Command { id: :choose(:aqua), label: "Aqua ice", keys: "4" },
+  Command { id: :broom, label: "Broom", keys: "5" },
   Command { id: :pause, label: "Pause", keys: "p" },
   Command { id: :hurry, label: "Fast forward", keys: "f" },
   Command { id: :look_down, label: "View from above", keys: "v" },
@@ -39,7 +41,8 @@ pub fn command(action: Action) -> Command<Action> {
 // This is none for an action that isn't a switch.
 pub fn is_on(action: Action, settings: Settings) -> Bool? {
   match action {
-    :choose(ice) => settings.ice == ice
+    :choose(ice) => settings.ice == ice and not settings.has_broom
+    :broom => settings.has_broom
     :pause => settings.pace == :paused
     :hurry => settings.pace == :fast
     :look_down => settings.is_from_above
@@ -53,7 +56,8 @@ pub fn perform(action: Action) {
   var settings = copy play.settings
   turns_on = is_on(action, settings) == false
   match action {
-    :choose(ice) => settings.ice = ice
+    :choose(ice) => (settings.ice, settings.has_broom) = (ice, false)
+    :broom => settings.has_broom = true
     :pause => settings.pace = if turns_on { :paused } else { :normal }
     :hurry => settings.pace = if turns_on { :fast } else { :normal }
     :look_down => settings.is_from_above = turns_on

@@ -1,7 +1,7 @@
 canvas { position: fixed; inset: 0; width: 100%; height: 100%; touch-action: none; outline: none; }
 canvas.can-carry { cursor: grab; }
 canvas.can-follow { cursor: pointer; }
-canvas.can-pour { cursor: crosshair; }
+canvas.can-aim { cursor: crosshair; }
 canvas.can-place { cursor: copy; }
 
 /* This takes the place of the canvas's focus ring. It stays in sight over the panels. */

@@ -103,7 +103,7 @@ pub view Stage() {
     tabindex="0"
     class.can-carry={play.intent is :carry(_) | :carry_gap(_)}
     class.can-follow={play.intent is :follow(_)}
-    class.can-pour={play.intent is :pour}
+    class.can-aim={play.intent is :pour | :sweep}
     class.can-place={play.intent is :place_moon}
     on.mount={await play.run(element)}
     on.pointerdown={press(event)}

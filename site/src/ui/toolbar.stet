@@ -1,4 +1,4 @@
-// The choice of ice, and the buttons that change the pace and the view.
+// The choice of ice or the broom, and the buttons that change the pace and the view.
 import icons { Icon }
 import ../play
 import ../ring { Ice }
@@ -7,12 +7,13 @@ import ./tint { tint }
 
 pub view Toolbar() {
   <div class="panel tools">
-    <div role="group" aria-label="Ice to pour">
+    <div role="group" aria-label="Ice to pour, or the broom">
       for ice in Ice.all {
         <Tool action={:choose(ice)}>
           <span class="swatch" style.color="{tint(ice.color)}"></span>
         </Tool>
       }
+      <Tool action={:broom}><Icon name={icons.brush_cleaning}/></Tool>
     </div>
     <div role="group" aria-label="Time and view">
       <Tool action={:pause}><Icon name={icons.pause}/></Tool>

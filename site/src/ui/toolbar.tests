@@ -67,3 +67,17 @@ test "each key turns its own switch, and starting over brings back the first sky
   wait(100ms)
   expect tab.texts(css(".moon b")) == ["Mimas", "Pan"]
 }
+
+test "all twelve buttons are in the window on a phone, and wide enough to tap" {
+  set_time_limit(48m)
+  tab = open_world(has_touch_screen: true)
+  for (width, height) in [(390, 780), (320, 640), (780, 360)] {
+    tab.resize(width, height)
+    buttons = tab.bounding_boxes(css(".tools button"))
+    expect buttons.size == 12
+    for box in buttons {
+      expect box.x >= 0.0 and box.x + box.width <= F64(width) and box.width > 23.5
+      expect box.y >= 0.0 and box.y + box.height <= F64(height)
+    }
+  }
+}
