@@ -5,7 +5,7 @@ import ./grid { Lane, lane_count }
 import ./orbit { lane_radius, turns_per_second }
 import ./study { Study }
 
-const lanes_apart = 8
+pub const lanes_apart = 8
 const meetings_shown = 12
 
 // It makes `pace` turns for each of the moon's, and the moon has made `moon_turns` since the two

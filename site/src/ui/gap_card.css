@@ -26,14 +26,20 @@ dl div { display: flex; justify-content: space-between; gap: 6px; }
 dt { color: #8690ad; white-space: nowrap; }
 dd { color: white; font-variant-numeric: tabular-nums; }
 
-/* These are like the two markers' circles, and the label's dot. */
+/* These are like the two markers, their circles, and the label's dot. */
 .bright, .grey { white-space: nowrap; }
 .bright { color: #fff3c4; }
 .grey { color: #a9adb8; }
 :is(.bright, .grey, .state)::before { content: ""; display: inline-block; flex: none; width: 8px; height: 8px; margin-right: 4px; border: 1.5px solid; border-radius: 50%; }
 .state { grid-area: state; display: flex; align-items: baseline; }
-.state:not(.forming)::before { background: currentColor; }
+.key { display: flex; flex-wrap: wrap; column-gap: 10px; }
+.key span::before, .state:not(.forming)::before { background: currentColor; }
 .state span { color: white; }
+
+@media (max-height: 720px) {
+  .study { line-height: 1.25; }
+  .facts { gap: 3px; }
+}
 
 @media (max-width: 760px), (max-height: 500px) {
   .study {
@@ -49,7 +55,7 @@ dd { color: white; font-variant-numeric: tabular-nums; }
   }
 
   h2 { font-size: 14px; }
-  .facts { gap: 3px; }
+  .facts { gap: 2px; }
   dl { padding: 3px 0; }
 
   /* On its side, a phone has the planet's middle just to the left of the card. */

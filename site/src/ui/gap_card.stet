@@ -1,6 +1,7 @@
 // The panel that explains the gap that's followed.
 import ../card { Card }
 import ../grid { inner_radius }
+import ../markers { lanes_apart }
 import ./actions { Action, perform }
 import ./tint { tint }
 
@@ -22,6 +23,10 @@ pub view GapCard(card: Card) {
         <div><dt>"Ice's laps"</dt><dd>{Int(card.laps.ice).with_commas()}</dd></div>
         <div><dt>"{name}'s laps"</dt><dd>{Int(card.laps.moon).with_commas()}</dd></div>
       </dl>
+      <p class="key">
+        <span class="bright">"Bright: ice here"</span> " "
+        <span class="grey">"Grey: ice {lanes_apart} lanes off"</span>
+      </p>
       <p class="why">
         "Tugs at the " <span class="bright">"same places"</span> " add up, and "
         <span class="grey">"scattered ones"</span> " cancel."

@@ -34,16 +34,19 @@ test "G and Next gap go through the gaps, with or without labels, and Close ends
   }
 }
 
-test "the card says whether a gap is open, why it opens, and which others push there" {
+test "the card says what its markers are, whether a gap is open and why, and which others push there" {
   set_time_limit(48m)
   tab = open_world()
   tab.press("p")
+  legend = "Bright: ice here Grey: ice 8 lanes off"
   why = "Tugs at the same places add up, and scattered ones cancel."
   follow(tab, "Pan 1:1")
-  expect tab.texts(css(".study p")) == ["Ice here makes 1 lap while Pan makes 1.", why, "Open"]
+  expect tab.texts(css(".study p"))
+    == ["Ice here makes 1 lap while Pan makes 1.", legend, why, "Open"]
   follow(tab, "Pan 3:4")
   expect tab.texts(css(".study p")) == [
     "Ice here makes 3 laps while Pan makes 4.",
+    legend,
     why,
     "Also pushing here: Mimas 2:1",
     "This lane keeps time, but hasn't cleared.",
@@ -119,7 +122,7 @@ pub fn expect_card_to_fit(tab: BrowserTab, width: Int, height: Int) {
 
 test "the fullest card fits windows of every shape" {
   set_time_limit(48m)
-  tab = open_world(has_touch_screen: true)
+  tab = open_world(has_touch_screen: each(true, false))
   tab.press("p")
   fill_sky(tab)
 
@@ -129,7 +132,7 @@ test "the fullest card fits windows of every shape" {
   expect tab.texts(css(".neighbors")).join("").split(',').list().size == 11
   for (width, height) in [
     (320, 640), (390, 780), (568, 320), (667, 375), (780, 360), (760, 501), (761, 501), (761, 661),
-    (881, 501), (881, 581), (960, 600),
+    (881, 501), (881, 581), (921, 501), (921, 581), (960, 600), (761, 721), (1061, 581),
   ] {
     expect_card_to_fit(tab, width, height)
   }

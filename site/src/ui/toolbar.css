@@ -7,8 +7,9 @@ button[aria-pressed="true"] { color: white; background: #ffffff1f; }
 [aria-pressed="true"] .swatch { box-shadow: 0 0 10px currentColor; }
 
 /* The heading is beside the toolbar, and would wrap into the card's room. */
-@media (min-width: 761px) and (max-width: 920px) {
+@media (min-width: 761px) and (max-width: 1060px) {
   button { width: 29px; min-width: 0; padding: 0; }
+  @media (pointer: coarse) { button { width: 40px; } }
 }
 
 @media (max-width: 760px) {
