@@ -36,9 +36,11 @@ pub fn Marker.angle(self) -> F64 { (@start_angle + @turns()).floor_mod(1.0) }
 // A place on the marker's lane, in the ring's plane.
 pub fn Marker.place(self, angle: F64) -> Vec2 { polar(F32(lane_radius(@lane)), F32(angle)) }
 
+pub fn Marker.stays_with_moon(self) -> Bool { @pace == 1.0 }
+
 // The angles of the next meetings, with the soonest first. One that stays with its moon has none.
 pub fn Marker.next_meetings(self) -> List<F64> {
-  if @pace == 1.0 { return [] }
+  if @stays_with_moon() { return [] }
   List.filled_by(meetings_shown, k => @angle_of_meeting(@meetings().floor() + F64(k + 1)))
 }
 

@@ -6,6 +6,7 @@ import shading { Quad, Rgb, Rgba, Vec2, exp, fract, rgb, saturate, smoothstep, s
 import ../camera { angle_of, polar }
 import ../grid { planet_radius }
 import ../markers { Marker }
+import ../moons { Moon }
 import ../orbit { lane_radius, turns_per_second }
 import ../study { Study }
 import ./light { Light }
@@ -15,6 +16,10 @@ const flash_seconds = 1.5
 
 // A tail is at most this many turns long.
 const tail_length: F32 = 0.12
+
+// At 1:1 the bright marker is a collar, whose middle is this far outside its moon.
+const collar_room: F32 = 5.5
+const collar_half_width: F32 = 2
 
 // `size` is the radius of the marker, and `circle` that of its circles.
 data Look { color: Rgb, size: F32, circle: F32 }
@@ -31,7 +36,13 @@ data Token { place: Vec2, radius: F32, half_width: F32, color: Rgb }
 // `age` goes from 0.0 to 1.0.
 data Flash { place: Vec2, age: F32, look: Look }
 
-pub fn draw(edit pass: RenderPass, study: Study, time: F64, light: Light) {
+// At 1:1 the grey marker starts on top of the moon, and would hide one that looks small.
+pub fn go_under(study: Study, moon: Moon, light: Light) -> Bool {
+  study.start.ratio == :one_to_one and moon.radius() * light.camera.scale < grey_look.size * 2
+}
+
+// `moon` is the study's moon as it is now, since its mass may have changed.
+pub fn draw(edit pass: RenderPass, study: Study, moon: Moon, time: F64, light: Light) {
   both = [(markers.grey(study, time), grey_look), (markers.bright(study, time), bright_look)]
   pass.draw_quads(
     gpu.Buffer.of(both.map(((marker, look)) => Track.of(marker, look))),
@@ -47,17 +58,23 @@ pub fn draw(edit pass: RenderPass, study: Study, time: F64, light: Light) {
     color: look.color,
   }))
 
-  discs = both.map(((marker, look)) => Token {
-    place: marker.place(marker.angle()),
-    radius: 0,
-    half_width: look.size,
-    color: look.color,
+  bodies = both.map(((marker, look)) => {
+    (radius, half_width): (F32, F32) = if marker.stays_with_moon() {
+      (moon.radius() * light.camera.scale + collar_room, collar_half_width)
+    } else {
+      (0, look.size)
+    }
+
+    Token { place: marker.place(marker.angle()), radius, half_width, color: look.color }
   })
 
   pass.draw_quads(
-    gpu.Buffer.of(circles + discs),
+    gpu.Buffer.of(circles + bodies),
     :premultiplied,
-    token => Quad.square(light.camera.project(token.place), 15 / light.camera.scale),
+    token => Quad.square(
+      light.camera.project(token.place),
+      (token.radius + token.half_width + 4) / light.camera.scale,
+    ),
     (pixel, token) => token.color_at(pixel.position_2d(), light),
   )
 

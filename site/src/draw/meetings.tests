@@ -78,17 +78,36 @@ test "the markers and their circles show on ice and in the dark, and a meeting f
   expect not is_bright(color(tab, 207.5, mimas_angle + 27.9 / 17.54))
 }
 
-test "at 1:1 the bright marker stays with its moon, has no circle, and is hidden by the planet" {
+fn is_pan(color: TestColor) -> Bool { color.g > color.r + 10 and color.g > color.b + 15 }
+
+// Pan is `size` pixels in radius, and can be seen inside the bright marker.
+fn has_collar(tab: BrowserTab, angle: F64, size: F64) -> Bool {
+  around(tab, 232.5, angle, size + 5.5).all(is_bright)
+    and around(tab, 232.0, angle, size / 2.0).count(is_pan) >= 5
+}
+
+test "at 1:1 the bright marker goes around its moon, has no circle, and is hidden by the planet" {
   set_time_limit(48m)
   tab = open_world()
   tab.press("p")
   follow(tab, "Pan 1:1")
   look(tab)
-  expect is_bright(color(tab, 232.5, pan_angle)) and not has_bright_circle(tab, 232.5, pan_angle)
+  expect has_collar(tab, pan_angle, 7.9) and not has_bright_circle(tab, 232.5, pan_angle)
+
+  // A heavier moon is large enough to be seen with the grey marker on it.
+  tab.type("Mass of Pan", "5")
+  look(tab)
+  expect has_collar(tab, pan_angle, 14.4) and is_grey(color(tab, 240.5, pan_angle))
+  tab.type("Mass of Pan", "2")
 
   // Pan takes 20.7 seconds to go around.
   run_for(tab, 1s, 1s)
-  expect is_bright(color(tab, 232.5, pan_angle + 4.0 / 20.7))
+  expect has_collar(tab, pan_angle + 4.0 / 20.7, 7.9)
   run_for(tab, 1s, 2.8s)
-  expect not is_bright(color(tab, 232.5, pan_angle + 9.8 / 20.7))
+  behind = pan_angle + 9.8 / 20.7
+  expect not is_bright(color(tab, 232.5, behind))
+
+  // Pan is 12 pixels inside the planet's outline, so just the top of the collar shows.
+  expect around(tab, 232.5, behind, 13.4).map(is_bright)
+    == [false, false, false, false, false, false, true, false]
 }

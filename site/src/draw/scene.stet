@@ -5,6 +5,7 @@ import shading { Vec2, black, exp, transparent, vec2 }
 import ../controls { Settings }
 import ../session { Session }
 import ../splash { pour_spread }
+import ../study { Study }
 import ../world { World }
 import ./guides
 import ./ice
@@ -23,12 +24,10 @@ pub fn draw(canvas: HTMLCanvasElement, session: Session, settings: Settings) {
     pass.camera = session.camera.visible()
     draw_world(edit pass, session.world, strip, light)
     draw_hand(edit pass, session, settings, light)
-    if session.study is some(study) {
-      meetings.draw_line_to_moon(edit pass, study, session.world.time, light)
+    match session.study {
+      some(study) => draw_following(edit pass, study, session.world, light)
+      none => satellites.draw(edit pass, session.world.moons, light)
     }
-
-    satellites.draw(edit pass, session.world.moons, light)
-    if session.study is some(study) { meetings.draw(edit pass, study, session.world.time, light) }
   })
 
   streaked = blur(edit frame, scene, vec2(1, 0), threshold: 0.75)
@@ -64,6 +63,15 @@ fn draw_hand(edit pass: RenderPass, session: Session, settings: Settings, light:
   if session.is_pouring() {
     sparks.draw_shower(edit pass, aim, pour_spread, settings.ice, F32(session.clock), light)
   }
+}
+
+fn draw_following(edit pass: RenderPass, study: Study, world: World, light: Light) {
+  moon = world.moons.get(study.id().moon) else panic("a study ends with its moon")
+  go_under = meetings.go_under(study, moon, light)
+  meetings.draw_line_to_moon(edit pass, study, world.time, light)
+  if go_under { meetings.draw(edit pass, study, moon, world.time, light) }
+  satellites.draw(edit pass, world.moons, light)
+  if not go_under { meetings.draw(edit pass, study, moon, world.time, light) }
 }
 
 const glow_height = 200
