@@ -1,6 +1,7 @@
 // The page: the world fills the window, with labels over it and controls in the corners.
 import widgets/shortcuts
 import widgets/tooltips
+import ./broom { Track }
 import ./layer { Layer }
 import ./play
 import ./ring { Ring }
@@ -14,9 +15,12 @@ import ./ui/stage { Stage }
 import ./ui/toolbar { Toolbar }
 import ./world { World }
 
-// Ice only moves by the one path that the claims follow, from the viewer's sky down to the cells.
+// Ice only moves by the two paths that the claims follow, from the sky or the broom to the cells.
 claim never uses Ring.step except [Session.advance, World.new]
 claim never uses Layer.trade except [Ring.step]
+claim never uses Track.sweep except [Session.obey, Session.advance]
+claim never uses Layer.carry except [Track.sweep]
+claim never uses Layer.spill except [Track.sweep]
 
 view Page() {
   var keys = shortcuts.Listener()

@@ -24,6 +24,8 @@ pub data Patch { place: Vec2, time: F64 }
 // The patches that join this one to a later one, which is the last of them. Both the broom and the
 // ice under it may have moved a long way between the two.
 pub fn Patch.path_to(self, end: Patch) -> List<Patch> {
+  claim identical(result.last(), some(end))
+
   seconds = end.time - @time
   length = F64((end.place - @place).length()) + seconds * fastest_ice
   count = (length / patch_spacing + 1.0).to_int() else panic("a stroke isn't finite")
@@ -43,12 +45,28 @@ fn Patch.spoke(self, offset: Int) -> Spoke {
 }
 
 fn Spoke.cell(self, lane: Lane) -> Cell {
+  claim result / sector_count == lane
+
   cell(lane, (orbit.sector_at(lane, @angle, @time) + @offset).floor_mod(sector_count))
 }
 
 // The patch may hang over an edge of the ring, so this takes lanes beyond those too.
 fn Spoke.is_in_patch(self, lane: Int) -> Bool {
   distance_from(@radius, lane, @offset) < pour_spread
+}
+
+pub spec fn Patch.is_bare(self, ring: Ring) -> Bool {
+  every offset in -widest..=widest {
+    spoke = @spoke(offset)
+    every lane: Lane {
+      if spoke.is_in_patch(lane) { ring.depth(spoke.cell(lane)) == 0 }
+    }
+  }
+}
+
+// No cell has been filled beyond the depth at which pouring stops.
+pub spec fn is_within_brim(ring: Ring, earlier: Ring) -> Bool {
+  every at: Cell { ring.depth(at) <= max(earlier.depth(at), brim) }
 }
 
 // The cells that one stroke has swept. It heaps no ice on those that are still bare, or a stroke
@@ -60,25 +78,75 @@ pub fn Track.new() -> Track { Track { swept: List.filled(cell_count, false) } }
 fn Track.is_bare(self, ring: Ring, at: Cell) -> Bool { @swept[at] and ring.depth(at) == 0 }
 
 pub fn Track.sweep(edit self, edit ring: Ring, patch: Patch) {
+  claim ring.only_moved(old ring) and is_within_brim(ring, old ring)
+
+  // The patch is left bare and joins the track, and none of the bare track is buried.
+  claim patch.is_bare(ring)
+  claim every offset in -widest..=widest { @has_bared(ring, patch.spoke(offset), lane_count) }
+  claim every at: Cell {
+    if (old self).is_bare(old ring, at) { @is_bare(ring, at) }
+  }
+
   for offset in -widest..=widest {
-    spoke = patch.spoke(offset)
-    first = (spoke.radius - pour_spread - inner_radius).to_int_clamped(0, lane_count)
-    last = (spoke.radius + pour_spread - inner_radius + 1.0).to_int_clamped(0, lane_count)
-    for lane in first..last {
-      if not spoke.is_in_patch(lane) { continue }
-      @clear(edit ring, spoke, lane)
-      @swept[spoke.cell(lane)] = true
-    }
+    invariant every done in -widest..offset { @has_bared(ring, patch.spoke(done), lane_count) }
+
+    @sweep_spoke(edit ring, patch.spoke(offset))
+  }
+}
+
+// All of the patch's cells on this spoke, up to a lane, are bare track.
+spec fn Track.has_bared(self, ring: Ring, spoke: Spoke, end: Int) -> Bool {
+  every lane: Lane {
+    if lane < end and spoke.is_in_patch(lane) { @is_bare(ring, spoke.cell(lane)) }
+  }
+}
+
+fn Track.sweep_spoke(edit self, edit ring: Ring, spoke: Spoke) {
+  claim ring.only_moved(old ring) and is_within_brim(ring, old ring)
+  claim @has_bared(ring, spoke, lane_count)
+  claim every at: Cell {
+    if (old self).is_bare(old ring, at) { @is_bare(ring, at) }
+  }
+
+  for lane in 0..lane_count {
+    invariant @has_bared(ring, spoke, lane)
+
+    if not spoke.is_in_patch(lane) { continue }
+    @clear(edit ring, spoke, lane)
+    @swept[spoke.cell(lane)] = true
   }
 }
 
 // The cell's ice fills each lane beside the patch in turn. What gets to the ring's edge is lost.
 fn Track.clear(self, edit ring: Ring, spoke: Spoke, lane: Lane) {
+  claim ring.only_moved(old ring) and is_within_brim(ring, old ring)
+  claim ring.depth(spoke.cell(lane)) == 0
+  claim every at: Cell {
+    if @is_bare(old ring, at) { ring.depth(at) == 0 }
+  }
+
+  // Ice is lost only if no lane on the way to that edge has room for it.
+  claim every way: Way {
+    if ring.lost(way) != (old ring).lost(way) {
+      every other: Lane {
+        if is_beyond(other, lane, way) { @has_no_room(ring, spoke, other) }
+      }
+    }
+  }
+
   from = spoke.cell(lane)
   if ring.depth(from) == 0 { return }
   way = @nearer_side(ring, spoke, lane)
   var next = lane + way.step
   while ring.depth(from) > 0 and 0 <= next < lane_count {
+    invariant if way == :inward { next < lane } else { next > lane }
+    invariant every edge: Way { ring.lost(edge) == (old ring).lost(edge) }
+    invariant ring.depth(from) == 0 or every other: Lane {
+      if is_beyond(other, lane, way) and is_beyond(next, other, way) {
+        @has_no_room(ring, spoke, other)
+      }
+    }
+
     to = spoke.cell(next)
     room = brim - ring.depth(to)
     if room > 0 and not @keeps_clear(ring, spoke, next) {
@@ -89,6 +157,14 @@ fn Track.clear(self, edit ring: Ring, spoke: Spoke, lane: Lane) {
   }
 
   ring.spill(from, way)
+}
+
+spec fn is_beyond(lane: Int, start: Int, way: Way) -> Bool {
+  if way == :inward { lane < start } else { lane > start }
+}
+
+spec fn Track.has_no_room(self, ring: Ring, spoke: Spoke, lane: Lane) -> Bool {
+  @keeps_clear(ring, spoke, lane) or ring.depth(spoke.cell(lane)) >= brim
 }
 
 fn Track.nearer_side(self, ring: Ring, spoke: Spoke, lane: Lane) -> Way {

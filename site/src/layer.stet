@@ -49,7 +49,7 @@ pub fn Layer.pour(edit self, lane: Lane, sector: Sector, grains: Grains) {
 }
 
 pub fn Layer.carry(edit self, from: Cell, to: Cell, grains: Grains) {
-  require from != to and grains <= @cells[from] and @cells[to] + grains <= cell_capacity
+  proved require from != to and grains <= @cells[from] and @cells[to] + grains <= cell_capacity
 
   @cells[from] -= grains
   @cells[to] += grains

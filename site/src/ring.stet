@@ -67,6 +67,20 @@ pub spec fn Ring.only_gained(self, ice: Ice, earlier: Ring) -> Bool {
   }
 }
 
+// Since an earlier ring, nothing has been poured and no ice has changed color. What a color has
+// lost from the ring is just what has gone over its edges.
+pub spec fn Ring.only_moved(self, earlier: Ring) -> Bool {
+  @has_no_new_ice(earlier) and @follows(earlier) and every k in 0..4 {
+    (now, was) = (@layers[k], earlier.layers[k])
+    grains_in(was.cells) - grains_in(now.cells)
+      == now.fallen - was.fallen + now.escaped - was.escaped
+  }
+}
+
+pub spec fn Ring.lost(self, way: Way) -> Int {
+  @layers.sum(layer => if way == :inward { layer.fallen } else { layer.escaped })
+}
+
 pub fn Ring.pour(edit self, ice: Ice, lane: Lane, sector: Sector, grains: Grains) {
   claim @only_gained(ice, old self)
 
@@ -75,20 +89,42 @@ pub fn Ring.pour(edit self, ice: Ice, lane: Lane, sector: Sector, grains: Grains
 
 // Moves some of a cell's ice to another, with its colors in the proportions that they had.
 pub fn Ring.carry(edit self, from: Cell, to: Cell, grains: Grains) {
-  require from != to and grains <= @depth(from) and @depth(to) + grains <= cell_capacity
+  proved require from != to and grains <= @depth(from) and @depth(to) + grains <= cell_capacity
+  claim @depth(from) == old @depth(from) - grains and @depth(to) == old @depth(to) + grains
+  claim every at: Cell { at == from or at == to or @depth(at) == (old self).depth(at) }
+  claim @only_moved(old self) and every way: Way { @lost(way) == (old self).lost(way) }
 
   // Each color's share is of what's still to go, so no grain is left behind by rounding.
   var wanted = Int(grains), offered = @depth(from)
-  for edit layer in @layers {
-    held = layer.cells[from]
-    share = if held == 0 { 0 } else { wanted * held / offered }
-    layer.carry(from, to, u32(share))
+  for k in 0..4 {
+    invariant 0 <= wanted <= offered == @layers[k..].sum(layer => Int(layer.cells[from]))
+    invariant @depth(from) - wanted == old @depth(from) - grains
+    invariant @depth(to) + wanted == old @depth(to) + grains
+
+    held = @layers[k].cells[from]
+    share = share_of(wanted, held, offered)
+    @layers[k].carry(from, to, u32(share))
     wanted -= share
     offered -= held
   }
 }
 
+fn share_of(wanted: Int, held: Grains, offered: Int) -> Int {
+  proved require 0 <= wanted <= offered and held <= offered
+  claim 0 <= result <= min(held, wanted) and wanted - result <= offered - held
+
+  if held == 0 { 0 } else { wanted * held / offered }
+}
+
 pub fn Ring.spill(edit self, from: Cell, way: Way) {
+  claim every at: Cell {
+    @depth(at) == if at == from { 0 } else { (old self).depth(at) }
+  }
+
+  claim @only_moved(old self) and every edge: Way {
+    @lost(edge) == (old self).lost(edge) + (if edge == way { old @depth(from) } else { 0 })
+  }
+
   for edit layer in @layers { layer.spill(from, way) }
 }
 

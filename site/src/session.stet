@@ -1,6 +1,6 @@
 // One viewer's time with the world: where they're looking, and what their hand is doing.
 import shading { Vec2 }
-import ./broom { Patch, Track }
+import ./broom { Patch, Track, is_within_brim }
 import ./camera { Camera, Viewpoint, angle_of, polar }
 import ./comet { Comet }
 import ./controls { Command, Settings }
@@ -94,6 +94,18 @@ pub fn Session.obey(edit self, command: Command, settings: Settings) {
 
   claim if command is :release | :leave { @gesture is none }
 
+  // The choice of the broom counts as a press begins, and not again until that has ended.
+  claim if command is :press(_) | :touch(_, _) {
+    if settings.has_broom { @gesture is not some(:pour) } else { @gesture is not some(:sweep) }
+  } else {
+    @gesture is not some(:sweep) or old @gesture is some(:sweep)
+  }
+
+  claim if old @gesture is some(:pour | :sweep) {
+    command is :press(_) | :touch(_, _) | :release | :leave | :start_over
+      or @gesture == old @gesture
+  }
+
   // A pinch changes only the view. Its first finger waits, its second ends the gesture, and neither
   // they nor any move or lift that comes between or after them changes the world.
   claim if command is :touch(_, time) { identical(@waiting?.landed_at, some(time)) }
@@ -118,10 +130,13 @@ pub fn Session.obey(edit self, command: Command, settings: Settings) {
   claim if command is :tick(_) { @gesture == old @gesture }
 
   // Only starting again begins a new account, and only a press adds ice, of the chosen color.
+  // The broom only moves ice.
   claim match command {
     :empty => every layer in @world.ring.layers { layer.poured == 0 }
     :start_over => true
+    :press(_) if @gesture is some(:sweep) => @has_only_swept(old @world) and @is_bare_under_broom()
     :press(_) => @world.ring.only_gained(settings.ice, old @world.ring)
+    :hover(_) | :tick(_) | :release if old @gesture is some(:sweep) => @has_only_swept(old @world)
     :hover(_) | :tick(_) | :release if old @gesture is some(:pour) =>
       @world.ring.only_gained(settings.ice, old @world.ring)
     else => identical(@world.ring, old @world.ring)
@@ -185,6 +200,18 @@ pub fn Session.obey(edit self, command: Command, settings: Settings) {
   }
 
   @keep_up_study()
+}
+
+// Nothing has been poured, no moon or color has changed, and no heap is deeper than a poured one.
+spec fn Session.has_only_swept(self, earlier: World) -> Bool {
+  @world.ring.only_moved(earlier.ring)
+    and is_within_brim(@world.ring, earlier.ring)
+    and identical(@world.moons, earlier.moons)
+}
+
+spec fn Session.is_bare_under_broom(self) -> Bool {
+  place = @aim() else return true
+  Patch { place, time: @world.time }.is_bare(@world.ring)
 }
 
 // A finger is no part of a pinch if it lifts, or if a fifth of a second passes without a second.
@@ -275,6 +302,10 @@ pub fn Session.advance(edit self, seconds: F64, window: Vec2, settings: Settings
   claim if old @waiting is not none {
     Comet.debris called or @world.ring.has_no_new_ice(old @world.ring)
   }
+
+  // The broom sweeps only while it's pressed, and then each frame ends with its patch bare.
+  spec is_sweeping = old @gesture is some(:sweep) and old @waiting is none
+  claim if is_sweeping { @is_bare_under_broom() } else { Track.sweep never called }
 
   claim before World.advance(_, _, held) {
     held is none or (old @gesture is some(:carry(_)) and old @waiting is none)
@@ -438,6 +469,12 @@ fn Session.carry_gap(edit self, id: GapId, dot: Vec2) {
 }
 
 fn Session.press(edit self, pixel: Vec2, touch: Touch?, settings: Settings) {
+  claim if @gesture is some(:sweep) {
+    @has_only_swept(old @world) and (touch is not none or @is_bare_under_broom())
+  } else {
+    @world.ring.only_gained(settings.ice, old @world.ring)
+  }
+
   (@pointer, @pressed_at, @gesture, @poured_at, @waiting) = (pixel, pixel, none, none, touch)
   @gesture = @intent(settings)
   if @gesture is some(:carry(name)) and @world.moons.get(name) is some(moon) {
@@ -466,6 +503,12 @@ fn Session.stop_waiting(edit self, ice: Ice) {
     some(:carry_gap(id)) if old @waiting is not none =>
       only_carries(old @world.moons, @world.moons, id)
     else => identical(@world.moons, old @world.moons)
+  }
+
+  claim match old @gesture {
+    some(:pour) => @world.ring.only_gained(ice, old @world.ring)
+    some(:sweep) => @has_only_swept(old @world)
+    else => identical(@world.ring, old @world.ring)
   }
 
   touch = @waiting.take() else return
@@ -515,6 +558,8 @@ fn Session.catch_up_stroke(edit self, ice: Ice) {
 
 // A quick stroke is filled in with splashes, so that it leaves a line and not a row of dots.
 fn Session.pour(edit self, ice: Ice, seconds: F64) {
+  claim @world.ring.only_gained(ice, old @world.ring)
+
   to = @aim() else return
   from = @poured_at else to
   @poured_at = to
@@ -534,6 +579,14 @@ fn Session.pour(edit self, ice: Ice, seconds: F64) {
 
 // The broom catches up with the pointer, and with the ice that has passed under it meanwhile.
 fn Session.sweep(edit self) {
+  claim @has_only_swept(old @world)
+  claim identical(@waiting?.landed_at, old @waiting?.landed_at)
+  claim if old @waiting is none {
+    @is_bare_under_broom()
+  } else {
+    identical(@world, old @world) and Track.sweep never called
+  }
+
   place = @aim() else return
   to = Patch { place, time: @world.time }
   for patch in (@swept_at else to).path_to(to) {
