@@ -82,35 +82,29 @@ pub fn Track.sweep(edit self, edit ring: Ring, patch: Patch) {
 
   // The patch is left bare and joins the track, and none of the bare track is buried.
   claim patch.is_bare(ring)
-  claim every offset in -widest..=widest { @has_bared(ring, patch.spoke(offset), lane_count) }
+  claim every offset in -widest..=widest { @has_bared(ring, patch.spoke(offset)) }
   claim every at: Cell {
     if (old self).is_bare(old ring, at) { @is_bare(ring, at) }
   }
 
-  for offset in -widest..=widest {
-    invariant every done in -widest..offset { @has_bared(ring, patch.spoke(done), lane_count) }
-
-    @sweep_spoke(edit ring, patch.spoke(offset))
-  }
+  for offset in -widest..=widest { @sweep_spoke(edit ring, patch.spoke(offset)) }
 }
 
-// All of the patch's cells on this spoke, up to a lane, are bare track.
-spec fn Track.has_bared(self, ring: Ring, spoke: Spoke, end: Int) -> Bool {
+// All of the patch's cells on this spoke are bare track.
+spec fn Track.has_bared(self, ring: Ring, spoke: Spoke) -> Bool {
   every lane: Lane {
-    if lane < end and spoke.is_in_patch(lane) { @is_bare(ring, spoke.cell(lane)) }
+    if spoke.is_in_patch(lane) { @is_bare(ring, spoke.cell(lane)) }
   }
 }
 
 fn Track.sweep_spoke(edit self, edit ring: Ring, spoke: Spoke) {
   claim ring.only_moved(old ring) and is_within_brim(ring, old ring)
-  claim @has_bared(ring, spoke, lane_count)
+  claim @has_bared(ring, spoke)
   claim every at: Cell {
     if (old self).is_bare(old ring, at) { @is_bare(ring, at) }
   }
 
   for lane in 0..lane_count {
-    invariant @has_bared(ring, spoke, lane)
-
     if not spoke.is_in_patch(lane) { continue }
     @clear(edit ring, spoke, lane)
     @swept[spoke.cell(lane)] = true
