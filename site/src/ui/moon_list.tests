@@ -164,3 +164,75 @@ test "the list says how many rows are out of sight, as it's filled, scrolled and
   tab.resize(960, 600)
   expect more(tab).is_empty()
 }
+
+// ## A finger on a slider
+
+// The list has three rows, and room for two.
+fn open_on_phone() -> BrowserTab {
+  tab = open_world(has_touch_screen: true)
+  tab.press("p")
+  tab.resize(390, 780)
+  tab.tap("Add moon")
+  expect more(tab) == ["1 more below"]
+  tab
+}
+
+const untouched_sky = "Mimas 432 3, Pan 232 2, Janus 400 2"
+
+fn sky(tab: BrowserTab) -> Text {
+  wait(200ms)
+  tab.texts(css(".moon b"))
+    .map(name => "{name} {tab.value("Orbit of {name}")} {tab.value("Mass of {name}")}")
+    .join(", ")
+}
+
+// A slider doesn't show a new value while a finger is on it, but the labels do.
+fn labels(tab: BrowserTab) -> List<Text> {
+  wait(200ms)
+  tab.texts(css(".labels li"))
+}
+
+// These two take pixels of the window.
+fn land(tab: BrowserTab, x: F64, y: F64, finger: Int = 1) {
+  list = tab.bounding_box(css(".moons"))
+  tab.finger_down(css(".moons"), x - list.x, y - list.y, finger: finger)
+}
+
+fn swipe_to(tab: BrowserTab, x: F64, y: F64, finger: Int = 1) {
+  tab.finger_move(css("canvas"), x, y, finger: finger)
+}
+
+test "a swipe up from Pan's orbit or mass slider only scrolls the list" {
+  set_time_limit(48m)
+  tab = open_on_phone()
+  x = each(259.0, 332.0)
+  land(tab, x, 623.0)
+  swipe_to(tab, x, 557.0)
+  tab.finger_up()
+  expect more(tab) == ["1 more above"] and sky(tab) == untouched_sky
+}
+
+test "a finger sets a slider by dragging its knob sideways, or by a tap" {
+  set_time_limit(48m)
+  tab = open_on_phone()
+  expect not labels(tab).has("Pan 2:1")
+  slider = tab.bounding_box("Orbit of Pan")
+  knob = slider.x + 8.0 + (slider.width - 16.0) * 92.0 / 380.0
+  land(tab, knob, 623.0)
+  swipe_to(tab, knob + 40.0, 623.0)
+
+  // The gaps follow before the finger lifts.
+  expect labels(tab).has("Pan 2:1")
+  tab.finger_up()
+  dragged = sky(tab)
+  orbit = tab.value("Orbit of Pan").to_int() else never
+  expect orbit > 350 and dragged == "Mimas 432 3, Pan {orbit} 2, Janus 400 2"
+
+  // A press that's long is no click to the browser.
+  for (x, delay, expected) in [(2.0, 0ms, 140), (slider.width - 2.0, 1500ms, 520)] {
+    land(tab, slider.x + x, 623.0)
+    wait(delay)
+    tab.finger_up()
+    expect sky(tab) == "Mimas 432 3, Pan {expected} 2, Janus 400 2"
+  }
+}
