@@ -236,3 +236,55 @@ test "a finger sets a slider by dragging its knob sideways, or by a tap" {
     expect sky(tab) == "Mimas 432 3, Pan {expected} 2, Janus 400 2"
   }
 }
+
+// Each is where a finger goes from where it landed, in pixels along the slider and up the list.
+const swipes: List<List<(F64, F64)>> = [
+  [(0.0, 66.0)],
+  [(10.0, 0.0), (10.0, 66.0)],
+  [(-45.0, 66.0)],
+  [(66.0, 66.0)],
+  [(0.0, 30.0), (-70.0, 66.0)],
+]
+
+test "no swipe that scrolls the list changes a moon, wherever it begins and however it goes" {
+  set_time_limit(48m)
+  tab = open_on_phone()
+  before = labels(tab)
+  rows = tab.bounding_box(css(".rows"))
+
+  // These are on a name, at both ends of an orbit's slider and on a mass's.
+  for x in [90.0, 165.0, 270.0, 332.0] {
+    for swipe in swipes {
+      for (up, hidden) in [(-1.0, "1 more above"), (1.0, "1 more below")] {
+        y = rows.y + if up < 0.0 { 54.0 } else { 22.0 }
+        land(tab, x, y)
+        expect labels(tab) == before
+        for (along, ahead) in swipe {
+          swipe_to(tab, x + along, y + ahead * up)
+          expect labels(tab) == before
+        }
+
+        tab.finger_up()
+        expect more(tab) == [hidden] and sky(tab) == untouched_sky
+      }
+    }
+  }
+}
+
+test "a finger that joins a swipe or is interrupted sets no slider, and the keys still do" {
+  set_time_limit(48m)
+  tab = open_on_phone()
+  land(tab, 259.0, 623.0)
+  tab.cancel_touch()
+  expect sky(tab) == untouched_sky
+
+  land(tab, 90.0, 623.0)
+  swipe_to(tab, 90.0, 557.0)
+  land(tab, 259.0, 590.0, finger: 2)
+  tab.finger_up(finger: 2)
+  tab.finger_up()
+  expect more(tab) == ["1 more above"] and sky(tab) == untouched_sky
+
+  tab.press_in("Orbit of Pan", "right")
+  expect sky(tab) == "Mimas 432 3, Pan 233 2, Janus 400 2"
+}
