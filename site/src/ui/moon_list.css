@@ -7,7 +7,6 @@
 .lonely { grid-column: span 2; }
 b { font-weight: 500; }
 .moon button { color: #8690ad; }
-input { width: 100%; min-width: 0; margin: 0; }
 .fold { justify-self: center; }
 .fold:not(:hover) { background: none; }
 .folded { width: auto; padding: 0; }

@@ -4,6 +4,7 @@ import page
 import ../controls { Settings }
 import ../moons { Moon, Name, farthest_orbit, nearest_orbit }
 import ../play
+import ./slider { Slider }
 import ./tint { tint }
 
 // This is kept out of the view, which goes while the GPU is away.
@@ -110,21 +111,19 @@ view Row(moon: Moon) {
     on.focusout={spotlight(none)}
   >
     <b>{moon.name.title}</b>
-    <input
-      type="range"
-      aria-label="Orbit of {moon.name.title}"
-      min={nearest_orbit}
-      max={farthest_orbit}
-      value={moon.orbit}
-      on.input={play.send(:set_orbit(moon.name, value))}
+    <Slider
+      label="Orbit of {moon.name.title}"
+      lowest={nearest_orbit}
+      highest={farthest_orbit}
+      setting={moon.orbit}
+      on.set={play.send(:set_orbit(moon.name, value))}
     />
-    <input
-      type="range"
-      aria-label="Mass of {moon.name.title}"
-      min="1"
-      max="5"
-      value={moon.mass}
-      on.input={play.send(:set_mass(moon.name, value))}
+    <Slider
+      label="Mass of {moon.name.title}"
+      lowest={1}
+      highest={5}
+      setting={moon.mass}
+      on.set={play.send(:set_mass(moon.name, value))}
     />
     <button
       class="ghost icon small"

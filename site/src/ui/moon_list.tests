@@ -241,8 +241,8 @@ test "a finger sets a slider by dragging its knob sideways, or by a tap" {
 const swipes: List<List<(F64, F64)>> = [
   [(0.0, 66.0)],
   [(10.0, 0.0), (10.0, 66.0)],
-  [(-45.0, 66.0)],
-  [(66.0, 66.0)],
+  [(45.0, 66.0)],
+  [(-63.0, 66.0)],
   [(0.0, 30.0), (-70.0, 66.0)],
 ]
 
