@@ -129,6 +129,38 @@ test "a new press neither joins up with the last stroke nor keeps off its track"
   expect ice_between(session, 270, 283, 0.45) == ice_between(first, 270, 283, 0.45)
 }
 
+fn moves_through(places: [(F32, F32)]) -> List<Command> {
+  places.map(((radius, angle)) => Command.hover(at(radius, angle)))
+}
+
+test "scrubbing inward loses no ice once the broom is far from the edge" {
+  set_time_limit(2m)
+  first = Session(window)
+  var session = copy first
+  send(edit session, [:press(at(340, 0.7))])
+  send(edit session, moves_through([(340, 0.8), (320, 0.8), (320, 0.7), (300, 0.7), (300, 0.8)]))
+  send(edit session, moves_through([(280, 0.8), (280, 0.7)]))
+  before = session.world.ring.ledger()
+  send(edit session, moves_through([(255, 0.7), (255, 0.8)]))
+  expect session.world.ring.ledger() == before and before.poured == first.world.ring.ledger().poured
+  expect ice_between(session, 235, 331, 0.75) == 0
+}
+
+test "a stroke that comes back on the inner side of its track heaps that ice on the inner side" {
+  var session = Session(window)
+  send(edit session, [:press(at(260, 0.43))])
+  send(edit session, moves_through([(260, 0.47), (240, 0.47)]))
+  before = copy session
+  send(edit session, moves_through([(240, 0.43)]))
+  for radius in 273..352 {
+    expect ice_between(session, radius, radius + 1, 0.45)
+      == ice_between(before, radius, radius + 1, 0.45)
+  }
+
+  expect ice_between(session, 225, 270, 0.45) == 0
+  expect ice_between(session, 160, 225, 0.45) == ice_between(before, 160, 270, 0.45)
+}
+
 test "the broom is offered just where pouring is, and any other press is the same with either" {
   set_time_limit(2m)
   var session = Session(window)
