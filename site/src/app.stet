@@ -19,8 +19,8 @@ import ./world { World }
 claim never uses Ring.step except [Session.advance, World.new]
 claim never uses Layer.trade except [Ring.step]
 claim never uses Track.sweep except [Session.obey, Session.advance]
-claim never uses Layer.carry except [Track.sweep]
-claim never uses Layer.spill except [Track.sweep]
+claim never uses Layer.carry except [Track.clear]
+claim never uses Layer.spill except [Track.clear]
 
 view Page() {
   var keys = shortcuts.Listener()

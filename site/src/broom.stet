@@ -128,6 +128,15 @@ fn Track.clear(self, edit ring: Ring, spoke: Spoke, lane: Lane) {
     }
   }
 
+  // No ice is thrown across the bare track, to a lane or over an edge, while there's room nearer.
+  claim every to in -1..=lane_count {
+    if has_ice_gone_to(to, spoke, ring, old ring) and @lies_between(old ring, spoke, lane, to) {
+      every other: Lane {
+        if (other - lane).abs() < (to - lane).abs() { @has_no_room(ring, spoke, other) }
+      }
+    }
+  }
+
   from = spoke.cell(lane)
   if ring.depth(from) == 0 { return }
   way = @nearer_side(ring, spoke, lane)
@@ -155,6 +164,22 @@ fn Track.clear(self, edit ring: Ring, spoke: Spoke, lane: Lane) {
 
 spec fn is_beyond(lane: Int, start: Int, way: Way) -> Bool {
   if way == :inward { lane < start } else { lane > start }
+}
+
+// The two lanes just beyond the ring stand for its edges.
+spec fn has_ice_gone_to(lane: Int, spoke: Spoke, ring: Ring, earlier: Ring) -> Bool {
+  if lane < 0 { return ring.lost(:inward) != earlier.lost(:inward) }
+  if lane >= lane_count { return ring.lost(:outward) != earlier.lost(:outward) }
+  ring.depth(spoke.cell(lane)) > earlier.depth(spoke.cell(lane))
+}
+
+// There's bare track between two lanes, apart from the patch that's being swept.
+spec fn Track.lies_between(self, ring: Ring, spoke: Spoke, from: Int, to: Int) -> Bool {
+  any lane: Lane {
+    min(from, to) < lane < max(from, to)
+      and not spoke.is_in_patch(lane)
+      and @is_bare(ring, spoke.cell(lane))
+  }
 }
 
 spec fn Track.has_no_room(self, ring: Ring, spoke: Spoke, lane: Lane) -> Bool {
