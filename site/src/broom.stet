@@ -112,7 +112,9 @@ fn Track.sweep_spoke(edit self, edit ring: Ring, spoke: Spoke) {
 }
 
 // The cell's ice fills each lane beside the patch in turn. What gets to the ring's edge is lost.
+// Once it has met the track, it first fills any lane that's nearer on the other side.
 fn Track.clear(self, edit ring: Ring, spoke: Spoke, lane: Lane) {
+  proved require spoke.is_in_patch(lane)
   claim ring.only_moved(old ring) and is_within_brim(ring, old ring)
   claim ring.depth(spoke.cell(lane)) == 0
   claim every at: Cell {
@@ -140,26 +142,64 @@ fn Track.clear(self, edit ring: Ring, spoke: Spoke, lane: Lane) {
   from = spoke.cell(lane)
   if ring.depth(from) == 0 { return }
   way = @nearer_side(ring, spoke, lane)
-  var next = lane + way.step
-  while ring.depth(from) > 0 and 0 <= next < lane_count {
-    invariant if way == :inward { next < lane } else { next > lane }
+  var ahead = lane + way.step, behind = lane - way.step, has_met_track = false
+  while ring.depth(from) > 0 {
+    invariant is_beyond(ahead, lane, way) and is_beyond(lane, behind, way)
+    invariant (behind - lane).abs() <= (ahead - lane).abs()
+    invariant ring.only_moved(old ring) and is_within_brim(ring, old ring)
     invariant every edge: Way { ring.lost(edge) == (old ring).lost(edge) }
+    invariant every at: Cell {
+      if @is_bare(old ring, at) { ring.depth(at) == 0 }
+    }
+
+    invariant every at: Cell { at == from or ring.depth(at) >= (old ring).depth(at) }
     invariant ring.depth(from) == 0 or every other: Lane {
-      if is_beyond(other, lane, way) and is_beyond(next, other, way) {
+      if is_beyond(other, behind, way) and is_beyond(ahead, other, way) {
         @has_no_room(ring, spoke, other)
       }
     }
 
-    to = spoke.cell(next)
-    room = brim - ring.depth(to)
-    if room > 0 and not @keeps_clear(ring, spoke, next) {
-      ring.carry(from, to, u32(min(room, ring.depth(from))))
+    invariant has_met_track or not @lies_between(old ring, spoke, lane, ahead)
+    invariant every to: Lane {
+      if has_ice_gone_to(to, spoke, ring, old ring) and @lies_between(old ring, spoke, lane, to) {
+        every other: Lane {
+          if (other - lane).abs() < (to - lane).abs() { @has_no_room(ring, spoke, other) }
+        }
+      }
     }
 
-    next += way.step
+    if has_met_track and 0 <= behind < lane_count and (behind - lane).abs() < (ahead - lane).abs() {
+      @heap(edit ring, spoke, lane, behind)
+      behind -= way.step
+    } else if 0 <= ahead < lane_count {
+      if @is_bare(ring, spoke.cell(ahead)) and not spoke.is_in_patch(ahead) { has_met_track = true }
+      @heap(edit ring, spoke, lane, ahead)
+      ahead += way.step
+    } else {
+      ring.spill(from, way)
+      return
+    }
+  }
+}
+
+// Moves as much of one lane's ice to another as that has room for.
+fn Track.heap(self, edit ring: Ring, spoke: Spoke, from: Lane, to: Lane) {
+  proved require from != to
+  claim ring.only_moved(old ring) and is_within_brim(ring, old ring)
+  claim every edge: Way { ring.lost(edge) == (old ring).lost(edge) }
+  claim ring.depth(spoke.cell(from)) <= (old ring).depth(spoke.cell(from))
+  claim ring.depth(spoke.cell(from)) == 0 or @has_no_room(ring, spoke, to)
+  claim every at: Cell {
+    if at == spoke.cell(to) and not @has_no_room(old ring, spoke, to) {
+      ring.depth(at) >= (old ring).depth(at)
+    } else {
+      at == spoke.cell(from) or ring.depth(at) == (old ring).depth(at)
+    }
   }
 
-  ring.spill(from, way)
+  room = brim - ring.depth(spoke.cell(to))
+  if room <= 0 or @keeps_clear(ring, spoke, to) { return }
+  ring.carry(spoke.cell(from), spoke.cell(to), u32(min(room, ring.depth(spoke.cell(from)))))
 }
 
 spec fn is_beyond(lane: Int, start: Int, way: Way) -> Bool {

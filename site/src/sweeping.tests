@@ -158,7 +158,13 @@ test "a stroke that comes back on the inner side of its track heaps that ice on 
   }
 
   expect ice_between(session, 225, 270, 0.45) == 0
-  expect ice_between(session, 160, 225, 0.45) == ice_between(before, 160, 270, 0.45)
+  expect ice_between(session, 160, 225, 0.45) > ice_between(before, 160, 225, 0.45)
+
+  // No ice has been lost, and none has reached the outer side at any angle.
+  expect session.world.ring.ledger() == before.world.ring.ledger()
+  for radius in 270..352 {
+    expect ice_in_lane(session, radius) == ice_in_lane(before, radius)
+  }
 }
 
 test "the broom is offered just where pouring is, and any other press is the same with either" {
