@@ -406,3 +406,27 @@ test "a world that's pinched as it runs goes on just as one that's left alone" (
     expect_same_world(pinched, untouched)
   }
 }
+
+// ## Keeping a moon
+
+const stopped = Settings { pace: :paused }
+
+fn Session.click(edit self, pixel: Vec2) {
+  @obey(:press(pixel), stopped)
+  @let_go()
+}
+
+test "a tap that slips onto the planet leaves a moon in the sky, but a drag there removes it" {
+  var session = Session(window)
+  session.click(vec2(592, 238))
+  expect session.orbits() == [432, 232, 145]
+  session.obey(:press(vec2(592, 238)), stopped)
+  session.obey(:hover(vec2(590, 238)), stopped)
+  session.let_go()
+  expect session.orbits().size == 3
+
+  session.obey(:press(vec2(592, 238)), stopped)
+  session.obey(:hover(window / 2), stopped)
+  session.let_go()
+  expect session.orbits() == [432, 232]
+}
