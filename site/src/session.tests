@@ -430,3 +430,32 @@ test "a tap that slips onto the planet leaves a moon in the sky, but a drag ther
   session.let_go()
   expect session.orbits() == [432, 232]
 }
+
+type Nudge = Int where -6 <= it <= 6
+
+// A slip is cut short if it would go over 6 pixels.
+fn within_slack(slip: (Nudge, Nudge)) -> Vec2 {
+  way = vec2(F32(slip.0), F32(slip.1))
+  way.normalize_or_zero() * min(way.length(), 5.999)
+}
+
+test "no press that stays within 6 pixels removes a moon, wherever the moon is" (
+  orbit: moons.Orbit,
+  grip: (Grip, Grip),
+  slips: [(Nudge, Nudge); 2],
+  is_finger: Bool,
+) {
+  set_time_limit(5m)
+  var session = Session(window)
+  session.obey(:remove(:mimas), stopped)
+  for degrees in 0..360 {
+    moon = Moon { name: :pan, orbit, mass: 2, angle: F64(degrees) / 360.0 }
+    session.world.moons.put(moon)
+    pixel = session.pixel_of(moon) + vec2(F32(grip.0), F32(grip.1))
+    if session.moon_near(pixel) is none { continue }
+    session.obey(if is_finger { :touch(pixel, 0.0) } else { :press(pixel) }, stopped)
+    for slip in slips { session.obey(:hover(pixel + within_slack(slip)), stopped) }
+    session.let_go()
+    expect session.orbits().size == 1
+  }
+}
