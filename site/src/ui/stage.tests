@@ -323,3 +323,53 @@ test "with six moons, a tap on either side of the ring does nothing, and the hin
     expect figures(tab) == before
   }
 }
+
+// ## A held moon, and a view that changes
+
+fn place_janus(radius: F64, angle: F64) -> BrowserTab {
+  tab = open_world()
+  tab.press("p")
+  point(tab, radius, angle)
+  tab.pointer_down()
+  tab.pointer_up()
+  wait(200ms)
+  tab
+}
+
+fn janus(tab: BrowserTab) -> Text {
+  figures(tab).first_where(figure => figure.starts_with("Janus")) else "no Janus"
+}
+
+test "a held moon stays when the view tilts" {
+  set_time_limit(48m)
+  tab = place_janus(148.0, 0.75)
+  tab.pointer_down()
+  tab.press("v")
+  wait(2s)
+  tab.pointer_up()
+  expect janus(tab) == "Janus 148"
+}
+
+test "a held moon stays when the view zooms out" {
+  set_time_limit(48m)
+  tab = place_janus(380.0, 0.5)
+  canvas = css("canvas")
+
+  // A test's wheel always turns at the window's middle, so the keys zoom in on Janus instead.
+  press_times(tab, "left", 37)
+  press_times(tab, "down", 8)
+  press_times(tab, "+", 15)
+
+  // This drags the sky above Janus, until Janus is in the middle of the window.
+  tab.point_at(canvas, 108.0, 250.0)
+  tab.pointer_down()
+  tab.point_at(canvas, 480.0, 200.0)
+  tab.pointer_up()
+  tab.point_at(canvas, 480.0, 300.0)
+  expect hint(tab).starts_with("Drag Janus in or out")
+
+  tab.pointer_down()
+  for _ in 0..15 { tab.scroll_by(canvas, 0.0, 100.0) }
+  tab.pointer_up()
+  expect janus(tab) == "Janus 380"
+}
