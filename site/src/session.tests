@@ -459,3 +459,78 @@ test "no press that stays within 6 pixels removes a moon, wherever the moon is" 
     expect session.orbits().size == 1
   }
 }
+
+type Zoom = Int where 1 <= it <= 6
+data Framing { zoom: Zoom, is_from_above: Bool, is_tall: Bool }
+
+// Changes the window, the tilt and the zoom, and then pans a moon as near the middle as it will go.
+fn Session.reframe(edit self, framing: Framing, around: Moon) {
+  size = if framing.is_tall { vec2(390, 780) } else { window }
+  @advance(2.0, size, Settings { ..stopped, is_from_above: framing.is_from_above })
+  @obey(:zoom(@pixel_of(around), size / 2, F32(framing.zoom) / @viewpoint.zoom), stopped)
+}
+
+fn Session.pan(self) -> Moon? { @world.moons.get(:pan) }
+
+test "no change of view removes a held moon or moves it, even if the pointer then slips" (
+  orbit: moons.Orbit,
+  framings: (Framing, Framing),
+  is_dragged: Bool,
+  slip: (Nudge, Nudge)?,
+) {
+  set_time_limit(5m)
+  var session = Session(window)
+  session.obey(:remove(:mimas), stopped)
+  for degrees in 0..360 by 5 {
+    moon = Moon { name: :pan, orbit, mass: 2, angle: F64(degrees) / 360.0 }
+    session.world.moons.put(moon)
+    session.reframe(framings.0, moon)
+    caught = session.pixel_of(moon)
+    pointer = caught + vec2(if is_dragged { 20 } else { 0 }, 0)
+    if session.is_on_planet(caught) or session.is_on_planet(pointer) { continue }
+    session.obey(:press(caught), stopped)
+    session.obey(:hover(pointer), stopped)
+    held = session.pan() else never
+
+    // A moon that's still under the pointer would follow a slip, as ever.
+    session.reframe(framings.1, held)
+    if slip is some(way) and (session.pixel_of(held) - pointer).length() > 40 {
+      session.obey(:hover(pointer + within_slack(way)), stopped)
+    }
+
+    session.let_go()
+    expect session.pan() == held
+  }
+}
+
+test "in any view, a moon is removed just if it's dragged onto the planet and is let go there" (
+  framings: (Framing, Framing, Framing),
+  is_reframed_again: Bool,
+) {
+  set_time_limit(5m)
+  var session = Session(window)
+  session.obey(:remove(:mimas), stopped)
+  moon = Moon { name: :pan, orbit: 400, mass: 2, angle: 0.5 }
+  for radius in 0..300 by 7 {
+    session.world.moons.put(moon)
+    session.reframe(framings.0, moon)
+    session.obey(:press(session.pixel_of(moon)), stopped)
+
+    // The moon is dragged to the far side, where the planet hides it or doesn't.
+    session.reframe(framings.1, Moon { ..moon, orbit: 200, angle: 0.25 })
+    session.obey(:hover(vec2(-50, -50)), stopped)
+    session.point(F32(radius), 0.25)
+    was_hidden = F32(radius) * session.camera.squash < 128
+    if is_reframed_again {
+      session.reframe(framings.2, Moon { ..moon, orbit: 140, angle: 0.25 })
+    }
+
+    is_hidden = F32(radius) * session.camera.squash < 128
+    session.let_go()
+    if was_hidden and is_hidden and session.is_on_planet(session.pointer else never) {
+      expect session.pan() is none
+    } else {
+      expect session.pan()?.orbit == radius.clamp(140, 520)
+    }
+  }
+}
