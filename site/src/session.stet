@@ -26,7 +26,7 @@ const pour_rate = 14.0
 // The splashes of a stroke are at most this many lanes apart.
 const splash_spacing = pour_spread / 2.0
 
-// A press on a label is still a tap while it stays within this many pixels.
+// A press on a label or a moon is still a tap while it stays within this many pixels.
 const tap_slack: F32 = 6
 
 // A finger waits this many milliseconds for a second one.
@@ -50,6 +50,14 @@ pub type Gesture =
 // the world yet, so a moon that it has caught goes on orbiting, and its stroke is kept here.
 type Touch { landed_at: F64, splashes: List<Splash> = [], patches: List<Patch> = [] }
 
+// What the pointer has done with the moon that it holds. It's `resting` at a pixel until it strays
+// farther than a tap may. After that, its latest move was either `onto_planet` or `elsewhere`.
+type Drag = resting(Vec2) | onto_planet | elsewhere
+
+// `place` is where the pointer has put the moon, in the ring's plane, which may be nearer than any
+// orbit. It stays there if the view changes.
+type Hold { place: Vec2 = Vec2.zero(), drag: Drag = :elsewhere }
+
 // `poured_at` is where the last splash of the present stroke landed, in the ring's plane. If it's
 // the broom's stroke, `swept_at` is its last patch, and `track` is all that it has swept. `grip`
 // runs from the pointer to the moon or the dot that it carries, so that neither jumps when caught.
@@ -68,6 +76,7 @@ pub type Session {
   track: Track = Track(),
   pressed_at: Vec2 = Vec2.zero(),
   grip: Vec2 = Vec2.zero(),
+  hold: Hold = Hold {},
   waiting: Touch? = none,
   labels: List<Mark> = [],
   label_angle: F32? = none,
@@ -86,6 +95,27 @@ pub fn Session.obey(edit self, command: Command, settings: Settings) {
     }
 
   claim (old self).may_lead_to(command, @world.moons)
+
+  // Short of Start over, a moon goes only by its button, or by being let go after a drag onto the
+  // planet.
+  claim every name: Name {
+    if (old @world.moons).has(name) and not @world.moons.has(name) {
+      command is :start_over
+        or command == :remove(name)
+        or (command is :release
+          and old @gesture == some(:carry(name))
+          and old @hold.drag is :onto_planet)
+    }
+  }
+
+  // A drag takes a move of over 6 pixels from the press, and nothing but a move takes it anywhere.
+  claim if @gesture is some(:carry(_)) {
+    match command {
+      :press(pixel) | :touch(pixel, _) => identical(@hold.drag, Drag.resting(pixel))
+      :hover(pixel) => (old self).may_drag_to(pixel, @hold.drag)
+      else => identical(@hold, old @hold)
+    }
+  }
 
   // Pouring begins only with a press, and every gesture ends with the release.
   claim if @gesture is some(:pour) {
@@ -202,6 +232,11 @@ pub fn Session.obey(edit self, command: Command, settings: Settings) {
   @keep_up_study()
 }
 
+spec fn Session.may_drag_to(self, pixel: Vec2, now: Drag) -> Bool {
+  if @hold.drag is :resting(at) and (pixel - at).length() <= 6 { return identical(now, @hold.drag) }
+  now is not :onto_planet or @are_on_planet(pixel, pixel + @grip)
+}
+
 // Nothing has been poured, no moon or color has changed, and no heap is deeper than a poured one.
 spec fn Session.has_only_swept(self, earlier: World) -> Bool {
   @world.ring.only_moved(earlier.ring)
@@ -284,6 +319,9 @@ pub fn Session.advance(edit self, seconds: F64, window: Vec2, settings: Settings
   claim before Ring.step(_, _, sky, _) { sky.roster() == (old @world.moons).roster() }
   claim @world.moons.roster() == (old @world.moons).roster()
 
+  // A change of view drags no moon.
+  claim identical(@hold, old @hold)
+
   // The world goes forward once, at the chosen pace.
   claim World.advance.calls.size == 1
   claim before World.advance(_, passed, _) { identical(passed, seconds * settings.pace.speed) }
@@ -359,6 +397,8 @@ pub fn Session.aim(self) -> Vec2? { @place_at(try @pointer) }
 
 fn Session.place_at(self, pixel: Vec2) -> Vec2 { @camera.unproject(@camera.from_window(pixel)) }
 
+fn Session.pixel_over(self, place: Vec2) -> Vec2 { @camera.to_window(@camera.project(place)) }
+
 // The gesture that is under way, or else the one that a press would begin.
 pub fn Session.intent(self, settings: Settings) -> Gesture {
   if @gesture is some(gesture) { return gesture }
@@ -388,7 +428,7 @@ fn Session.label_under(self, pointer: Vec2) -> Mark? {
 }
 
 fn Session.pixel_of(self, moon: Moon) -> Vec2 {
-  @camera.to_window(@camera.project(polar(F32(moon.orbit), F32(moon.angle))))
+  @pixel_over(polar(F32(moon.orbit), F32(moon.angle)))
 }
 
 // The near sides of the orbits pass in front of the planet, and don't count.
@@ -402,10 +442,10 @@ fn Session.are_on_planet(self, pointer: Vec2, moon: Vec2) -> Bool {
   @is_on_planet(pointer) and @is_on_planet(moon)
 }
 
-// This is never true where a moon was caught, so a tap can't remove one.
+// The moon has been dragged onto the planet, and no change of view has taken it off again.
 fn Session.is_held_over_planet(self) -> Bool {
   pointer = @pointer else return false
-  @are_on_planet(pointer, pointer + @grip)
+  @hold.drag is :onto_planet and @are_on_planet(pointer, @pixel_over(@hold.place))
 }
 
 fn Session.carried(self) -> Name? {
@@ -424,14 +464,10 @@ pub fn Session.moon_of_interest(self, settings: Settings) -> Moon? {
 }
 
 fn Session.new_moon(self) -> Moon? {
-  @moved_to(
-    Moon { name: try @world.moons.free_name(), orbit: farthest_orbit, mass: 3 },
-    try @pointer,
-  )
+  moved_to(Moon { name: try @world.moons.free_name(), orbit: farthest_orbit, mass: 3 }, try @aim())
 }
 
-fn Session.moved_to(self, moon: Moon, pixel: Vec2) -> Moon {
-  aim = @place_at(pixel)
+fn moved_to(moon: Moon, aim: Vec2) -> Moon {
   orbit = aim.length().round().to_int_clamped(nearest_orbit, farthest_orbit)
   Moon { ..moon, orbit, angle: F64(angle_of(aim)).floor_mod(1.0) }
 }
@@ -439,6 +475,7 @@ fn Session.moved_to(self, moon: Moon, pixel: Vec2) -> Moon {
 // ## Gestures
 
 fn Session.hover(edit self, pixel: Vec2) {
+  if @gesture is some(:carry(_)) { @hold = @hold_after_move(@pointer else pixel, pixel) }
   @pointer = pixel
   if @gesture is some(:follow(id)) and (pixel - @pressed_at).length() > tap_slack {
     @gesture = :carry_gap(id)
@@ -448,12 +485,25 @@ fn Session.hover(edit self, pixel: Vec2) {
   if @gesture is some(:sweep) { @sweep() }
 }
 
+// If the view has taken the moon out from under the pointer, the drag has to begin again, and a
+// slip leaves the moon where it is.
+fn Session.hold_after_move(self, from: Vec2, to: Vec2) -> Hold {
+  is_adrift = (@pixel_over(@hold.place) - (from + @grip)).length() > tap_slack
+  drag = if is_adrift and @hold.drag is not :resting(_) { Drag.resting(from) } else { @hold.drag }
+  place = @place_at(to + @grip)
+  if drag is :resting(at) and (to - at).length() <= tap_slack {
+    return Hold { place: if is_adrift { @hold.place } else { place }, drag }
+  }
+
+  Hold { place, drag: if @are_on_planet(to, to + @grip) { :onto_planet } else { :elsewhere } }
+}
+
 // Whatever is being carried comes to the pointer.
 fn Session.pull(edit self, pixel: Vec2) {
   if @gesture is some(:carry_gap(id)) and @waiting is none { @carry_gap(id, pixel + @grip) }
   name = @carried() else return
   moon = @world.moons.get(name) else return
-  @world.moons.put(@moved_to(moon, pixel + @grip))
+  @world.moons.put(moved_to(moon, @hold.place))
 }
 
 // A drag does nothing once its gap is no longer followed, as after Escape.
@@ -479,6 +529,7 @@ fn Session.press(edit self, pixel: Vec2, touch: Touch?, settings: Settings) {
   @gesture = @intent(settings)
   if @gesture is some(:carry(name)) and @world.moons.get(name) is some(moon) {
     @grip = @pixel_of(moon) - pixel
+    @hold = Hold { place: @place_at(pixel + @grip), drag: :resting(pixel) }
   }
 
   if @gesture is some(:follow(id)) and @label_under(pixel) is some(mark) {
