@@ -373,3 +373,30 @@ test "a held moon stays when the view zooms out" {
   tab.pointer_up()
   expect janus(tab) == "Janus 380"
 }
+
+// ## Two pointers at once
+
+test "a mouse that isn't pressed neither pours a finger's ice nor drops its moon" {
+  set_time_limit(48m)
+  tab = open_by_touch()
+  tab.press("l")
+  tab.click("Start with no ice")
+  point(tab, 300.0, 0.0)
+  touch(tab, 300.0, 0.5)
+  wait(300ms)
+  (x, y) = viewer.pixel(300.0, 0.0)
+  tab.point_at(css("canvas"), x + 1.0, y)
+  wait(300ms)
+  tab.finger_up()
+  look(tab)
+  expect color(tab, 300.0, 0.5).b > 150
+  for radius in [170.0, 225.0, 279.0, 321.0] {
+    expect color(tab, radius, 0.5).b < 80 and color(tab, radius, 0.0).b < 80
+  }
+
+  touch(tab, 432.0, 0.99)
+  wait(300ms)
+  point(tab, 0.0, 0.0)
+  tab.finger_up()
+  expect figures(tab).has("Mimas 432")
+}
