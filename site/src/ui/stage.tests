@@ -400,3 +400,89 @@ test "a mouse that isn't pressed neither pours a finger's ice nor drops its moon
   tab.finger_up()
   expect figures(tab).has("Mimas 432")
 }
+
+// All that another pointer can do without pressing on the picture.
+type Meddling = nothing | roam | leave | right_click | let_go | tab_back | touch_panel
+
+fn meddle(tab: BrowserTab, meddling: Meddling) {
+  (canvas, panel) = (css("canvas"), css(".accounts"))
+  match meddling {
+    :nothing => {}
+    :roam => for (radius, angle) in [(330.0, 0.1), (0.0, 0.0)] { point(tab, radius, angle) }
+    :leave => {
+      point(tab, 0.0, 0.0)
+      tab.hover(panel)
+    }
+    :right_click => tab.right_click(canvas)
+    :let_go => {
+      tab.hover(panel)
+      tab.pointer_down()
+      point(tab, 0.0, 0.0)
+      tab.pointer_up()
+    }
+    :tab_back => {
+      tab.press_in(canvas, "tab")
+      tab.press("shift+tab")
+    }
+    :touch_panel => tab.tap(panel)
+  }
+}
+
+// The figures and the cross-section, which tell one gesture's work from another's.
+fn outcome(tab: BrowserTab) -> List<Text> {
+  figures(tab) + [tab.attribute(css(".accounts polygon:first-child"), "points") else never]
+}
+
+test "a finger's or the mouse's gesture does the same, whatever another pointer does meanwhile" {
+  set_time_limit(48m)
+  tab = open_by_touch()
+  tab.press("5")
+  is_finger = each(true, false)
+  meddlings: List<Meddling> = if is_finger {
+    [:nothing, :roam, :leave, :right_click, :let_go, :tab_back]
+  } else {
+    [:nothing, :tab_back, :touch_panel]
+  }
+
+  // These sweep, carry Mimas, and place a moon.
+  for (from, to, angle) in [(250.0, 300.0, 0.5), (432.0, 400.0, 0.987), (420.0, 420.0, 0.5)] {
+    var outcomes = List<List<Text>>()
+    for meddling in meddlings {
+      tab.click("Start over")
+      before = outcome(tab)
+      if is_finger {
+        touch(tab, from, angle)
+      } else {
+        point(tab, from, angle)
+        tab.pointer_down()
+      }
+
+      wait(300ms)
+      meddle(tab, meddling)
+      if is_finger { slide(tab, to, angle) } else { point(tab, to, angle) }
+      meddle(tab, meddling)
+      if is_finger { tab.finger_up() } else { tab.pointer_up() }
+      outcomes.push(outcome(tab))
+      expect outcomes.last() != before and outcomes.last() == outcomes.first()
+    }
+  }
+}
+
+test "the space bar's gesture does the same, whatever a mouse that isn't pressed does meanwhile" {
+  set_time_limit(48m)
+  tab = open_by_keys()
+  tab.press("5")
+  var outcomes = List<List<Text>>()
+  for meddling in [Meddling.nothing, :roam, :leave, :right_click] {
+    tab.press_in("Start over", "enter")
+    tab.focus(css("canvas"))
+    press_times(tab, "left", 24)
+    before = outcome(tab)
+    tab.key_down("space")
+    meddle(tab, meddling)
+    press_times(tab, "left", 4)
+    tab.key_up("space")
+    outcomes.push(outcome(tab))
+    expect outcomes.last() != before and outcomes.last() == outcomes.first()
+  }
+}
