@@ -28,8 +28,8 @@ view Page() {
   <main
     class="dark"
     on.pointerdown={stage.notice_landing(event)}
-    on.pointerup={stage.notice_lift()}
-    on.pointercancel={stage.notice_lift()}
+    on.pointerup={stage.notice_lift(event)}
+    on.pointercancel={stage.notice_lift(event)}
     on.keydown={if @keys.press(event, actions.commands) is some(action) { actions.perform(action) }}
     // A tooltip that's showing keeps Escape's keydown to itself.
     on.keyup={if event.key == "Escape" { actions.perform(:close) }}

@@ -2,6 +2,7 @@
 import browser
 import shading { Vec2, vec2 }
 import extra/gestures { Motion }
+import ../controls { Command }
 import ../play
 import ../session { pinch_delay }
 
@@ -26,10 +27,15 @@ pub fn notice_landing(event: PointerEvent) {
   @last_landing = event.time_stamp
 }
 
-pub fn notice_lift() { @last_landing = none }
+pub fn notice_lift(event: PointerEvent) {
+  if event.touch { @last_landing = none }
+}
 
 pub view Stage() {
   var pointers = gestures.Pointers.new()
+
+  // The id of the pointer that began the present gesture.
+  var owner: Int? = none
 
   // The crosshair is the keyboard's pointer, and the space bar is its button.
   var crosshair: Vec2? = none
@@ -42,6 +48,7 @@ pub view Stage() {
     put_crosshair_away()
     @pointers.press(event)
     if @pointers.count() == 1 {
+      @owner = event.id
       play.send(
         if event.touch { :touch(pixel(event), event.time_stamp) } else { :press(pixel(event)) }
       )
@@ -51,10 +58,19 @@ pub view Stage() {
     }
   }
 
+  // While a pointer or the space bar has a gesture, no other pointer may steer it or end it.
+  fn steer(event: PointerEvent, command: Command) {
+    if not @is_space_down and (@owner is none or @owner == event.id) { play.send(command) }
+  }
+
   fn move(event: PointerEvent) {
-    if @is_space_down { return }
-    if @pointers.count() <= 1 { play.send(:hover(pixel(event))) }
+    if @pointers.count() <= 1 { steer(event, :hover(pixel(event))) }
     if @pointers.move(event) is some(motion) { follow(motion) }
+  }
+
+  fn end(event: PointerEvent, command: Command) {
+    steer(event, command)
+    if @owner == event.id { @owner = none }
   }
 
   fn move_crosshair(step: Vec2) -> Vec2 {
@@ -90,7 +106,7 @@ pub view Stage() {
   }
 
   fn key_up(event: KeyEvent) {
-    if event.key == "Tab" { _ = move_crosshair(Vec2.zero()) }
+    if event.key == "Tab" and @pointers.count() == 0 { _ = move_crosshair(Vec2.zero()) }
     if event.key == " " and @is_space_down {
       @is_space_down = false
       play.send(:release)
@@ -110,15 +126,15 @@ pub view Stage() {
     on.pointermove={move(event)}
     on.pointerup={
       @pointers.lift(event)
-      play.send(:release)
+      end(event, :release)
     }
     // The card may have come up under a finger, and a browser would click whatever is there now.
     on.touchend={if play.intent is :follow(_) | :carry_gap(_) { event.prevent_default() }}
     on.pointercancel={
       @pointers.cancel(event)
-      play.send(:leave)
+      end(event, :leave)
     }
-    on.pointerleave={if not @is_space_down { play.send(:leave) }}
+    on.pointerleave={steer(event, :leave)}
     on.wheel.prevent={follow(gestures.wheel(event, always_zooms: true))}
     on.keydown={key_down(event)}
     on.keyup={key_up(event)}
