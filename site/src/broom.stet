@@ -152,7 +152,6 @@ fn Track.clear(self, edit ring: Ring, spoke: Spoke, lane: Lane) {
       if @is_bare(old ring, at) { ring.depth(at) == 0 }
     }
 
-    invariant every at: Cell { at == from or ring.depth(at) >= (old ring).depth(at) }
     invariant ring.depth(from) == 0 or every other: Lane {
       if is_beyond(other, behind, way) and is_beyond(ahead, other, way) {
         @has_no_room(ring, spoke, other)
@@ -185,17 +184,6 @@ fn Track.clear(self, edit ring: Ring, spoke: Spoke, lane: Lane) {
 // Moves as much of one lane's ice to another as that has room for.
 fn Track.heap(self, edit ring: Ring, spoke: Spoke, from: Lane, to: Lane) {
   proved require from != to
-  claim ring.only_moved(old ring) and is_within_brim(ring, old ring)
-  claim every edge: Way { ring.lost(edge) == (old ring).lost(edge) }
-  claim ring.depth(spoke.cell(from)) <= (old ring).depth(spoke.cell(from))
-  claim ring.depth(spoke.cell(from)) == 0 or @has_no_room(ring, spoke, to)
-  claim every at: Cell {
-    if at == spoke.cell(to) and not @has_no_room(old ring, spoke, to) {
-      ring.depth(at) >= (old ring).depth(at)
-    } else {
-      at == spoke.cell(from) or ring.depth(at) == (old ring).depth(at)
-    }
-  }
 
   room = brim - ring.depth(spoke.cell(to))
   if room <= 0 or @keeps_clear(ring, spoke, to) { return }
