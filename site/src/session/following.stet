@@ -1,0 +1,38 @@
+// Following a gap, and carrying it by its label.
+part of session
+
+pub fn Session.notice_labels(edit self, shown: [Mark]) { @labels = shown }
+
+pub fn Session.pin(self) -> Pin? {
+  study = try @study
+  marker = markers.bright(study, @world.time)
+  Pin {
+    id: study.id(),
+    angle: @label_angle,
+    meetings: marker.next_meetings().map(angle => marker.place(angle)),
+  }
+}
+
+// The label stays where it is, though other moons' labels go and leave it more room.
+fn Session.follow_gap(edit self, id: GapId) {
+  fresh = Study.begin(id, @world.moons, @world.time) else return
+  if @study?.id() != id { @study = fresh }
+  @label_angle = @labels.first_where(mark => mark.gap.id() == id)?.angle
+}
+
+// This comes after each command, since a gap that's gone may be back before the next frame.
+fn Session.keep_up_study(edit self) {
+  @study = @study?.kept_up(@world.moons, @world.time, @carried())
+}
+
+// A drag does nothing once its gap is no longer followed, as after Escape.
+fn Session.carry_gap(edit self, id: GapId, dot: Vec2) {
+  claim only_carries(old @world.moons, @world.moons, id)
+
+  if @study?.id() != id { return }
+  gap = id.find(@world.moons) else return
+  aim = @place_at(dot)
+  lane = (aim.length() - inner_radius).to_int_clamped(0, lane_count - 1)
+  @world.moons.put(gap.carried_to(lane).moon)
+  @label_angle = angle_of(aim)
+}
