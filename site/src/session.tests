@@ -1,44 +1,83 @@
+// The tests of the session's parts share the helpers here.
 import shading { vec2 }
 import ./controls { Pace }
 
 const window = vec2(960, 600)
+const paused = Settings { pace: :paused }
 
 // Where Mimas is when a session begins.
 const mimas_angle: F32 = 0.98702
 
-fn Session.point(edit self, radius: F32, angle: F32) {
-  @obey(:hover(@camera.to_window(@camera.project(polar(radius, angle)))), Settings {})
+// A pixel in the window, or up to 200 beyond it.
+type Across = Int where -200 <= it <= 1160
+type Down = Int where -200 <= it <= 800
+
+// ## Driving a session
+
+fn Session.send(edit self, commands: [Command], settings: Settings = Settings {}) {
+  for command in commands { @obey(command, settings) }
+}
+
+// This is a frame as the page runs one. The page's clock is the session's, in milliseconds.
+fn Session.frame(edit self, seconds: F64, settings: Settings = Settings {}, size: Vec2 = window) {
+  @obey(:tick((@clock + seconds) * 1000.0), settings)
+  @advance(seconds, size, settings)
+}
+
+fn Session.pixel_at(self, radius: F32, angle: F32) -> Vec2 {
+  @camera.to_window(@camera.project(polar(radius, angle)))
+}
+
+fn Session.point(edit self, radius: F32, angle: F32, settings: Settings = Settings {}) {
+  @obey(:hover(@pixel_at(radius, angle)), settings)
 }
 
 fn Session.press_at(edit self, radius: F32, angle: F32, settings: Settings = Settings {}) {
-  @point(radius, angle)
-  @obey(:press(@pointer else never), settings)
+  @point(radius, angle, settings: settings)
+  @obey(:press(@pixel_at(radius, angle)), settings)
 }
 
-fn Session.let_go(edit self) { @obey(:release, Settings {}) }
+fn Session.let_go(edit self, settings: Settings = Settings {}) { @obey(:release, settings) }
+
+fn Session.click_at(edit self, radius: F32, angle: F32, settings: Settings = Settings {}) {
+  @press_at(radius, angle, settings: settings)
+  @let_go(settings: settings)
+}
+
+// A pressed pointer moves, as the page reports it, and then a frame of 0.06 seconds may come.
+fn Session.drag_to(edit self, to: Vec2, has_frame: Bool, settings: Settings) {
+  from = @pointer else window / 2
+  @obey(:hover(to), settings)
+  if from != to { @obey(:drag(from, to), settings) }
+  if has_frame { @frame(0.06, settings: settings) }
+}
+
+// ## Reading a session
 
 fn Session.orbits(self) -> List<Int> { @world.moons.all.map(moon => Int(moon.orbit)) }
 
 fn Session.poured(self, ice: Ice) -> Int { @world.ring.layers[Int(ice)].poured }
+
+// ## Tests
 
 test "pressing on the ring pours the chosen ice until the release" {
   var session = Session(window)
   (rose, aqua, settings) = (session.poured(:rose), session.poured(:aqua), Settings { ice: :rose })
   session.press_at(300, 0.4, settings: settings)
   tapped = session.poured(:rose)
-  session.advance(0.1, window, settings)
+  session.frame(0.1, settings: settings)
   held = session.poured(:rose)
   session.let_go()
-  session.advance(0.1, window, settings)
+  session.frame(0.1, settings: settings)
   expect rose < tapped < held == session.poured(:rose) and session.poured(:aqua) == aqua
 }
 
 test "a quick stroke leaves ice in every lane that it crosses" {
   var session = Session(window)
-  session.obey(:empty, Settings {})
+  session.send([:empty])
   session.press_at(170, 0.4)
   session.point(340, 0.4)
-  session.advance(0.01, window, Settings {})
+  session.frame(0.01)
   expect session.world.ring.lane_grains(:aqua, each(10, 47, 90, 133, 180)) > 100_000
 }
 
@@ -49,10 +88,10 @@ test "a carried moon follows the pointer, within limits, and orbits again when i
   session.point(2000, 0.5)
   expect session.orbits() == [farthest_orbit, 232]
   session.point(300, 0.6)
-  session.advance(0.5, window, Settings {})
+  session.frame(0.5)
   expect session.orbits() == [300, 232] and session.world.moons.all[0].angle.is_near(0.6, 0.001)
   session.let_go()
-  session.advance(0.5, window, Settings {})
+  session.frame(0.5)
   expect session.world.moons.all[0].angle > 0.61 and session.world.ring.ledger().poured == poured
 }
 
@@ -70,21 +109,17 @@ test "a moon that's dropped on the planet is removed, but not one on the ring in
 
 test "a tap beyond the ring places a moon, while there are names left" {
   var session = Session(window)
-  session.press_at(900, 0.3)
-  session.let_go()
-  for k in 1..=5 {
-    session.press_at(400 + F32(k), F32(k) * 0.15)
-    session.let_go()
-  }
+  session.click_at(900, 0.3)
+  for k in 1..=5 { session.click_at(400 + F32(k), F32(k) * 0.15) }
 
   expect session.orbits() == [432, 232, 401, 402, 403, 404]
 }
 
 test "a drag beyond the ring slides a zoomed view, and places no moon" {
   var session = Session(window)
-  session.obey(:zoom(window / 2, window / 2, 1.2), Settings {})
+  session.send([:zoom(window / 2, window / 2, 1.2)])
   session.press_at(420, 0.3)
-  session.obey(:drag(vec2(300, 90), vec2(330, 100)), Settings {})
+  session.send([:drag(vec2(300, 90), vec2(330, 100))])
   session.let_go()
   expect (session.camera.center - vec2(510, 310)).length() < 0.01
   expect session.orbits() == [432, 232]
@@ -95,7 +130,7 @@ test "the pace sets how fast time passes, and ice can be poured while it stands 
   var session = Session(window)
   session.press_at(300, 0.4)
   (time, poured) = (session.world.time, session.poured(:aqua))
-  session.advance(0.1, window, Settings { pace })
+  session.frame(0.1, settings: Settings { pace })
   expect (session.world.time - time).is_near(passed, 1e-9) and session.poured(:aqua) > poured
 }
 
@@ -109,50 +144,49 @@ test "a moon that's caught by its edge doesn't jump" {
 test "a tap on the planet doesn't remove a moon that's hidden behind it" {
   var session = Session(window)
   session.world.moons.change(:pan, moon => Moon { ..moon, angle: 0.25 })
-  session.press_at(232, 0.25)
-  session.let_go()
+  session.click_at(232, 0.25)
   expect session.orbits() == [432, 232]
 }
 
 test "a drag or a slider that comes late doesn't bring back a removed moon" {
   var session = Session(window)
   session.press_at(432, mimas_angle)
-  session.obey(:remove(:mimas), Settings {})
+  session.send([:remove(:mimas)])
   session.point(300, 0.6)
-  session.obey(:set_orbit(:mimas, 400), Settings {})
-  session.obey(:set_mass(:mimas, 5), Settings {})
-  session.advance(0.1, window, Settings {})
+  session.send([:set_orbit(:mimas, 400)])
+  session.send([:set_mass(:mimas, 5)])
+  session.frame(0.1)
   session.let_go()
   expect session.orbits() == [232]
 }
 
 test "emptying the ring begins a new account and keeps the moons, and starting over resets both" {
   var session = Session(window)
-  session.obey(:remove(:mimas), Settings {})
-  session.obey(:empty, Settings {})
+  session.send([:remove(:mimas)])
+  session.send([:empty])
   expect session.world.ring.ledger() == ring.Ledger.empty() and session.orbits() == [232]
-  session.obey(:start_over, Settings {})
+  session.send([:start_over])
   expect session.world.ring.ledger() == World().ring.ledger() and session.orbits() == [432, 232]
 }
 
 test "turning the comets off stops one that's already on its way" {
   set_time_limit(2m)
   var session = Session(window)
-  session.advance(7.0, window, Settings {})
+  session.frame(7.0)
   expect session.world.comet is not none
-  session.obey(:empty, Settings {})
-  session.advance(8.0, window, Settings { has_comets: false })
+  session.send([:empty])
+  session.frame(8.0, settings: Settings { has_comets: false })
   expect session.world.ring.ledger().poured == 0
 }
 
 test "a flick that ends between two frames is poured to its end" {
   var session = Session(window)
-  session.obey(:empty, Settings {})
+  session.send([:empty])
   session.press_at(170, 0.4)
-  session.advance(0.01, window, Settings {})
+  session.frame(0.01)
   session.point(340, 0.4)
   session.let_go()
-  session.advance(0.01, window, Settings {})
+  session.frame(0.01)
   expect session.world.ring.lane_grains(:aqua, 180) > 100_000
 }
 
@@ -163,13 +197,12 @@ test "a stroke leaves ice wherever it went, however its moves fall among the fra
   moves: [(RingRadius, Bool); 4],
 ) {
   set_time_limit(5m)
-  paused = Settings { pace: :paused }
   var session = Session(window)
-  session.obey(:empty, paused)
+  session.send([:empty])
   session.press_at(F32(start), 0.4)
   for (radius, has_frame) in moves {
     session.point(F32(radius), 0.4)
-    if has_frame { session.advance(0.01, window, paused) }
+    if has_frame { session.frame(0.01, settings: paused) }
   }
 
   session.let_go()
@@ -182,9 +215,9 @@ test "a stroke leaves ice wherever it went, however its moves fall among the fra
 test "a moon that's held by its edge can be put down on the ring in front of the planet" {
   var session = Session(window)
   above = session.pixel_of(session.world.moons.all[0]) - vec2(0, 20)
-  session.obey(:press(above), Settings {})
+  session.send([:press(above)])
   on_ring = session.pixel_of(Moon { name: :mimas, orbit: 170, mass: 3, angle: 0.75 })
-  session.obey(:hover(on_ring - vec2(0, 20)), Settings {})
+  session.send([:hover(on_ring - vec2(0, 20))])
   expect session.orbits() == [170, 232]
   session.let_go()
   expect session.orbits() == [170, 232]
@@ -193,7 +226,7 @@ test "a moon that's held by its edge can be put down on the ring in front of the
 test "a moon in front of the planet can be caught by its upper half" {
   var session = Session(window)
   session.world.moons.put(Moon { name: :pan, orbit: 145, mass: 5, angle: 0.75 })
-  session.obey(:press(session.pixel_of(session.world.moons.all[1]) - vec2(0, 10)), Settings {})
+  session.send([:press(session.pixel_of(session.world.moons.all[1]) - vec2(0, 10))])
   expect session.gesture == some(:carry(:pan))
 }
 
@@ -213,21 +246,21 @@ test "a moon that's in sight is caught from any side, and removed by a drop but 
 ) {
   set_time_limit(5m)
   var session = Session(window)
-  session.obey(:remove(:mimas), Settings {})
+  session.send([:remove(:mimas)])
   for degrees in 0..360 by 10 {
     moon = Moon { name: :pan, orbit, mass: 2, angle: F64(degrees) / 360.0 }
     if is_behind_planet(moon) { continue }
     session.world.moons.put(moon)
     pixel = session.pixel_of(moon) + vec2(F32(grip.0), F32(grip.1))
-    session.obey(:press(pixel), Settings {})
+    session.send([:press(pixel)])
     expect session.gesture == some(:carry(:pan))
-    session.obey(:hover(pixel + vec2(F32(slip.0), F32(slip.1))), Settings {})
+    session.send([:hover(pixel + vec2(F32(slip.0), F32(slip.1)))])
     session.let_go()
     expect session.orbits().size == 1
 
     session.world.moons.put(moon)
-    session.obey(:press(pixel), Settings {})
-    session.obey(:hover(window / 2), Settings {})
+    session.send([:press(pixel)])
+    session.send([:hover(window / 2)])
     session.let_go()
     expect session.orbits().is_empty()
   }
@@ -238,7 +271,7 @@ type Degrees = Int where 0 <= it < 360
 // The ring is empty, and the moons are well out of the way.
 fn with_distant_moons(count: Int) -> Session {
   var session = Session(window)
-  session.obey(:empty, Settings {})
+  session.send([:empty])
   for name in [Name.mimas, :pan, :janus, :atlas, :rhea, :dione][..count] {
     session.world.moons.put(Moon { name, orbit: farthest_orbit, mass: 1, angle: 0.0 })
   }
@@ -263,29 +296,28 @@ test "at any radius a tap does what's offered: it pours on the ring, and places 
     poured = session.poured(:aqua)
     session.point(radius, F32(angle))
     offer = session.intent(Settings {})
-    session.press_at(radius, F32(angle))
-    session.let_go()
+    session.click_at(radius, F32(angle))
     expect (offer is :pour) == (session.poured(:aqua) > poured) and (offer is :pour) == is_ring
     expect (offer is :place_moon) == gets_moon
     expect session.orbits() == if gets_moon { orbits + [max(whole, 140)] } else { orbits }
 
-    if gets_moon { session.obey(:remove(:janus), Settings {}) }
-    if is_ring { session.obey(:empty, Settings {}) }
+    if gets_moon { session.send([:remove(:janus)]) }
+    if is_ring { session.send([:empty]) }
   }
 }
 
 test "a drag from between the planet and the ring pans, and a stroke from the ring may cross there" {
   var session = with_distant_moons(each(2, 6))
   orbits = session.orbits()
-  session.obey(:zoom(window / 2, window / 2, 1.2), Settings {})
+  session.send([:zoom(window / 2, window / 2, 1.2)])
   session.press_at(145, 0.5)
-  session.obey(:drag(vec2(300, 330), vec2(330, 340)), Settings {})
+  session.send([:drag(vec2(300, 330), vec2(330, 340))])
   session.let_go()
   expect (session.camera.center - vec2(510, 310)).length() < 0.01 and session.poured(:aqua) == 0
 
   session.press_at(170, 0.5)
   session.point(145, 0.5)
-  session.advance(0.01, window, Settings {})
+  session.frame(0.01)
   session.point(300, 0.6)
   session.let_go()
   expect session.world.ring.lane_grains(:aqua, 140) > 100_000 and session.orbits() == orbits
@@ -293,29 +325,19 @@ test "a drag from between the planet and the ring pans, and a stroke from the ri
 
 // ## Fingers
 
-fn Session.pixel_at(self, radius: F32, angle: F32) -> Vec2 {
-  @camera.to_window(@camera.project(polar(radius, angle)))
-}
-
-// This is a frame as the page runs one. The page's clock is the session's, in milliseconds.
-fn Session.frame(edit self, seconds: F64, settings: Settings) {
-  @obey(:tick((@clock + seconds) * 1000.0), settings)
-  @advance(seconds, window, settings)
-}
-
 test "a finger pours once a fifth of a second has passed, and the mouse at once" {
   var session = Session(window)
-  session.obey(:empty, Settings {})
-  session.obey(:touch(session.pixel_at(250, 0.5), 1000.0), Settings {})
-  session.obey(:tick(1200.0), Settings {})
+  session.send([:empty])
+  session.send([:touch(session.pixel_at(250, 0.5), 1000.0)])
+  session.send([:tick(1200.0)])
   expect session.poured(:aqua) == 0 and not session.is_pouring()
-  session.obey(:tick(1201.0), Settings {})
+  session.send([:tick(1201.0)])
   poured = session.poured(:aqua)
   expect poured > 0 and session.is_pouring()
 
   // A second finger that comes now ends the stroke, and takes nothing back.
-  session.obey(:leave, Settings {})
-  session.frame(0.1, Settings {})
+  session.send([:leave])
+  session.frame(0.1)
   expect session.poured(:aqua) == poured
   session.press_at(300, 0.5)
   expect session.poured(:aqua) > poured
@@ -326,10 +348,10 @@ test "a finger catches the moon that it landed on, however far that has gone whi
   var session = Session(window)
   session.world.moons.put(Moon { name: :pan, orbit: 140, mass: 2, angle: 0.7 })
   landed = session.pixel_at(140, 0.7)
-  session.obey(:touch(landed, 0.0), fast)
-  session.frame(0.19, fast)
+  session.send([:touch(landed, 0.0)], settings: fast)
+  session.frame(0.19, settings: fast)
   expect (session.pixel_of(session.world.moons.all[1]) - landed).length() > 45
-  session.frame(0.1, fast)
+  session.frame(0.1, settings: fast)
   expect (session.pixel_of(session.world.moons.all[1]) - landed).length() < 0.1
   session.point(300, 0.6)
   expect session.orbits() == [432, 300]
@@ -347,18 +369,13 @@ table spot(place: Place) -> (F32, F32) {
   :planet      => (20, 0.0)
 }
 
-// The pointer goes somewhere, and then a frame of 0.06 seconds may come.
+// Where the pointer goes, and whether a frame then comes.
 type Moves = List<(Place, Bool)> where it.size <= 6
 
 fn Session.pixel_for(self, place: Place) -> Vec2 { @pixel_at(spot(place).0, spot(place).1) }
 
-fn Session.follow(edit self, moves: [(Place, Bool)], settings: Settings) {
-  for (place, has_frame) in moves {
-    (from, to) = (@pointer else window / 2, @pixel_for(place))
-    @obey(:hover(to), settings)
-    if from != to { @obey(:drag(from, to), settings) }
-    if has_frame { @frame(0.06, settings) }
-  }
+fn Session.visit(edit self, moves: [(Place, Bool)], settings: Settings) {
+  for (place, has_frame) in moves { @drag_to(@pixel_for(place), has_frame, settings) }
 }
 
 fn expect_same_world(a: Session, b: Session) {
@@ -370,13 +387,13 @@ fn expect_same_world(a: Session, b: Session) {
 
 test "a lone finger does just what the mouse would, to the grain" (moves: Moves) {
   set_time_limit(10m)
-  (first, paused) = (Session(window), Settings { pace: :paused })
+  first = Session(window)
   for start in Place.all {
     var mouse = copy first, finger = copy first
-    mouse.obey(:press(first.pixel_for(start)), paused)
-    finger.obey(:touch(first.pixel_for(start), 0.0), paused)
-    mouse.follow(moves, paused)
-    finger.follow(moves, paused)
+    mouse.send([:press(first.pixel_for(start))])
+    finger.send([:touch(first.pixel_for(start), 0.0)])
+    mouse.visit(moves, paused)
+    finger.visit(moves, paused)
     mouse.let_go()
     finger.let_go()
     expect_same_world(finger, mouse)
@@ -390,18 +407,16 @@ test "a world that's pinched as it runs goes on just as one that's left alone" (
   set_time_limit(10m)
   first = Session(window)
   var untouched = copy first
-  for _ in 0..before.count(move => move.1) + after.count(move => move.1) {
-    untouched.frame(0.06, Settings {})
-  }
+  for _ in 0..before.count(move => move.1) + after.count(move => move.1) { untouched.frame(0.06) }
 
   for start in Place.all {
     var pinched = copy first
-    pinched.obey(:touch(first.pixel_for(start), 0.0), Settings {})
-    pinched.follow(before, Settings {})
-    pinched.obey(:leave, Settings {})
-    pinched.obey(:zoom(window / 2, window / 2, 2), Settings {})
+    pinched.send([:touch(first.pixel_for(start), 0.0)])
+    pinched.visit(before, Settings {})
+    pinched.send([:leave])
+    pinched.send([:zoom(window / 2, window / 2, 2)])
     pinched.let_go()
-    pinched.follow(after, Settings {})
+    pinched.visit(after, Settings {})
     pinched.let_go()
     expect_same_world(pinched, untouched)
   }
@@ -409,24 +424,17 @@ test "a world that's pinched as it runs goes on just as one that's left alone" (
 
 // ## Keeping a moon
 
-const stopped = Settings { pace: :paused }
-
-fn Session.click(edit self, pixel: Vec2) {
-  @obey(:press(pixel), stopped)
-  @let_go()
-}
-
 test "a tap that slips onto the planet leaves a moon in the sky, but a drag there removes it" {
   var session = Session(window)
-  session.click(vec2(592, 238))
+  session.send([:press(vec2(592, 238)), :release])
   expect session.orbits() == [432, 232, 145]
-  session.obey(:press(vec2(592, 238)), stopped)
-  session.obey(:hover(vec2(590, 238)), stopped)
+  session.send([:press(vec2(592, 238))])
+  session.send([:hover(vec2(590, 238))])
   session.let_go()
   expect session.orbits().size == 3
 
-  session.obey(:press(vec2(592, 238)), stopped)
-  session.obey(:hover(window / 2), stopped)
+  session.send([:press(vec2(592, 238))])
+  session.send([:hover(window / 2)])
   session.let_go()
   expect session.orbits() == [432, 232]
 }
@@ -447,14 +455,14 @@ test "no press that stays within 6 pixels removes a moon, wherever the moon is" 
 ) {
   set_time_limit(5m)
   var session = Session(window)
-  session.obey(:remove(:mimas), stopped)
+  session.send([:remove(:mimas)])
   for degrees in 0..360 {
     moon = Moon { name: :pan, orbit, mass: 2, angle: F64(degrees) / 360.0 }
     session.world.moons.put(moon)
     pixel = session.pixel_of(moon) + vec2(F32(grip.0), F32(grip.1))
     if session.moon_near(pixel) is none { continue }
-    session.obey(if is_finger { :touch(pixel, 0.0) } else { :press(pixel) }, stopped)
-    for slip in slips { session.obey(:hover(pixel + within_slack(slip)), stopped) }
+    session.send([if is_finger { :touch(pixel, 0.0) } else { :press(pixel) }])
+    for slip in slips { session.send([:hover(pixel + within_slack(slip))]) }
     session.let_go()
     expect session.orbits().size == 1
   }
@@ -466,8 +474,8 @@ data Framing { zoom: Zoom, is_from_above: Bool, is_tall: Bool }
 // Changes the window, the tilt and the zoom, and then pans a moon as near the middle as it will go.
 fn Session.reframe(edit self, framing: Framing, around: Moon) {
   size = if framing.is_tall { vec2(390, 780) } else { window }
-  @advance(2.0, size, Settings { ..stopped, is_from_above: framing.is_from_above })
-  @obey(:zoom(@pixel_of(around), size / 2, F32(framing.zoom) / @viewpoint.zoom), stopped)
+  @frame(2.0, settings: Settings { ..paused, is_from_above: framing.is_from_above }, size: size)
+  @send([:zoom(@pixel_of(around), size / 2, F32(framing.zoom) / @viewpoint.zoom)])
 }
 
 fn Session.pan(self) -> Moon? { @world.moons.get(:pan) }
@@ -480,7 +488,7 @@ test "no change of view removes a held moon or moves it, even if the pointer the
 ) {
   set_time_limit(5m)
   var session = Session(window)
-  session.obey(:remove(:mimas), stopped)
+  session.send([:remove(:mimas)])
   for degrees in 0..360 by 5 {
     moon = Moon { name: :pan, orbit, mass: 2, angle: F64(degrees) / 360.0 }
     session.world.moons.put(moon)
@@ -488,14 +496,14 @@ test "no change of view removes a held moon or moves it, even if the pointer the
     caught = session.pixel_of(moon)
     pointer = caught + vec2(if is_dragged { 20 } else { 0 }, 0)
     if session.is_on_planet(caught) or session.is_on_planet(pointer) { continue }
-    session.obey(:press(caught), stopped)
-    session.obey(:hover(pointer), stopped)
+    session.send([:press(caught)])
+    session.send([:hover(pointer)])
     held = session.pan() else never
 
     // A moon that's still under the pointer would follow a slip, as ever.
     session.reframe(framings.1, held)
     if slip is some(way) and (session.pixel_of(held) - pointer).length() > 40 {
-      session.obey(:hover(pointer + within_slack(way)), stopped)
+      session.send([:hover(pointer + within_slack(way))])
     }
 
     session.let_go()
@@ -509,16 +517,16 @@ test "in any view, a moon is removed just if it's dragged onto the planet and is
 ) {
   set_time_limit(5m)
   var session = Session(window)
-  session.obey(:remove(:mimas), stopped)
+  session.send([:remove(:mimas)])
   moon = Moon { name: :pan, orbit: 400, mass: 2, angle: 0.5 }
   for radius in 0..300 by 7 {
     session.world.moons.put(moon)
     session.reframe(framings.0, moon)
-    session.obey(:press(session.pixel_of(moon)), stopped)
+    session.send([:press(session.pixel_of(moon))])
 
     // The moon is dragged to the far side, where the planet hides it or doesn't.
     session.reframe(framings.1, Moon { ..moon, orbit: 200, angle: 0.25 })
-    session.obey(:hover(vec2(-50, -50)), stopped)
+    session.send([:hover(vec2(-50, -50))])
     session.point(F32(radius), 0.25)
     was_hidden = F32(radius) * session.camera.squash < 128
     if is_reframed_again {

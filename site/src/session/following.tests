@@ -1,24 +1,13 @@
-// A session's side of following a gap.
-import shading { Vec2, vec2 }
-import ./camera { polar }
-import ./card { Card }
-import ./controls { Command, Settings }
-import ./marks { Mark, lay_out }
-import ./moons { Name }
-import ./session { Session }
-import ./study { Tally }
-
-const window = vec2(960, 600)
-const paused = Settings { pace: :paused }
-
-fn send(edit session: Session, commands: [Command]) {
-  for command in commands { session.obey(command, paused) }
-}
+import shading { vec2 }
+import ../card { Card }
+import ../controls { Pace }
+import ../marks { lay_out }
+import ../study { Tally }
 
 fn followed(session: Session) -> Text { session.study?.id().label() else "nothing" }
 
 fn next(edit session: Session) -> Text {
-  send(edit session, [:next_gap])
+  session.send([:next_gap])
   followed(session)
 }
 
@@ -37,17 +26,17 @@ test "G goes outward through the gaps, and around again" {
   expect List.filled_by(11, _ => next(edit session)).join(", ")
     == "Pan 5:3, Pan 3:2, Pan 4:3, Mimas 3:1, Pan 1:1, Mimas 2:1, Pan 3:4, Pan 2:3, Mimas 5:3, "
       + "Mimas 3:2, Pan 5:3"
-  send(edit session, [:next_gap, :stop_following])
+  session.send([:next_gap, :stop_following])
   expect followed(session) == "nothing" and next(edit session) == "Pan 5:3"
 }
 
 test "gaps in one lane go in the moon list's order" {
   var session = following("Mimas 2:1")
-  send(edit session, [:set_orbit(:pan, 272)])
+  session.send([:set_orbit(:pan, 272)])
   expect next(edit session) == "Pan 1:1"
 
   // Mimas goes to the end of the list.
-  send(edit session, [:remove(:mimas), :add_moon])
+  session.send([:remove(:mimas), :add_moon])
   expect next(edit session) == "Mimas 2:1" and next(edit session) == "Mimas 5:3"
 }
 
@@ -59,31 +48,27 @@ test "following ends with its gap, and doesn't resume even if that's back within
   )
   var session = following("Mimas 3:2")
   for command in commands {
-    send(edit session, [command])
+    session.send([command])
     expect followed(session) == "nothing"
   }
 
-  session.advance(0.1, window, Settings {})
+  session.frame(0.1)
   expect followed(session) == "nothing"
 }
 
 test "another moon's removal ends nothing, and with no gaps G does nothing" {
   var session = following("Pan 1:1")
-  send(edit session, [:remove(:mimas)])
+  session.send([:remove(:mimas)])
   expect followed(session) == "Pan 1:1"
-  send(edit session, [:remove(:pan)])
+  session.send([:remove(:pan)])
   expect followed(session) == "nothing" and next(edit session) == "nothing"
 }
 
 // ## Time
 
-fn pixel_at(session: Session, radius: F32, angle: F32) -> Vec2 {
-  session.camera.to_window(session.camera.project(polar(radius, angle)))
-}
-
 fn pixel_of_mimas(session: Session) -> Vec2 {
   mimas = session.world.moons.get(:mimas) else panic("Mimas is in the sky")
-  pixel_at(session, F32(mimas.orbit), F32(mimas.angle))
+  session.pixel_at(F32(mimas.orbit), F32(mimas.angle))
 }
 
 // How long ago the markers lined up, which has to agree with how far Mimas has really gone.
@@ -96,13 +81,13 @@ fn seconds_since_lining_up(session: Session) -> F64 {
 
 test "the markers keep the world's time, and nothing but their own moon's orbit disturbs them" {
   var session = following("Mimas 3:2")
-  for pace in controls.Pace.all {
-    session.advance(0.1, window, Settings { pace, has_labels: false })
+  for pace in Pace.all {
+    session.frame(0.1, settings: Settings { pace, has_labels: false })
   }
 
-  send(edit session, [
+  session.send([
     :set_mass(:mimas, 5), :set_orbit(:mimas, 432), :set_orbit(:pan, 300), :add_moon, :empty,
-    :press(pixel_at(session, 250, 0.4)), :release, :remove(:pan),
+    :press(session.pixel_at(250, 0.4)), :release, :remove(:pan),
   ])
   expect seconds_since_lining_up(session) == 0.4
 }
@@ -110,8 +95,8 @@ test "the markers keep the world's time, and nothing but their own moon's orbit 
 test "after 622 seconds of Pan 5:3, the card has 50 laps and 30, and Pan has really made them" {
   set_time_limit(20m)
   var session = following("Pan 5:3")
-  send(edit session, [:remove(:mimas), :empty])
-  for _ in 0..622 { session.advance(1.0, window, Settings { has_comets: false }) }
+  session.send([:remove(:mimas), :empty])
+  for _ in 0..622 { session.frame(1.0, settings: Settings { has_comets: false }) }
   study = session.study else panic("it's still followed")
   expect Card.of(study, session.world)?.laps == Tally { ice: 50, moon: 30 }
   turns = study.start.moon.angle + study.moon_turns(session.world.time)
@@ -122,31 +107,31 @@ test "the markers line up for another gap, or a new orbit, even one that's chang
   commands: List<Command> =
     each([:next_gap], [:set_orbit(:mimas, 433)], [:set_orbit(:mimas, 440), :set_orbit(:mimas, 432)])
   var session = following("Mimas 2:1")
-  send(edit session, [:remove(:pan)])
-  session.advance(0.3, window, Settings {})
-  send(edit session, commands)
+  session.send([:remove(:pan)])
+  session.frame(0.3)
+  session.send(commands)
   expect seconds_since_lining_up(session) == 0.0
 }
 
 test "the markers stay in line while their moon is held, and go on from where it's let go" {
   var session = following("Mimas 2:1")
-  session.advance(0.3, window, Settings {})
-  send(edit session, [:press(pixel_of_mimas(session))])
+  session.frame(0.3)
+  session.send([:press(pixel_of_mimas(session))])
   expect seconds_since_lining_up(session) == 0.0
-  session.advance(0.3, window, Settings {})
+  session.frame(0.3)
   expect seconds_since_lining_up(session) == 0.0
-  send(edit session, [:hover(pixel_at(session, 432, 0.4)), :release])
-  session.advance(0.2, window, Settings {})
+  session.send([:hover(session.pixel_at(432, 0.4)), :release])
+  session.frame(0.2)
   expect seconds_since_lining_up(session) == 0.2
 }
 
 test "a finger's tap on the moon lines the markers up, but a pinch that begins there doesn't" {
   (ending, seconds) = each((Command.release, 0.0), (Command.leave, 0.4))
   var session = following("Mimas 2:1")
-  session.advance(0.3, window, Settings {})
-  send(edit session, [:touch(pixel_of_mimas(session), 0.0)])
-  session.advance(0.1, window, Settings {})
-  send(edit session, [ending])
+  session.frame(0.3)
+  session.send([:touch(pixel_of_mimas(session), 300.0)])
+  session.frame(0.1)
+  session.send([ending])
   expect seconds_since_lining_up(session) == seconds
 }
 
@@ -171,15 +156,15 @@ test "a shaky tap on any label follows its gap, and changes no ice and no moon" 
   set_time_limit(2m)
   is_finger = each(false, true)
   var first = Session(window)
-  send(edit first, [:set_orbit(:mimas, 433)])
+  first.send([:set_orbit(:mimas, 433)])
   for mark in show_labels(edit first) {
     var session = copy first
     words = mark.at + vec2(if mark.runs_left { -40 } else { 40 }, 3)
-    send(edit session, [if is_finger { :touch(words, 0.0) } else { :press(words) }])
+    session.send([if is_finger { :touch(words, 0.0) } else { :press(words) }])
     expect followed(session) == if is_finger { "nothing" } else { mark.label() }
-    send(edit session, [:hover(words + vec2(4, -4))])
-    session.advance(0.1, window, paused)
-    send(edit session, [:release])
+    session.send([:hover(words + vec2(4, -4))])
+    session.frame(0.1, settings: paused)
+    session.send([:release])
     expect followed(session) == mark.label() and is_untouched(session, first)
   }
 }
@@ -187,38 +172,33 @@ test "a shaky tap on any label follows its gap, and changes no ice and no moon" 
 test "a moon within reach is caught before a label, and a stroke passes over one" {
   var session = Session(window)
   dot = dot_of(edit session, "Mimas 2:1")
-  send(edit session, [:empty, :press(pixel_at(session, 300, 0.8)), :hover(dot)])
-  session.advance(0.1, window, paused)
-  send(edit session, [:release])
+  session.send([:empty, :press(session.pixel_at(300, 0.8)), :hover(dot)])
+  session.frame(0.1, settings: paused)
+  session.send([:release])
   expect followed(session) == "nothing" and session.world.ring.lane_grains(:aqua, 112) > 100_000
 
-  send(edit session, [
-    :press(pixel_of_mimas(session)),
-    :hover(dot + vec2(0, 20)),
-    :release,
-    :press(dot),
-  ])
+  session.send([:press(pixel_of_mimas(session)), :hover(dot + vec2(0, 20)), :release, :press(dot)])
   expect session.gesture == some(:carry(:mimas)) and followed(session) == "nothing"
 }
 
 test "a second press on the followed label, or a pinch on another, doesn't disturb the markers" {
   var session = following("Mimas 2:1")
-  session.advance(0.3, window, Settings {})
+  session.frame(0.3)
   (same, other) = (dot_of(edit session, "Mimas 2:1"), dot_of(edit session, "Mimas 3:1"))
-  send(edit session, [:press(same), :release, :touch(other, 0.0), :tick(200.0), :leave, :release])
+  session.send([:press(same), :release, :touch(other, 0.0), :tick(200.0), :leave, :release])
   expect followed(session) == "Mimas 2:1" and seconds_since_lining_up(session) == 0.3
 }
 
 test "the moon's other labels keep off the bright marker's circles" {
   var session = Session(window)
-  send(edit session, [:remove(:pan)])
+  session.send([:remove(:pan)])
   for degrees in 320..360 by 2 {
     angle = F32(degrees) / 360
-    send(edit session, [:stop_following, :press(pixel_of_mimas(session))])
-    send(edit session, [:hover(pixel_at(session, 432, angle)), :release, :next_gap, :next_gap])
+    session.send([:stop_following, :press(pixel_of_mimas(session))])
+    session.send([:hover(session.pixel_at(432, angle)), :release, :next_gap, :next_gap])
     others = show_labels(edit session).filter(mark => mark.label() != "Mimas 2:1")
     expect others.size == 3
-      and not others.any(mark => mark.is_under(pixel_at(session, 272.5, angle)))
+      and not others.any(mark => mark.is_under(session.pixel_at(272.5, angle)))
   }
 }
 
@@ -229,33 +209,26 @@ fn orbit_of(session: Session, name: Name) -> Int { session.world.moons.get(name)
 test "a label that's caught by its words carries its gap without a jump, and comes along" {
   set_time_limit(2m)
   var first = Session(window)
-  first.advance(0.0, each(window, vec2(390, 780)), paused)
+  first.frame(0.0, settings: paused, size: each(window, vec2(390, 780)))
   for mark in show_labels(edit first) {
     var session = copy first
     grip = vec2(if mark.runs_left { -55 } else { 55 }, -8)
-    send(edit session, [
-      :press(mark.at + grip),
-      :hover(mark.at + grip * 1.2),
-      :hover(mark.at + grip),
-    ])
+    session.send([:press(mark.at + grip), :hover(mark.at + grip * 1.2), :hover(mark.at + grip)])
     expect session.study?.start.lane == mark.gap.lane
 
-    elsewhere = pixel_at(session, F32(160 + mark.gap.lane) + 0.5, 0.02)
-    send(edit session, [:hover(elsewhere + grip), :release])
+    elsewhere = session.pixel_at(F32(160 + mark.gap.lane) + 0.5, 0.02)
+    session.send([:hover(elsewhere + grip), :release])
     expect (dot_of(edit session, mark.label()) - elsewhere).length() < 2
   }
 }
 
 test "a moon goes on circling while its gap is carried, and only a new orbit lines the markers up" {
   var session = Session(window)
-  send(edit session, [
-    :press(dot_of(edit session, "Mimas 2:1")),
-    :hover(pixel_at(session, 250.5, 0.9)),
-  ])
-  session.advance(0.3, window, Settings {})
-  send(edit session, [:hover(pixel_at(session, 250.5, 0.8))])
+  session.send([:press(dot_of(edit session, "Mimas 2:1")), :hover(session.pixel_at(250.5, 0.9))])
+  session.frame(0.3)
+  session.send([:hover(session.pixel_at(250.5, 0.8))])
   expect orbit_of(session, :mimas) == 397 and seconds_since_lining_up(session) == 0.3
-  send(edit session, [:hover(pixel_at(session, 260.5, 0.8))])
+  session.send([:hover(session.pixel_at(260.5, 0.8))])
   expect seconds_since_lining_up(session) == 0.0
 }
 
@@ -263,15 +236,12 @@ test "a drag moves nothing more once its gap is no longer followed" {
   commands: List<Command> =
     each([:stop_following], [:next_gap], [:remove(:mimas), :add_moon], [:start_over], [:leave])
   var session = Session(window)
-  send(edit session, [:press(dot_of(edit session, "Mimas 2:1"))])
-  send(edit session, commands)
+  session.send([:press(dot_of(edit session, "Mimas 2:1"))])
+  session.send(commands)
   (before, label) = (copy session, followed(session))
-  send(edit session, [:hover(pixel_at(session, 200, 0.9)), :release])
+  session.send([:hover(session.pixel_at(200, 0.9)), :release])
   expect is_untouched(session, before) and followed(session) == label
 }
-
-type Across = Int where -200 <= it <= 1160
-type Down = Int where -200 <= it <= 800
 
 test "wherever a label is dragged, by a finger or the mouse, only its moon's orbit changes" (
   path: [(Across, Down); 3],
@@ -281,13 +251,13 @@ test "wherever a label is dragged, by a finger or the mouse, only its moon's orb
   for mark in show_labels(edit first) {
     var mouse = copy first, finger = copy first, expected = copy first
     moves = path.map(((x, y)) => Command.hover(vec2(F32(x), F32(y))))
-    send(edit mouse, [Command.press(mark.at)] + moves + [Command.release])
-    send(edit finger, [Command.touch(mark.at, 0.0)] + moves)
+    mouse.send([Command.press(mark.at)] + moves + [Command.release])
+    finger.send([Command.touch(mark.at, 0.0)] + moves)
     expect is_untouched(finger, first) and followed(finger) == "nothing"
-    send(edit finger, [:release])
+    finger.send([:release])
 
     name = mark.gap.moon.name
-    send(edit expected, [:set_orbit(name, orbit_of(mouse, name))])
+    expected.send([:set_orbit(name, orbit_of(mouse, name))])
     for session in [mouse, finger] {
       expect is_untouched(session, expected) and followed(session) == mark.label()
     }
