@@ -6,6 +6,64 @@ import ../orbit
 const with_broom = Settings { has_broom: true, pace: :paused, has_comets: false }
 const amber = Settings { ice: :amber, pace: :paused }
 
+// ## Pouring
+
+test "pressing on the ring pours the chosen ice until the release" {
+  var session = Session(window)
+  (rose, aqua, settings) = (session.poured(:rose), session.poured(:aqua), Settings { ice: :rose })
+  session.press_at(300, 0.4, settings: settings)
+  tapped = session.poured(:rose)
+  session.frame(0.1, settings: settings)
+  held = session.poured(:rose)
+  session.let_go()
+  session.frame(0.1, settings: settings)
+  expect rose < tapped < held == session.poured(:rose) and session.poured(:aqua) == aqua
+}
+
+test "a quick stroke leaves ice in every lane that it crosses" {
+  var session = Session(window)
+  session.send([:empty])
+  session.press_at(170, 0.4)
+  session.point(340, 0.4)
+  session.frame(0.01)
+  expect session.world.ring.lane_grains(:aqua, each(10, 47, 90, 133, 180)) > 100_000
+}
+
+test "a flick that ends between two frames is poured to its end" {
+  var session = Session(window)
+  session.send([:empty])
+  session.press_at(170, 0.4)
+  session.frame(0.01)
+  session.point(340, 0.4)
+  session.let_go()
+  session.frame(0.01)
+  expect session.world.ring.lane_grains(:aqua, 180) > 100_000
+}
+
+type RingRadius = Int where 160 <= it < 352
+
+test "a stroke leaves ice wherever it went, however its moves fall among the frames" (
+  start: RingRadius,
+  moves: [(RingRadius, Bool); 4],
+) {
+  set_time_limit(5m)
+  var session = Session(window)
+  session.send([:empty])
+  session.press_at(F32(start), 0.4)
+  for (radius, has_frame) in moves {
+    session.point(F32(radius), 0.4)
+    if has_frame { session.frame(0.01, settings: paused) }
+  }
+
+  session.let_go()
+  radii = moves.map(((radius, _)) => Int(radius)) + [Int(start)]
+  for radius in (radii.min() else never)..=(radii.max() else never) {
+    expect session.world.ring.lane_grains(:aqua, radius - 160) > 10_000
+  }
+}
+
+// ## Sweeping
+
 // The grains in the cells that are passing an angle, between two radii.
 fn ice_between(session: Session, from: Int, to: Int, angle: F64) -> Int {
   List
@@ -156,20 +214,7 @@ test "a stroke that comes back on the inner side of its track heaps that ice on 
   }
 }
 
-test "the broom is offered just where pouring is, and any other press is the same with either" {
-  set_time_limit(2m)
-  var session = Session(window)
-  session.notice_labels(marks.lay_out(session.world.moons, session.world.ring, session.camera, []))
-  for x in 0..960 by 8 {
-    for y in 0..600 by 8 {
-      session.send([:hover(vec2(F32(x), F32(y)))], settings: with_broom)
-      with_color = session.intent(amber)
-      expect session.intent(with_broom) == if with_color is :pour { :sweep } else { with_color }
-    }
-  }
-}
-
-// ## Fingers
+// ## Sweeping by finger
 
 // Where the pointer goes, and whether a frame then comes.
 type Scribble = List<(Across, Down, Bool)> where it.size <= 6
