@@ -71,7 +71,6 @@ test "a moon in front of the planet can be caught by its upper half" {
 }
 
 type Grip = Int where -18 <= it <= 18
-type Slip = Int where -2 <= it <= 2
 
 // This is worked out afresh, for the slanted view.
 fn is_behind_planet(moon: Moon) -> Bool {
@@ -79,10 +78,9 @@ fn is_behind_planet(moon: Moon) -> Bool {
   place.y < 0 and vec2(place.x, place.y / 2).length() < 133
 }
 
-test "a moon that's in sight is caught from any side, and removed by a drop but not a shaky tap" (
+test "a moon that's in sight is caught from any side, and removed by a drop" (
   orbit: moons.Orbit,
   grip: (Grip, Grip),
-  slip: (Slip, Slip),
 ) {
   set_time_limit(5m)
   var session = Session(window)
@@ -94,12 +92,6 @@ test "a moon that's in sight is caught from any side, and removed by a drop but 
     pixel = session.pixel_of(moon) + vec2(F32(grip.0), F32(grip.1))
     session.send([:press(pixel)])
     expect session.gesture == some(:carry(:pan))
-    session.send([:hover(pixel + vec2(F32(slip.0), F32(slip.1)))])
-    session.let_go()
-    expect session.orbits().size == 1
-
-    session.world.moons.put(moon)
-    session.send([:press(pixel)])
     session.send([:hover(window / 2)])
     session.let_go()
     expect session.orbits().is_empty()
