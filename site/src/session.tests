@@ -58,6 +58,9 @@ fn Session.orbits(self) -> List<Int> { @world.moons.all.map(moon => Int(moon.orb
 
 fn Session.poured(self, ice: Ice) -> Int { @world.ring.layers[Int(ice)].poured }
 
+// The grains of frost, amber, rose and aqua that have been poured.
+fn Session.poured_by_color(self) -> List<Int> { Ice.all.map(ice => @poured(ice)) }
+
 // ## Commands and frames
 
 test "the pace sets how fast time passes, and ice can be poured while it stands still" {
@@ -86,4 +89,12 @@ test "turning the comets off stops one that's already on its way" {
   session.send([:empty])
   session.frame(8.0, settings: Settings { has_comets: false })
   expect session.world.ring.ledger().poured == 0
+}
+
+test "Add moon gives each new moon its usual orbit, and a mass of 2" {
+  var session = Session(window)
+  session.click_at(528, 0.75)
+  session.send([:start_over, :add_moon, :add_moon, :add_moon, :add_moon])
+  expect session.world.moons.all[2..].map(moon => "{moon.name.title} {moon.orbit} {moon.mass}")
+    == ["Janus 400 2", "Atlas 318 2", "Rhea 465 2", "Dione 150 2"]
 }

@@ -115,6 +115,16 @@ test "a tap that slips onto the planet leaves a moon in the sky, but a drag ther
   expect session.orbits() == [432, 232]
 }
 
+test "a move of 6 pixels toward the planet only moves a moon, and one of 7 removes it" {
+  (left, orbit): (F32, Int?) = each((6, some(141)), (7, none))
+  var session = Session(window)
+  pixel = vec2(592, 238)
+  session.send([:press(pixel), :release])
+  expect session.world.moons.get(:janus)?.orbit == 145
+  session.send([:press(pixel), :hover(pixel - vec2(left, 0)), :release])
+  expect session.world.moons.get(:janus)?.orbit == orbit
+}
+
 type Nudge = Int where -6 <= it <= 6
 
 // A slip is cut short if it would go over 6 pixels.

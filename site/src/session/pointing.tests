@@ -8,6 +8,15 @@ test "a tap beyond the ring places a moon, while there are names left" {
   expect session.orbits() == [432, 232, 401, 402, 403, 404]
 }
 
+test "a tap just beyond the farthest orbit places a moon there, and one farther out places none" {
+  var session = Session(window)
+  session.click_at(533, 0.75)
+  expect session.orbits() == [432, 232]
+  session.click_at(528, 0.75)
+  janus = session.world.moons.get(:janus) else panic("no moon was placed")
+  expect (janus.orbit, janus.mass) == (520, 3)
+}
+
 test "a drag beyond the ring slides a zoomed view, and places no moon" {
   var session = Session(window)
   session.send([:zoom(window / 2, window / 2, 1.2)])

@@ -5,19 +5,20 @@ import ../orbit
 
 const with_broom = Settings { has_broom: true, pace: :paused, has_comets: false }
 const amber = Settings { ice: :amber, pace: :paused }
+const rose = Settings { ice: :rose, pace: :paused }
 
 // ## Pouring
 
 test "pressing on the ring pours the chosen ice until the release" {
   var session = Session(window)
-  (rose, aqua, settings) = (session.poured(:rose), session.poured(:aqua), Settings { ice: :rose })
+  (first, aqua, settings) = (session.poured(:rose), session.poured(:aqua), Settings { ice: :rose })
   session.press_at(300, 0.4, settings: settings)
   tapped = session.poured(:rose)
   session.frame(0.1, settings: settings)
   held = session.poured(:rose)
   session.let_go()
   session.frame(0.1, settings: settings)
-  expect rose < tapped < held == session.poured(:rose) and session.poured(:aqua) == aqua
+  expect first < tapped < held == session.poured(:rose) and session.poured(:aqua) == aqua
 }
 
 test "a quick stroke leaves ice in every lane that it crosses" {
@@ -60,6 +61,39 @@ test "a stroke leaves ice wherever it went, however its moves fall among the fra
   for radius in (radii.min() else never)..=(radii.max() else never) {
     expect session.world.ring.lane_grains(:aqua, radius - 160) > 10_000
   }
+}
+
+test "a click and a stroke with no frame each pour a set amount, all of the chosen color" {
+  (from, to, grains): (F32, F32, Int) = each((294, 294, 5_231_904), (200, 300, 53_882_940))
+  var session = Session(window)
+  session.send([:empty])
+  session.press_at(from, 0.4, settings: amber)
+  session.point(to, 0.4, settings: amber)
+  session.let_go(settings: amber)
+  poured = session.world.ring.ledger().poured
+  expect (poured - grains).abs() <= 100 and session.poured_by_color() == [0, poured, 0, 0]
+}
+
+test "a color that's chosen in the middle of a stroke colors just the ice that comes later" {
+  var session = Session(window)
+  session.send([:empty])
+  session.press_at(200, 0.4, settings: amber)
+  session.frame(0.05, settings: amber)
+  so_far = session.poured(:amber)
+  session.point(300, 0.4, settings: rose)
+  session.frame(0.05, settings: rose)
+  session.let_go(settings: rose)
+  later = session.poured(:rose)
+  expect so_far > 0 and later > 0 and session.poured_by_color() == [0, so_far, later, 0]
+}
+
+test "a stroke that was kept back for a finger takes the color that's chosen when it lands" {
+  var session = Session(window)
+  session.send([:empty, :touch(session.pixel_at(294, 0.4), 0.0)], settings: amber)
+  session.frame(0.05, settings: amber)
+  session.let_go(settings: rose)
+  poured = session.world.ring.ledger().poured
+  expect poured > 0 and session.poured_by_color() == [0, 0, poured, 0]
 }
 
 // ## Sweeping
@@ -116,12 +150,12 @@ test "the broom keeps each color's ice, does nothing to a bare patch, and can be
   var session = Session(window)
   session.send([:empty])
   session.click_at(250, 0.4, settings: amber)
-  session.click_at(260, 0.4, settings: Settings { ice: :rose })
-  [frost, poured_amber, rose, aqua] = ice_by_color(session) else never
-  expect frost == aqua == 0 and poured_amber > 0 and rose > 0
+  session.click_at(260, 0.4, settings: rose)
+  [frost, poured_amber, poured_rose, aqua] = ice_by_color(session) else never
+  expect frost == aqua == 0 and poured_amber > 0 and poured_rose > 0
   session.click_at(255, 0.4, settings: with_broom)
   expect ice_between(session, 242, 268, 0.4) == 0
-  expect ice_by_color(session) == [0, poured_amber, rose, 0]
+  expect ice_by_color(session) == [0, poured_amber, poured_rose, 0]
 
   swept = copy session.world.ring
   session.click_at(255, 0.9, settings: with_broom)
