@@ -5,15 +5,15 @@ import ./camera { angle_of }
 import ./grid { Cell, Lane, Way, cell, cell_count, inner_radius, lane_count, sector_count }
 import ./orbit
 import ./ring { Ring }
-import ./splash { brim, distance_from, pour_spread }
+import ./splash { brim, distance_from, patch_spread }
 
 // A patch reaches this many sectors to each side in the innermost lane, where they're shortest.
 const widest = 3
 
-expect distance_from(orbit.lane_radius(0), 0, widest + 1) >= pour_spread
+expect distance_from(orbit.lane_radius(0), 0, widest + 1) >= patch_spread
 
 // The patches of a stroke are at most this many lanes apart, which is less than any sector.
-const patch_spacing = pour_spread / 4.0
+const patch_spacing = patch_spread / 4.0
 
 // The innermost ice is the fastest, and goes this many lanes in a second.
 const fastest_ice = orbit.turns_per_second(inner_radius) * tau * inner_radius
@@ -52,7 +52,7 @@ fn Spoke.cell(self, lane: Lane) -> Cell {
 
 // The patch may hang over an edge of the ring, so this takes lanes beyond those too.
 fn Spoke.is_in_patch(self, lane: Int) -> Bool {
-  distance_from(@radius, lane, @offset) < pour_spread
+  distance_from(@radius, lane, @offset) < patch_spread
 }
 
 pub spec fn Patch.is_bare(self, ring: Ring) -> Bool {

@@ -210,11 +210,11 @@ fn overlaps(label: Vec2, box: Vec2, size: Vec2) -> Bool {
 // A gap is open once its lane has less than half as much ice as one of its banks. A wider gap may
 // have cleared those too, so it's also open with less than a tenth of the ring's average.
 pub fn is_open(gap: Gap, ring: Ring, in_ring: Int) -> Bool {
-  left = grains_in(gap.lane, ring)
+  left = ice_in_lane(gap.lane, ring)
   inner_bank = max(gap.lane - push.reach(gap), 0)
   outer_bank = min(gap.lane + push.reach(gap), lane_count - 1)
-  left * 2 < max(grains_in(inner_bank, ring), grains_in(outer_bank, ring))
+  left * 2 < max(ice_in_lane(inner_bank, ring), ice_in_lane(outer_bank, ring))
     or left * 10 * lane_count < in_ring
 }
 
-fn grains_in(lane: Lane, ring: Ring) -> Int { Ice.all.sum(ice => ring.lane_grains(ice, lane)) }
+fn ice_in_lane(lane: Lane, ring: Ring) -> Int { Ice.all.sum(ice => ring.lane_grains(ice, lane)) }

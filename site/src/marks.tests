@@ -77,7 +77,7 @@ test "a narrow gap that lies inside a wide one counts as open" {
   world.moons.put(Moon { name: :janus, orbit: 207, mass: 5 })
   world.advance(15.0)
   mark = lay_out(world.moons, world.ring, slanted, [])[0]
-  expect mark.label() == "Mimas 3:1" and grains_in(mark.gap.lane, world.ring) < 25_600
+  expect mark.label() == "Mimas 3:1" and ice_in_lane(mark.gap.lane, world.ring) < 25_600
   expect mark.is_open
 }
 

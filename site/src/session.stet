@@ -10,7 +10,7 @@ import ./marks { Mark, Pin }
 import ./moons { Moon, Moons, Name, farthest_orbit, keeps_all, leaves_others, nearest_orbit }
 import ./resonance { GapId }
 import ./ring { Ice, Ring }
-import ./splash { Splash, pour_spread }
+import ./splash { Splash, patch_spread }
 import ./study { Study, next_gap }
 import ./world { World }
 

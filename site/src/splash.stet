@@ -6,7 +6,7 @@ import ./orbit
 import ./ring { Ice, Ring, usual_depth }
 
 // The patch that the viewer pours on or sweeps reaches this many lanes.
-pub const pour_spread = 13.0
+pub const patch_spread = 13.0
 
 // Pouring stops at this depth. A steeper pile would spread faster than the grid can follow.
 pub const brim = 7 * usual_depth / 2

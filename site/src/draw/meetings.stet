@@ -27,8 +27,8 @@ data Look { color: Rgb, size: F32, circle: F32 }
 const bright_look = Look { color: rgb(3.4, 2.9, 1.6), size: 6, circle: 10.5 }
 const grey_look = Look { color: rgb(0.5, 0.54, 0.62), size: 5.5, circle: 4.5 }
 
-// A marker's lane, with the tail that it trails along that.
-data Track { radius: F32, angle: F32, tail: F32, color: Rgb }
+// What a marker trails along its lane. `angle` is the marker's, and `length` is in turns.
+data Tail { radius: F32, angle: F32, length: F32, color: Rgb }
 
 // A ring around a place in the plane, or a disc if it's wide enough.
 data Token { place: Vec2, radius: F32, half_width: F32, color: Rgb }
@@ -45,10 +45,10 @@ pub fn go_under(study: Study, moon: Moon, light: Light) -> Bool {
 pub fn draw(edit pass: RenderPass, study: Study, moon: Moon, time: F64, light: Light) {
   both = [(markers.grey(study, time), grey_look), (markers.bright(study, time), bright_look)]
   pass.draw_quads(
-    gpu.Buffer.of(both.map(((marker, look)) => Track.of(marker, look))),
+    gpu.Buffer.of(both.map(((marker, look)) => Tail.of(marker, look))),
     :premultiplied,
-    track => light.around_circle(track.radius),
-    (pixel, track) => track.color_at(pixel.position_2d(), light),
+    tail => light.around_circle(tail.radius),
+    (pixel, tail) => tail.color_at(pixel.position_2d(), light),
   )
 
   circles = both.flat_map(((marker, look)) => marker.next_meetings().map(angle => Token {
@@ -120,18 +120,18 @@ pub fn draw_line_to_moon(edit pass: RenderPass, study: Study, time: F64, light: 
   )
 }
 
-fn Track.of(marker: Marker, look: Look) -> Track {
+fn Tail.of(marker: Marker, look: Look) -> Tail {
   (radius, angle) = (F32(lane_radius(marker.lane)), F32(marker.angle()))
-  Track { radius, angle, tail: min(F32(marker.turns()), tail_length), color: look.color }
+  Tail { radius, angle, length: min(F32(marker.turns()), tail_length), color: look.color }
 }
 
-fn Track.color_at(self, point: Vec2, light: Light) -> Rgba? {
+fn Tail.color_at(self, point: Vec2, light: Light) -> Rgba? {
   place = light.camera.unproject(point)
   away = (place.length() - @radius).abs() / light.lanes_per_pixel(place) * light.pixel
     * light.camera.scale
   behind = fract(@angle - angle_of(place))
-  if away > 5 or behind >= @tail { return none }
-  fade = 1 - behind / @tail
+  if away > 5 or behind >= @length { return none }
+  fade = 1 - behind / @length
   outlined(@color * (0.3 + fade * 0.5), away, 0.4 + fade * 1.2)
     * (smoothstep(0, 0.6, fade) * light.unhidden(point, place))
 }

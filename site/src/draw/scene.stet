@@ -4,7 +4,7 @@ import graphics { Frame, RenderPass, Texture }
 import shading { Vec2, black, exp, transparent, vec2 }
 import ../controls { Settings }
 import ../session { Session }
-import ../splash { pour_spread }
+import ../splash { patch_spread }
 import ../study { Study }
 import ../world { World }
 import ./guides
@@ -56,12 +56,12 @@ fn draw_hand(edit pass: RenderPass, session: Session, settings: Settings, light:
 
   aim = session.aim() else return
   if intent is :pour {
-    guides.draw_spout(edit pass, aim, pour_spread, settings.ice, light)
+    guides.draw_spout(edit pass, aim, patch_spread, settings.ice, light)
   }
 
-  if intent is :sweep { guides.draw_broom(edit pass, aim, pour_spread, light) }
+  if intent is :sweep { guides.draw_broom(edit pass, aim, patch_spread, light) }
   if session.is_pouring() {
-    sparks.draw_shower(edit pass, aim, pour_spread, settings.ice, F32(session.clock), light)
+    sparks.draw_shower(edit pass, aim, patch_spread, settings.ice, F32(session.clock), light)
   }
 }
 

@@ -5,7 +5,7 @@ part of session
 const catching_distance: F32 = 26
 
 // A press this many lanes outside either edge still reaches the ring, and so it pours or sweeps.
-const pour_margin = 8
+const ring_margin = 8
 
 // The pointer's place in the ring's plane.
 pub fn Session.aim(self) -> Vec2? { @place_at(try @pointer) }
@@ -26,7 +26,7 @@ pub fn Session.intent(self, settings: Settings) -> Gesture {
   if @label_under(pointer) is some(mark) { return :follow(mark.gap.id()) }
   if @is_on_planet(pointer) { return :nothing }
   radius = @place_at(pointer).length()
-  if inner_radius - pour_margin <= radius <= outer_radius + pour_margin {
+  if inner_radius - ring_margin <= radius <= outer_radius + ring_margin {
     return if settings.has_broom { :sweep } else { :pour }
   }
 

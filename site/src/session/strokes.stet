@@ -5,7 +5,7 @@ part of session
 const pour_rate = 14.0
 
 // The splashes of a stroke are at most this many lanes apart.
-const splash_spacing = pour_spread / 2.0
+const splash_spacing = patch_spread / 2.0
 
 // Pouring waits for a frame, but the pointer may move again or let go before one comes.
 fn Session.catch_up_stroke(edit self, ice: Ice) {
@@ -27,7 +27,7 @@ fn Session.pour(edit self, ice: Ice, seconds: F64) {
   for k in 1..=count {
     at = from.mix(to, F32(k) / F32(count))
     (radius, angle) = (F64(at.length()), F64(angle_of(at)))
-    splash = Splash { ice, radius, angle, spread: pour_spread, depth }
+    splash = Splash { ice, radius, angle, spread: patch_spread, depth }
     if edit @waiting is some(touch) {
       touch.splashes.push(splash)
     } else {
