@@ -4,6 +4,7 @@
 // - The *window* is measured in CSS pixels from its top left corner.
 import math { tau }
 import shading { Camera2d, Vec2, direction, exp, mix, vec2 }
+import ./grid { planet_radius }
 
 // `center` is where the planet is in the window, and `scale` is in pixels for each lane. `squash`
 // is 1.0 when the ring is seen from straight above. `roll` is a direction, that of the long axis.
@@ -57,6 +58,17 @@ pub fn Camera.unproject(self, point: Vec2) -> Vec2 { @level(point) / vec2(1, @sq
 pub fn Camera.to_window(self, point: Vec2) -> Vec2 { @center + point * @scale }
 
 pub fn Camera.from_window(self, pixel: Vec2) -> Vec2 { (pixel - @center) / @scale }
+
+pub fn Camera.place_at(self, pixel: Vec2) -> Vec2 { @unproject(@from_window(pixel)) }
+
+pub fn Camera.pixel_over(self, place: Vec2) -> Vec2 { @to_window(@project(place)) }
+
+// The near sides of the orbits pass in front of the planet, and don't count.
+pub fn Camera.is_on_planet(self, pixel: Vec2) -> Bool {
+  place = @place_at(pixel)
+  is_in_front = place.y > 0 and place.length() >= planet_radius
+  @project(place).length() < planet_radius and not is_in_front
+}
 
 // The part of the picture that the window shows.
 pub fn Camera.visible(self) -> Camera2d {

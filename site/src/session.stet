@@ -4,7 +4,7 @@ import ./broom { Patch, Track, is_within_brim }
 import ./camera { Camera, Viewpoint, angle_of, polar }
 import ./comet { Comet }
 import ./controls { Command, Settings }
-import ./grid { inner_radius, lane_count, outer_radius, planet_radius }
+import ./grid { inner_radius, lane_count, outer_radius }
 import ./markers
 import ./marks { Mark, Pin }
 import ./moons { Moon, Moons, Name, farthest_orbit, keeps_all, leaves_others, nearest_orbit }

@@ -16,9 +16,9 @@ fn Session.carried(self) -> Name? {
 // If the view has taken the moon out from under the pointer, the drag has to begin again, and a
 // slip leaves the moon where it is.
 fn Session.hold_after_move(self, from: Vec2, to: Vec2) -> Hold {
-  is_adrift = (@pixel_over(@hold.place) - (from + @grip)).length() > tap_slack
+  is_adrift = (@camera.pixel_over(@hold.place) - (from + @grip)).length() > tap_slack
   drag = if is_adrift and @hold.drag is not :resting(_) { Drag.resting(from) } else { @hold.drag }
-  place = @place_at(to + @grip)
+  place = @camera.place_at(to + @grip)
   if drag is :resting(at) and (to - at).length() <= tap_slack {
     return Hold { place: if is_adrift { @hold.place } else { place }, drag }
   }
@@ -29,7 +29,7 @@ fn Session.hold_after_move(self, from: Vec2, to: Vec2) -> Hold {
 // The moon has been dragged onto the planet, and no change of view has taken it off again.
 fn Session.is_held_over_planet(self) -> Bool {
   pointer = @pointer else return false
-  @hold.drag is :onto_planet and @are_on_planet(pointer, @pixel_over(@hold.place))
+  @hold.drag is :onto_planet and @are_on_planet(pointer, @camera.pixel_over(@hold.place))
 }
 
 fn Session.new_moon(self) -> Moon? {

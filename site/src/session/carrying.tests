@@ -181,7 +181,7 @@ test "no change of view removes a held moon or moves it, even if the pointer the
     session.reframe(framings.0, moon)
     caught = session.pixel_of(moon)
     pointer = caught + vec2(if is_dragged { 20 } else { 0 }, 0)
-    if session.is_on_planet(caught) or session.is_on_planet(pointer) { continue }
+    if session.camera.is_on_planet(caught) or session.camera.is_on_planet(pointer) { continue }
     session.send([:press(caught)])
     session.send([:hover(pointer)])
     held = session.pan() else never
@@ -221,7 +221,7 @@ test "in any view, a moon is removed just if it's dragged onto the planet and is
 
     is_hidden = F32(radius) * session.camera.squash < 128
     session.let_go()
-    if was_hidden and is_hidden and session.is_on_planet(session.pointer else never) {
+    if was_hidden and is_hidden and session.camera.is_on_planet(session.pointer else never) {
       expect session.pan() is none
     } else {
       expect session.pan()?.orbit == radius.clamp(140, 520)

@@ -31,7 +31,7 @@ fn Session.carry_gap(edit self, id: GapId, dot: Vec2) {
 
   if @study?.id() != id { return }
   gap = id.find(@world.moons) else return
-  aim = @place_at(dot)
+  aim = @camera.place_at(dot)
   lane = (aim.length() - inner_radius).to_int_clamped(0, lane_count - 1)
   @world.moons.put(gap.carried_to(lane).moon)
   @label_angle = angle_of(aim)

@@ -8,14 +8,10 @@ const catching_distance: F32 = 26
 const ring_margin = 8
 
 // The pointer's place in the ring's plane.
-pub fn Session.aim(self) -> Vec2? { @place_at(try @pointer) }
-
-fn Session.place_at(self, pixel: Vec2) -> Vec2 { @camera.unproject(@camera.from_window(pixel)) }
-
-fn Session.pixel_over(self, place: Vec2) -> Vec2 { @camera.to_window(@camera.project(place)) }
+pub fn Session.aim(self) -> Vec2? { @camera.place_at(try @pointer) }
 
 fn Session.pixel_of(self, moon: Moon) -> Vec2 {
-  @pixel_over(polar(F32(moon.orbit), F32(moon.angle)))
+  @camera.pixel_over(polar(F32(moon.orbit), F32(moon.angle)))
 }
 
 // The gesture that is under way, or else the one that a press would begin.
@@ -24,8 +20,8 @@ pub fn Session.intent(self, settings: Settings) -> Gesture {
   pointer = @pointer else return :nothing
   if @moon_near(pointer) is some(name) { return :carry(name) }
   if @label_under(pointer) is some(mark) { return :follow(mark.gap.id()) }
-  if @is_on_planet(pointer) { return :nothing }
-  radius = @place_at(pointer).length()
+  if @camera.is_on_planet(pointer) { return :nothing }
+  radius = @camera.place_at(pointer).length()
   if inner_radius - ring_margin <= radius <= outer_radius + ring_margin {
     return if settings.has_broom { :sweep } else { :pour }
   }
@@ -46,15 +42,8 @@ fn Session.label_under(self, pointer: Vec2) -> Mark? {
   @labels.first_where(mark => mark.is_under(pointer))
 }
 
-// The near sides of the orbits pass in front of the planet, and don't count.
-fn Session.is_on_planet(self, pixel: Vec2) -> Bool {
-  place = @place_at(pixel)
-  is_in_front = place.y > 0 and place.length() >= planet_radius
-  @camera.project(place).length() < planet_radius and not is_in_front
-}
-
 fn Session.are_on_planet(self, pointer: Vec2, moon: Vec2) -> Bool {
-  @is_on_planet(pointer) and @is_on_planet(moon)
+  @camera.is_on_planet(pointer) and @camera.is_on_planet(moon)
 }
 
 // The moon whose lanes are worth showing. It may be one that a tap would place.

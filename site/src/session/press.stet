@@ -38,7 +38,7 @@ fn Session.press(edit self, pixel: Vec2, touch: Touch?, settings: Settings) {
   @gesture = @intent(settings)
   if @gesture is some(:carry(name)) and @world.moons.get(name) is some(moon) {
     @grip = @pixel_of(moon) - pixel
-    @hold = Hold { place: @place_at(pixel + @grip), drag: :resting(pixel) }
+    @hold = Hold { place: @camera.place_at(pixel + @grip), drag: :resting(pixel) }
   }
 
   if @gesture is some(:follow(id)) and @label_under(pixel) is some(mark) {
