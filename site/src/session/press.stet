@@ -68,14 +68,7 @@ fn Session.hover(edit self, pixel: Vec2) {
 // The finger is alone, so the world catches up with all that it has done since it landed.
 fn Session.stop_waiting(edit self, ice: Ice) {
   claim @gesture == old @gesture and @is_held_over_planet() == old @is_held_over_planet()
-  claim match old @gesture {
-    some(:carry(name)) if old @waiting is not none =>
-      only_moves(old @world.moons, @world.moons, name)
-    some(:carry_gap(id)) if old @waiting is not none =>
-      only_carries(old @world.moons, @world.moons, id)
-    else => identical(@world.moons, old @world.moons)
-  }
-
+  claim (old self).only_catches_up(@world.moons)
   claim match old @gesture {
     some(:pour) => @world.ring.only_gained(ice, old @world.ring)
     some(:sweep) => @has_only_swept(old @world)
@@ -102,7 +95,7 @@ fn Session.pull(edit self, pixel: Vec2) {
 }
 
 fn Session.release(edit self, ice: Ice) {
-  claim (old self).may_lead_to(:release, @world.moons)
+  claim changes_only_its_moon(old self, :release, self)
 
   @stop_waiting(ice)
 
