@@ -18,26 +18,17 @@ import ./world { World }
 part session/pointing, session/press, session/strokes, session/carrying, session/following
 part session/rules
 
-// `poured_at` is where the last splash of the present stroke landed, in the ring's plane. If it's
-// the broom's stroke, `swept_at` is its last patch, and `track` is all that it has swept. `grip`
-// runs from the pointer to the moon or the dot that it carries, so that neither jumps when caught.
+// `pointer` is in the window, and `press` is there from a press until it's let go or called off.
 // `clock` keeps running while the world is paused. `study` is of the gap that's being followed, and
 // `label_angle` is where its label stays. `labels` are those that the viewer can see.
 pub type Session {
   pub readonly world: World,
   pub readonly camera: Camera,
   pub readonly pointer: Vec2? = none,
-  pub readonly gesture: Gesture? = none,
   pub readonly clock: F64 = 0.0,
   pub readonly study: Study? = none,
   viewpoint: Viewpoint = Viewpoint {},
-  poured_at: Vec2? = none,
-  swept_at: Patch? = none,
-  track: Track = Track(),
-  pressed_at: Vec2 = Vec2.zero(),
-  grip: Vec2 = Vec2.zero(),
-  hold: Hold = Hold {},
-  waiting: Touch? = none,
+  press: Press? = none,
   labels: List<Mark> = [],
   label_angle: F32? = none,
 }
@@ -56,16 +47,15 @@ pub fn Session.obey(edit self, command: Command, settings: Settings) {
   claim follows_only_as_asked(old self, command, self)
   claim keeps_up_the_markers(old self, command, self)
 
-  if command is :hover(_) | :release { @catch_up_stroke(settings.ice) }
   match command {
-    :hover(pixel) => @hover(pixel)
-    :press(pixel) => @press(pixel, none, settings)
-    :touch(pixel, time) => @press(pixel, Touch { landed_at: time }, settings)
-    :tick(time) => if @waiting is some(touch) and time - touch.landed_at > pinch_delay {
+    :hover(pixel) => @move_pointer(pixel, settings.ice)
+    :press(pixel) => @begin_press(pixel, none, settings)
+    :touch(pixel, time) => @begin_press(pixel, time, settings)
+    :tick(time) => if @waiting_since() is some(landing) and time - landing > pinch_delay {
       @stop_waiting(settings.ice)
     }
     :release => @release(settings.ice)
-    :leave => (@pointer, @gesture, @waiting) = (none, none, none)
+    :leave => (@pointer, @press) = (none, none)
     :add_moon => @world.moons.add_next()
     :set_orbit(name, orbit) => @world.moons.change(name, moon => Moon { ..moon, orbit })
     :set_mass(name, mass) => @world.moons.change(name, moon => Moon { ..moon, mass })
@@ -73,7 +63,7 @@ pub fn Session.obey(edit self, command: Command, settings: Settings) {
     :next_gap => if next_gap(@study?.id(), @world.moons) is some(id) { @follow_gap(id) }
     :stop_following => @study = none
     :empty => @world.ring = Ring()
-    :start_over => (@world, @gesture, @waiting, @study) = (World(), none, none, none)
+    :start_over => (@world, @press, @study) = (World(), none, none)
     :drag(from, to) => @drag(from, to)
     :zoom(from, to, factor) => @move_view(from, to, factor)
   }
@@ -102,8 +92,7 @@ pub fn Session.advance(edit self, seconds: F64, window: Vec2, settings: Settings
   @world.has_comets = settings.has_comets
   @world.advance(seconds * settings.pace.speed, held: @carried())
   @keep_up_study()
-  if @gesture is some(:pour) { @pour(settings.ice, seconds * max(settings.pace.speed, 1.0)) }
-  if @gesture is some(:sweep) { @sweep() }
+  @extend_stroke(settings.ice, seconds * max(settings.pace.speed, 1.0))
 }
 
 fn Session.move_view(edit self, from: Vec2, to: Vec2, factor: F32) {

@@ -1,35 +1,39 @@
 // Carrying a moon, and placing a new one.
 part of session
 
-// What the pointer has done with the moon that it holds. It's `resting` at a pixel until it strays
-// farther than a tap may. After that, its latest move was either `onto_planet` or `elsewhere`.
-type Drag = resting(Vec2) | onto_planet | elsewhere
+// A moon that's held. `place` is where the pointer has put it, in the ring's plane, which may be
+// nearer than any orbit. It stays there if the view changes. `is_dragged_onto_planet` is about the
+// pointer's latest move, in the view of that moment.
+type Hold { name: Name, grip: Grip, place: Vec2, is_dragged_onto_planet: Bool = false }
 
-// `place` is where the pointer has put the moon, in the ring's plane, which may be nearer than any
-// orbit. It stays there if the view changes.
-type Hold { place: Vec2 = Vec2.zero(), drag: Drag = :elsewhere }
-
-fn Session.carried(self) -> Name? {
-  if @gesture is some(:carry(name)) and @waiting is none { name } else { none }
+// If the view has taken the moon out from under the pointer, the press counts as a tap again, and a
+// slip leaves the moon where it is.
+fn Hold.move(edit self, camera: Camera, from: Vec2, to: Vec2) {
+  is_adrift = (camera.pixel_over(@place) - (from + @grip.offset)).length() > tap_slack
+  if is_adrift and not @grip.is_tap() { @grip.tap_at = from }
+  @grip.move_to(to)
+  if not (is_adrift and @grip.is_tap()) { @place = camera.place_at(to + @grip.offset) }
+  @is_dragged_onto_planet = not @grip.is_tap() and are_on_planet(camera, to, to + @grip.offset)
 }
 
-// If the view has taken the moon out from under the pointer, the drag has to begin again, and a
-// slip leaves the moon where it is.
-fn Session.hold_after_move(self, from: Vec2, to: Vec2) -> Hold {
-  is_adrift = (@camera.pixel_over(@hold.place) - (from + @grip)).length() > tap_slack
-  drag = if is_adrift and @hold.drag is not :resting(_) { Drag.resting(from) } else { @hold.drag }
-  place = @camera.place_at(to + @grip)
-  if drag is :resting(at) and (to - at).length() <= tap_slack {
-    return Hold { place: if is_adrift { @hold.place } else { place }, drag }
-  }
+fn Session.hold(self) -> Hold? {
+  if @press is some(Press { deed: :moon(hold), .. }) { hold } else { none }
+}
 
-  Hold { place, drag: if @are_on_planet(to, to + @grip) { :onto_planet } else { :elsewhere } }
+// The moon that's held still. One that a waiting finger has caught goes on orbiting.
+fn Session.carried(self) -> Name? {
+  if @is_waiting() { none } else { @hold()?.name }
+}
+
+fn Session.carry_moon(edit self, hold: Hold) {
+  moon = @world.moons.get(hold.name) else return
+  @world.moons.put(moved_to(moon, hold.place))
 }
 
 // The moon has been dragged onto the planet, and no change of view has taken it off again.
 fn Session.is_held_over_planet(self) -> Bool {
-  pointer = @pointer else return false
-  @hold.drag is :onto_planet and @are_on_planet(pointer, @camera.pixel_over(@hold.place))
+  (some(hold), some(pointer)) = (@hold(), @pointer) else return false
+  hold.is_dragged_onto_planet and are_on_planet(@camera, pointer, @camera.pixel_over(hold.place))
 }
 
 fn Session.new_moon(self) -> Moon? {

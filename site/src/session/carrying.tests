@@ -67,10 +67,10 @@ test "a moon in front of the planet can be caught by its upper half" {
   var session = Session(window)
   session.world.moons.put(Moon { name: :pan, orbit: 145, mass: 5, angle: 0.75 })
   session.send([:press(session.pixel_of(session.world.moons.all[1]) - vec2(0, 10))])
-  expect session.gesture == some(:carry(:pan))
+  expect session.gesture() == some(:carry(:pan))
 }
 
-type Grip = Int where -18 <= it <= 18
+type Miss = Int where -18 <= it <= 18
 
 // This is worked out afresh, for the slanted view.
 fn is_behind_planet(moon: Moon) -> Bool {
@@ -80,7 +80,7 @@ fn is_behind_planet(moon: Moon) -> Bool {
 
 test "a moon that's in sight is caught from any side, and removed by a drop" (
   orbit: moons.Orbit,
-  grip: (Grip, Grip),
+  grip: (Miss, Miss),
 ) {
   set_time_limit(5m)
   var session = Session(window)
@@ -91,7 +91,7 @@ test "a moon that's in sight is caught from any side, and removed by a drop" (
     session.world.moons.put(moon)
     pixel = session.pixel_of(moon) + vec2(F32(grip.0), F32(grip.1))
     session.send([:press(pixel)])
-    expect session.gesture == some(:carry(:pan))
+    expect session.gesture() == some(:carry(:pan))
     session.send([:hover(window / 2)])
     session.let_go()
     expect session.orbits().is_empty()
@@ -135,7 +135,7 @@ fn within_slack(slip: (Nudge, Nudge)) -> Vec2 {
 
 test "no press that stays within 6 pixels removes a moon, wherever the moon is" (
   orbit: moons.Orbit,
-  grip: (Grip, Grip),
+  grip: (Miss, Miss),
   slips: [(Nudge, Nudge); 2],
   is_finger: Bool,
 ) {

@@ -20,6 +20,14 @@ fn Session.follow_gap(edit self, id: GapId) {
   @label_angle = @labels.first_where(mark => mark.gap.id() == id)?.angle
 }
 
+fn Session.label_grip(self) -> (GapId, Grip)? {
+  if @press is some(Press { deed: :label(id, grip), .. }) { (id, grip) } else { none }
+}
+
+fn Session.follow_pressed_label(edit self) {
+  if @label_grip() is some((id, _)) and not @is_waiting() { @follow_gap(id) }
+}
+
 // This comes after each command, since a gap that's gone may be back before the next frame.
 fn Session.keep_up_study(edit self) {
   @study = @study?.kept_up(@world.moons, @world.time, @carried())

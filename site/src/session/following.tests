@@ -178,7 +178,7 @@ test "a moon within reach is caught before a label, and a stroke passes over one
   expect followed(session) == "nothing" and session.world.ring.lane_grains(:aqua, 112) > 100_000
 
   session.send([:press(pixel_of_mimas(session)), :hover(dot + vec2(0, 20)), :release, :press(dot)])
-  expect session.gesture == some(:carry(:mimas)) and followed(session) == "nothing"
+  expect session.gesture() == some(:carry(:mimas)) and followed(session) == "nothing"
 }
 
 test "a second press on the followed label, or a pinch on another, doesn't disturb the markers" {
