@@ -40,12 +40,12 @@ pub fn Session.new(window: Vec2) -> Session {
 pub fn Session.obey(edit self, command: Command, settings: Settings) {
   claim keeps_the_account(old self, command, settings.ice, self)
   claim sweeps_cleanly(old self, command, self)
-  claim removes_only_on_purpose(old self, command, self)
+  claim removes_only_on_purpose(old self, command, self) by { cases command }
   claim changes_only_its_moon(old self, command, self)
   claim keeps_to_one_gesture(old self, command, settings, self)
   claim waits_for_a_pinch(old self, command, self)
-  claim follows_only_as_asked(old self, command, self)
-  claim keeps_up_the_markers(old self, command, self)
+  claim follows_only_as_asked(old self, command, self) by { cases command }
+  claim keeps_up_the_markers(old self, command, self) by { cases command }
 
   match command {
     :hover(pixel) => @move_pointer(pixel, settings.ice)

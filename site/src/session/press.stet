@@ -83,6 +83,11 @@ fn Session.deed_at(self, pixel: Vec2, settings: Settings) -> Deed {
 }
 
 fn Session.move_pointer(edit self, pixel: Vec2, ice: Ice) {
+  claim removes_only_on_purpose(old self, :hover(pixel), self)
+  claim changes_only_its_moon(old self, :hover(pixel), self)
+  claim follows_only_as_asked(old self, :hover(pixel), self)
+  claim identical(@study, old @study) and identical(@world.time, old @world.time)
+
   @catch_up_pouring(ice)
   if edit @press is some(press) {
     match edit press.deed {
@@ -108,26 +113,46 @@ fn Session.pull(edit self) {
 
 // The finger is alone, so the world catches up with all that it has done since it landed.
 fn Session.stop_waiting(edit self, ice: Ice) {
+  claim @gesture() == old @gesture() and @is_held_over_planet() == old @is_held_over_planet()
+  claim identical(@hold(), old @hold()) and (old self).only_catches_up(@world.moons)
+  claim identical(@study, old @study)
+    or (old @is_waiting()
+      and old @gesture() is some(:follow(id) | :carry_gap(id))
+      and old @study?.id() != id
+      and @has_just_begun(id))
+
+  claim match old @gesture() {
+    some(:pour) => @world.ring.only_gained(ice, old @world.ring)
+    some(:sweep) => @has_only_swept(old @world)
+    else => identical(@world.ring, old @world.ring)
+  }
+
   if not @is_waiting() { return }
-  if edit @press is some(press) { press.waiting_since = none }
-  @land_stroke(ice)
+  if edit @press is some(press) {
+    press.waiting_since = none
+    if edit press.deed is :stroke(stroke) { stroke.land(edit @world.ring, ice, @world.time) }
+  }
+
   @follow_pressed_label()
   @pull()
 }
 
 fn Session.release(edit self, ice: Ice) {
+  claim removes_only_on_purpose(old self, :release, self)
+  claim changes_only_its_moon(old self, :release, self)
+  claim follows_only_as_asked(old self, :release, self)
+  claim keeps_up_the_markers(old self, :release, self)
+
   @catch_up_pouring(ice)
   @stop_waiting(ice)
   match @gesture() {
-    some(:carry(name)) => {
-      // Even a finger's quickest tap holds a moon for a moment.
-      @keep_up_study()
-      if @is_held_over_planet() { @world.moons.remove(name) }
-    }
+    some(:carry(name)) if @is_held_over_planet() => @world.moons.remove(name)
     some(:place_moon) => if @new_moon() is some(moon) { @world.moons.put(moon) }
     else => {}
   }
 
+  // Even a finger's quickest tap holds a moon for a moment.
+  @keep_up_study()
   @press = none
 }
 

@@ -73,26 +73,17 @@ fn Session.patch_at(self, pixel: Vec2) -> Patch {
   Patch { place: @camera.place_at(pixel), time: @world.time }
 }
 
-// Any stroke catches up with the pointer, and the broom's with the ice that has passed under it.
+// Any stroke catches up with the pointer, and the broom's with the ice that has passed under it. A
+// waiting finger's stroke is kept back.
 fn Session.extend_stroke(edit self, ice: Ice, seconds: F64) {
   claim (old self).only_strokes(ice, self)
-  claim if @gesture() is some(:sweep) and not @is_waiting() {
-    @is_bare_under_broom()
-  } else {
-    Track.sweep never called
-  }
+  claim if @gesture() is some(:sweep) and not @is_waiting() { @is_bare_under_broom() }
+  claim if @gesture() is not some(:sweep) or @is_waiting() { Track.sweep never called }
 
   to = @patch_at(@pointer else return)
-  if edit @press is some(Press { deed: :stroke(stroke), .. }) { stroke.extend(to, seconds) }
-  @land_stroke(ice)
-}
-
-// A waiting finger's stroke is kept back.
-fn Session.land_stroke(edit self, ice: Ice) {
-  claim (old self).only_strokes(ice, self)
-
-  if edit @press is some(Press { deed: :stroke(stroke), waiting_since: none }) {
-    stroke.land(edit @world.ring, ice, @world.time)
+  if edit @press is some(Press { deed: :stroke(stroke), waiting_since }) {
+    stroke.extend(to, seconds)
+    if waiting_since is none { stroke.land(edit @world.ring, ice, @world.time) }
   }
 }
 
