@@ -7,6 +7,8 @@ import ./orbit
 import ./ring { Ring }
 import ./splash { brim, distance_from, patch_spread }
 
+part broom/rules
+
 // A patch reaches this many sectors to each side in the innermost lane, where they're shortest.
 const widest = 3
 
@@ -18,7 +20,7 @@ const patch_spacing = patch_spread / 4.0
 // The innermost ice is the fastest, and goes this many lanes in a second.
 const fastest_ice = orbit.turns_per_second(inner_radius) * tau * inner_radius
 
-// What's under the broom when it's at a place in the ring's plane, at one of the world's times.
+// What's under a stroke when it's at a place in the ring's plane, at one of the world's times.
 pub data Patch { place: Vec2, time: F64 }
 
 // The patches that join this one to a later one, which is the last of them. Both the broom and the
@@ -55,20 +57,6 @@ fn Spoke.is_in_patch(self, lane: Int) -> Bool {
   distance_from(@radius, lane, @offset) < patch_spread
 }
 
-pub spec fn Patch.is_bare(self, ring: Ring) -> Bool {
-  every offset in -widest..=widest {
-    spoke = @spoke(offset)
-    every lane: Lane {
-      if spoke.is_in_patch(lane) { ring.depth(spoke.cell(lane)) == 0 }
-    }
-  }
-}
-
-// No cell has been filled beyond the depth at which pouring stops.
-pub spec fn is_within_brim(ring: Ring, earlier: Ring) -> Bool {
-  every at: Cell { ring.depth(at) <= max(earlier.depth(at), brim) }
-}
-
 // The cells that one stroke has swept. It heaps no ice on those that are still bare, or a stroke
 // across the lanes would bury its own track.
 pub type Track { swept: List<Bool> } where swept.size == cell_count
@@ -78,31 +66,18 @@ pub fn Track.new() -> Track { Track { swept: List.filled(cell_count, false) } }
 fn Track.is_bare(self, ring: Ring, at: Cell) -> Bool { @swept[at] and ring.depth(at) == 0 }
 
 pub fn Track.sweep(edit self, edit ring: Ring, patch: Patch) {
-  claim ring.only_moved(old ring) and is_within_brim(ring, old ring)
+  claim is_only_heaped(ring, old ring) and @stays_bare(ring, old self, old ring)
 
-  // The patch is left bare and joins the track, and none of the bare track is buried.
+  // The patch is left bare, and joins the track.
   claim patch.is_bare(ring)
   claim every offset in -widest..=widest { @has_bared(ring, patch.spoke(offset)) }
-  claim every at: Cell {
-    if (old self).is_bare(old ring, at) { @is_bare(ring, at) }
-  }
 
   for offset in -widest..=widest { @sweep_spoke(edit ring, patch.spoke(offset)) }
 }
 
-// All of the patch's cells on this spoke are bare track.
-spec fn Track.has_bared(self, ring: Ring, spoke: Spoke) -> Bool {
-  every lane: Lane {
-    if spoke.is_in_patch(lane) { @is_bare(ring, spoke.cell(lane)) }
-  }
-}
-
 fn Track.sweep_spoke(edit self, edit ring: Ring, spoke: Spoke) {
-  claim ring.only_moved(old ring) and is_within_brim(ring, old ring)
+  claim is_only_heaped(ring, old ring) and @stays_bare(ring, old self, old ring)
   claim @has_bared(ring, spoke)
-  claim every at: Cell {
-    if (old self).is_bare(old ring, at) { @is_bare(ring, at) }
-  }
 
   for lane in 0..lane_count {
     if not spoke.is_in_patch(lane) { continue }
@@ -111,107 +86,24 @@ fn Track.sweep_spoke(edit self, edit ring: Ring, spoke: Spoke) {
   }
 }
 
-// The cell's ice fills each lane beside the patch in turn. What gets to the ring's edge is lost.
-// Once it has met the track, it first fills any lane that's nearer on the other side.
+// ## Clearing one cell
+
+// The cell's ice sets out for its nearer side, and fills each lane there in turn. If that brings it
+// to the track, it fills both sides, nearest lane first. What gets to the ring's edge is lost.
 fn Track.clear(self, edit ring: Ring, spoke: Spoke, lane: Lane) {
+  spec clearing = Clearing { track: self, spoke, lane, earlier: old ring }
   proved require spoke.is_in_patch(lane)
-  claim ring.only_moved(old ring) and is_within_brim(ring, old ring)
   claim ring.depth(spoke.cell(lane)) == 0
-  claim every at: Cell {
-    if @is_bare(old ring, at) { ring.depth(at) == 0 }
-  }
-
-  // Ice is lost only if no lane on the way to that edge has room for it.
-  claim every way: Way {
-    if ring.lost(way) != (old ring).lost(way) {
-      every other: Lane {
-        if is_beyond(other, lane, way) { @has_no_room(ring, spoke, other) }
-      }
-    }
-  }
-
-  // No ice is thrown across the bare track, to a lane or over an edge, while there's room nearer.
-  claim every to in -1..=lane_count {
-    if has_ice_gone_to(to, spoke, ring, old ring) and @lies_between(old ring, spoke, lane, to) {
-      every other: Lane {
-        if (other - lane).abs() < (to - lane).abs() { @has_no_room(ring, spoke, other) }
-      }
-    }
-  }
+  claim is_only_heaped(ring, old ring) and @stays_bare(ring, self, old ring)
+  claim clearing.loses_only_if_full(ring)
+  claim clearing.crosses_only_if_full(ring)
 
   from = spoke.cell(lane)
   if ring.depth(from) == 0 { return }
   way = @nearer_side(ring, spoke, lane)
-  var ahead = lane + way.step, behind = lane - way.step, has_met_track = false
-  while ring.depth(from) > 0 {
-    invariant is_beyond(ahead, lane, way) and is_beyond(lane, behind, way)
-    invariant (behind - lane).abs() <= (ahead - lane).abs()
-    invariant ring.only_moved(old ring) and is_within_brim(ring, old ring)
-    invariant every edge: Way { ring.lost(edge) == (old ring).lost(edge) }
-    invariant every at: Cell {
-      if @is_bare(old ring, at) { ring.depth(at) == 0 }
-    }
-
-    invariant ring.depth(from) == 0 or every other: Lane {
-      if is_beyond(other, behind, way) and is_beyond(ahead, other, way) {
-        @has_no_room(ring, spoke, other)
-      }
-    }
-
-    invariant has_met_track or not @lies_between(old ring, spoke, lane, ahead)
-    invariant every to: Lane {
-      if has_ice_gone_to(to, spoke, ring, old ring) and @lies_between(old ring, spoke, lane, to) {
-        every other: Lane {
-          if (other - lane).abs() < (to - lane).abs() { @has_no_room(ring, spoke, other) }
-        }
-      }
-    }
-
-    if has_met_track and 0 <= behind < lane_count and (behind - lane).abs() < (ahead - lane).abs() {
-      @heap(edit ring, spoke, lane, behind)
-      behind -= way.step
-    } else if 0 <= ahead < lane_count {
-      if @is_bare(ring, spoke.cell(ahead)) and not spoke.is_in_patch(ahead) { has_met_track = true }
-      @heap(edit ring, spoke, lane, ahead)
-      ahead += way.step
-    } else {
-      ring.spill(from, way)
-      return
-    }
-  }
-}
-
-// Moves as much of one lane's ice to another as that has room for.
-fn Track.heap(self, edit ring: Ring, spoke: Spoke, from: Lane, to: Lane) {
-  proved require from != to
-
-  room = brim - ring.depth(spoke.cell(to))
-  if room <= 0 or @keeps_clear(ring, spoke, to) { return }
-  ring.carry(spoke.cell(from), spoke.cell(to), u32(min(room, ring.depth(spoke.cell(from)))))
-}
-
-spec fn is_beyond(lane: Int, start: Int, way: Way) -> Bool {
-  if way == :inward { lane < start } else { lane > start }
-}
-
-// The two lanes just beyond the ring stand for its edges.
-spec fn has_ice_gone_to(lane: Int, spoke: Spoke, ring: Ring, earlier: Ring) -> Bool {
-  if lane < 0 { return ring.lost(:inward) != earlier.lost(:inward) }
-  if lane >= lane_count { return ring.lost(:outward) != earlier.lost(:outward) }
-  ring.depth(spoke.cell(lane)) > earlier.depth(spoke.cell(lane))
-}
-
-// There's bare track between two lanes, apart from the patch that's being swept.
-spec fn Track.lies_between(self, ring: Ring, spoke: Spoke, from: Int, to: Int) -> Bool {
-  any lane: Lane {
-    min(from, to) < lane < max(from, to)
-      and not spoke.is_in_patch(lane)
-      and @is_bare(ring, spoke.cell(lane))
-  }
-}
-
-spec fn Track.has_no_room(self, ring: Ring, spoke: Spoke, lane: Lane) -> Bool {
-  @keeps_clear(ring, spoke, lane) or ring.depth(spoke.cell(lane)) >= brim
+  is_at_track = @fill_one_side(edit ring, spoke, lane, way)
+  if is_at_track { @fill_both_sides(edit ring, spoke, lane, way) }
+  if ring.depth(from) > 0 { ring.spill(from, way) }
 }
 
 fn Track.nearer_side(self, ring: Ring, spoke: Spoke, lane: Lane) -> Way {
@@ -221,6 +113,64 @@ fn Track.nearer_side(self, ring: Ring, spoke: Spoke, lane: Lane) -> Way {
     if not @keeps_clear(ring, spoke, lane - away) { return :inward }
     away += 1
   }
+}
+
+// Returns true if the ice comes to the track, where this stops.
+fn Track.fill_one_side(self, edit ring: Ring, spoke: Spoke, lane: Lane, way: Way) -> Bool {
+  spec clearing = Clearing { track: self, spoke, lane, earlier: old ring }
+  proved require spoke.is_in_patch(lane)
+  claim clearing.has_kept_short_of_track(ring)
+  claim result
+    or ring.depth(spoke.cell(lane)) == 0
+    or clearing.has_filled_one_side(way, distance_to_edge(lane, way), ring)
+
+  from = spoke.cell(lane)
+  for distance in 1..distance_to_edge(lane, way) {
+    invariant clearing.has_kept_short_of_track(ring)
+    invariant clearing.has_filled_one_side(way, distance, ring)
+
+    ahead = lane + way.step * distance
+    if not spoke.is_in_patch(ahead) and @is_bare(ring, spoke.cell(ahead)) { return true }
+    @heap(edit ring, spoke, lane, ahead)
+    if ring.depth(from) == 0 { break }
+  }
+
+  false
+}
+
+// Of two lanes that are equally near, the one that's toward `way` is filled first.
+fn Track.fill_both_sides(self, edit ring: Ring, spoke: Spoke, lane: Lane, way: Way) {
+  spec clearing = Clearing { track: self, spoke, lane, earlier: old ring }
+  proved require spoke.is_in_patch(lane)
+  claim clearing.has_gone_nearest_first(ring)
+  claim ring.depth(spoke.cell(lane)) == 0
+    or clearing.is_full_within(distance_to_edge(lane, way), ring)
+
+  from = spoke.cell(lane)
+  for distance in 1..distance_to_edge(lane, way) {
+    invariant clearing.has_gone_nearest_first(ring)
+    invariant clearing.is_full_within(distance, ring)
+
+    @heap(edit ring, spoke, lane, lane + way.step * distance)
+    if Lane.of(lane - way.step * distance) is some(behind) { @heap(edit ring, spoke, lane, behind) }
+    if ring.depth(from) == 0 { break }
+  }
+}
+
+// The edge is one lane beyond the ring's last.
+fn distance_to_edge(lane: Lane, way: Way) -> Int {
+  if way == :inward { lane + 1 } else { lane_count - lane }
+}
+
+// Moves as much of one lane's ice to another as that has room for.
+fn Track.heap(self, edit ring: Ring, spoke: Spoke, from: Lane, to: Lane) {
+  proved require from != to
+
+  target = spoke.cell(to)
+  room = brim - ring.depth(target)
+  if room <= 0 or @keeps_clear(ring, spoke, to) { return }
+  source = spoke.cell(from)
+  ring.carry(source, target, u32(min(room, ring.depth(source))))
 }
 
 fn Track.keeps_clear(self, ring: Ring, spoke: Spoke, lane: Int) -> Bool {

@@ -1,7 +1,7 @@
 // One viewer's time with the world: where they're looking, and what their hand is doing.
 // It changes only by commands and frames, and session/rules.stet has what's proved of those.
 import shading { Vec2 }
-import ./broom { Patch, Track, is_within_brim }
+import ./broom { Patch, Track, is_only_heaped }
 import ./camera { Camera, Viewpoint, angle_of, polar }
 import ./comet { Comet }
 import ./controls { Command, Settings }

@@ -56,9 +56,7 @@ spec fn is_sweeping(was: Session, command: Command, now: Session) -> Bool {
 
 // Nothing has been poured, no moon or color has changed, and no heap is deeper than a poured one.
 spec fn Session.has_only_swept(self, earlier: World) -> Bool {
-  @world.ring.only_moved(earlier.ring)
-    and is_within_brim(@world.ring, earlier.ring)
-    and identical(@world.moons, earlier.moons)
+  is_only_heaped(@world.ring, earlier.ring) and identical(@world.moons, earlier.moons)
 }
 
 spec fn Session.is_bare_under_broom(self) -> Bool {

@@ -33,7 +33,7 @@ fn Stroke.land(edit self, edit ring: Ring, ice: Ice, time: F64) {
   claim if @tool is :spout {
     old @tool is :spout and ring.only_gained(ice, old ring)
   } else {
-    old @tool is :broom(_) and ring.only_moved(old ring) and is_within_brim(ring, old ring)
+    old @tool is :broom(_) and is_only_heaped(ring, old ring)
   }
 
   claim if @tool is :broom(_) and (old @unlanded).last() is some(leg) { leg.to.is_bare(ring) }
