@@ -1,7 +1,7 @@
 import test_tabs { css, open_blank_tab, wait }
 import ./viewer {
-  arc, brightness, brightness_across, color, contrast, down_the_planet, look, open_world, point,
-  radius_at, stripes,
+  account, arc, brightness, brightness_across, color, contrast, down_the_planet, look, open_world,
+  point, radius_at, stripes,
 }
 
 with test_tabs
@@ -103,8 +103,7 @@ test "the pointer reaches the ring through the heading" {
   hint = tab.bounding_box(css(".title p"))
   tab.point_at(css("canvas"), hint.x + 150.0, hint.y + 10.0)
   tab.pointer_down()
-  wait(300ms)
-  expect tab.texts(css(".accounts .total dd")) != ["0"]
+  expect account(tab).poured > 0
 }
 
 test "each gap is labeled where it is, and a moon that's dropped on the planet takes its labels" {
@@ -233,9 +232,9 @@ test "a press that ends while the GPU is away pours no more, and a moon can be r
   tab.pointer_up()
   tab.press_in("Remove Pan", "enter")
   wait(3s)
-  poured = tab.texts(css(".accounts .total dd"))
+  poured = account(tab).poured
   wait(1s)
-  expect tab.texts(css(".accounts .total dd")) == poured and poured != ["0"]
+  expect account(tab).poured == poured and poured > 0
   expect tab.texts(css(".moon b")) == ["Mimas"]
 }
 

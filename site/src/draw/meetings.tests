@@ -1,6 +1,6 @@
 import math
-import test_tabs { BrowserTab, TestColor, css, wait }
-import ../viewer { brightness, color, follow, look, open_world, pixel }
+import test_tabs { BrowserTab, TestColor, css }
+import ../viewer { brightness, color, follow, look, open_world, pixel, run_for }
 
 with test_tabs
 
@@ -29,16 +29,6 @@ fn has_grey_circle(tab: BrowserTab, radius: F64, angle: F64) -> Bool {
   around(tab, radius, angle, 4.5).count(is_grey) >= 4 and brightness(color(tab, radius, angle)) < 90
 }
 
-fn run_for(tab: BrowserTab, fast: Duration, normal: Duration) {
-  for time in [fast, normal] {
-    tab.press("f")
-    wait(time)
-  }
-
-  tab.press("p")
-  look(tab)
-}
-
 test "the markers and their circles show on ice and in the dark, and a meeting flashes" {
   set_time_limit(48m)
   tab = open_world()
@@ -58,17 +48,21 @@ test "the markers and their circles show on ice and in the dark, and a meeting f
   expect not has_grey_circle(tab, 215.5, mimas_angle + 95.0 / 360.0)
 
   // The bright marker takes 17.54 seconds to go around, and the grey one 18.54.
-  run_for(tab, 4s, 1s)
+  run_for(tab, fast: 4s, normal: 1s)
+  look(tab)
   expect is_bright(color(tab, 207.5, mimas_angle + 13.0 / 17.54))
   expect is_grey(color(tab, 215.5, mimas_angle + 13.0 / 18.54))
 
   // A flash is brighter than any ice, and reaches beyond the circle. It's at 26.3 seconds.
   // Before and after, only the marker's own tail crosses there.
-  run_for(tab, 4s, 1.2s)
+  run_for(tab, fast: 4s, normal: 1.2s)
+  look(tab)
   expect around(tab, 207.5, opposite, 15.0).count(is_bright) <= 1
-  run_for(tab, 0s, 200ms)
+  run_for(tab, fast: 0s, normal: 200ms)
+  look(tab)
   expect around(tab, 207.5, opposite, 15.0).count(is_bright) == 8
-  run_for(tab, 0s, 1.5s)
+  run_for(tab, fast: 0s, normal: 1.5s)
+  look(tab)
   expect around(tab, 207.5, opposite, 15.0).count(is_bright) <= 1
 
   tab.click("Remove Mimas")
@@ -101,9 +95,11 @@ test "at 1:1 the bright marker goes around its moon, has no circle, and is hidde
   tab.type("Mass of Pan", "2")
 
   // Pan takes 20.7 seconds to go around.
-  run_for(tab, 1s, 1s)
+  run_for(tab, fast: 1s, normal: 1s)
+  look(tab)
   expect has_collar(tab, pan_angle + 4.0 / 20.7, 7.9)
-  run_for(tab, 1s, 2.8s)
+  run_for(tab, fast: 1s, normal: 2.8s)
+  look(tab)
   behind = pan_angle + 9.8 / 20.7
   expect not is_bright(color(tab, 232.5, behind))
 

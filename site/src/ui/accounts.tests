@@ -1,20 +1,15 @@
-import test_tabs { BrowserTab, css, wait }
-import ../viewer { open_world, point }
+import test_tabs { css, wait }
+import ../viewer { account, cross_section, open_world, point }
 
 with test_tabs
-
-fn figures(tab: BrowserTab) -> (Int, Int, Int, Int) {
-  shown = tab.texts(css(".accounts dd")).map(text => text.replace(",", "").to_int() else never)
-  (shown[0], shown[1], shown[2], shown[3])
-}
 
 test "the figures on the page add up, and follow what is poured and lost" {
   set_time_limit(48m)
   tab = open_world()
   expect tab.texts(css(".accounts dt"))
     == ["In the ring", "+ Fell inward", "+ Drifted away", "= Grains poured"]
-  (in_ring, fallen, escaped, poured) = figures(tab)
-  expect in_ring + fallen + escaped == poured > 4_000_000_000
+  first = account(tab)
+  expect first.in_ring + first.fallen + first.escaped == first.poured > 4_000_000_000
 
   // Ice that's poured at the outer edge soon drifts over it.
   tab.click("Start with no ice")
@@ -22,11 +17,11 @@ test "the figures on the page add up, and follow what is poured and lost" {
   tab.pointer_down()
   wait(2s)
   tab.pointer_up()
-  (left, fallen_since, escaped_since, poured_since) = figures(tab)
-  expect left + escaped_since == poured_since < 100_000_000
-  expect fallen_since == 0 and left > escaped_since > 0
+  second = account(tab)
+  expect second.in_ring + second.escaped == second.poured < 100_000_000
+  expect second.fallen == 0 and second.in_ring > second.escaped > 0
 
   // The top stratum is flat in the middle of the ring, and raised near its outer edge.
-  outline = tab.attribute(css(".accounts polygon:first-child"), "points") else ""
+  outline = cross_section(tab)
   expect outline.contains(" 100.5,40.0 ") and not outline.contains(" 187.5,40.0 ")
 }

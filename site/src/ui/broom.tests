@@ -1,7 +1,10 @@
 // The broom, as the page shows it.
 import math { tau }
 import test_tabs { BrowserTab, css, wait }
-import ../viewer { brightness, color, follow, look, open_world, point, slide, touch }
+import ../viewer {
+  account, brightness, click_at, click_pixel, color, cross_section, follow, hint, listed_moons,
+  look, open_world, point, slide, touch,
+}
 
 with test_tabs
 
@@ -12,12 +15,6 @@ fn open_with_broom(has_touch_screen: Bool = false) -> BrowserTab {
   tab
 }
 
-fn click_at(tab: BrowserTab, radius: F64, angle: F64) {
-  point(tab, radius, angle)
-  tab.pointer_down()
-  tab.pointer_up()
-}
-
 fn sweep_around(tab: BrowserTab, radius: F64) {
   point(tab, radius, 0.125)
   tab.pointer_down()
@@ -25,27 +22,11 @@ fn sweep_around(tab: BrowserTab, radius: F64) {
   tab.pointer_up()
 }
 
-fn account(tab: BrowserTab) -> List<Text> {
-  wait(400ms)
-  tab.texts(css(".accounts dd"))
-}
-
-// The points along the top of the cross-section.
-fn cross_section(tab: BrowserTab) -> Text {
-  wait(400ms)
-  tab.attribute(css(".accounts polygon:first-child"), "points") else panic("no cross-section")
-}
-
 fn is_lane_bare(outline: Str, radius: Int) -> Bool { outline.contains(" {radius - 160}.5,40.0 ") }
 
 fn has_hole(tab: BrowserTab, angle: F64) -> Bool {
   look(tab)
   [288.5, 294.0, 299.5].all(radius => brightness(color(tab, radius, angle)) < 60)
-}
-
-fn hint(tab: BrowserTab) -> Text {
-  wait(200ms)
-  tab.texts(css(".title p")).join("")
 }
 
 fn chosen(tab: BrowserTab) -> List<Text> {
@@ -114,19 +95,13 @@ test "a swept track makes a notch in the cross-section, and gets no label" {
   expect tab.count(css(".labels li")) == 0
 }
 
-fn moons(tab: BrowserTab) -> List<Text> {
-  wait(200ms)
-  tab.texts(css(".moon b"))
-    .map(name => "{name} {tab.value("Orbit of {name}")} {tab.value("Mass of {name}")}")
-}
-
 test "a stroke passes over the labels, and the card says that the lane it has swept is open" {
   set_time_limit(48m)
   tab = open_with_broom()
   follow(tab, "Pan 3:4")
   expect tab.texts(css(".state")) == ["This lane keeps time, but hasn't cleared."]
   sweep_around(tab, 281.0)
-  expect moons(tab) == ["Mimas 432 3", "Pan 232 2"]
+  expect listed_moons(tab) == "Mimas 432 3, Pan 232 2"
   expect tab.texts(css(".study h2, .state")) == ["Pan 3:4", "Open"]
 }
 
@@ -139,11 +114,9 @@ test "with the broom, moons are still caught and placed and labels pressed, and 
   point(tab, 400.0, 0.9908)
   tab.pointer_up()
   label = tab.bounding_box(css(".labels li", text: "Pan 1:1"))
-  tab.point_at(css("canvas"), label.x + 30.0, label.y + 8.0)
-  tab.pointer_down()
-  tab.pointer_up()
+  click_pixel(tab, label.x + 30.0, label.y + 8.0)
   click_at(tab, 480.0, 0.7)
-  expect moons(tab) == ["Mimas 400 3", "Pan 232 2", "Janus 480 3"]
+  expect listed_moons(tab) == "Mimas 400 3, Pan 232 2, Janus 480 3"
   expect tab.texts(css(".study h2")) == ["Pan 1:1"]
   expect (account(tab), cross_section(tab)) == before
 }

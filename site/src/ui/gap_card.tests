@@ -1,13 +1,7 @@
 import test_tabs { BrowserTab, css, wait }
-import ../viewer { card, fill_sky, follow, open_world }
+import ../viewer { card, fill_sky, follow, open_world, run_for }
 
 with test_tabs
-
-fn run_for(tab: BrowserTab, time: Duration) {
-  tab.press("f")
-  wait(time / 3)
-  tab.press("p")
-}
 
 test "G and Next gap go through the gaps, with or without labels, and Close ends it" {
   set_time_limit(48m)
@@ -60,7 +54,7 @@ test "the laps outlast a new mass, an empty ring and a lost GPU, but not a new o
   tab = open_world()
   tab.press("p")
   follow(tab, "Mimas 3:2")
-  run_for(tab, 40s)
+  run_for(tab, fast: 40s / 3)
   expect card(tab) == "Mimas 3:2, 329, 432, 1, 0"
   tab.type("Mass of Mimas", "5")
   tab.click("Start with no ice")
@@ -68,7 +62,7 @@ test "the laps outlast a new mass, an empty ring and a lost GPU, but not a new o
 
   // If the markers kept the page's time, Mimas would finish its lap meanwhile.
   tab.lose_gpu(missing_for: 5s)
-  run_for(tab, 15s)
+  run_for(tab, fast: 5s)
   wait(3s)
   expect card(tab) == "Mimas 3:2, 329, 432, 1, 0"
 

@@ -1,6 +1,6 @@
 import test_tabs { BrowserTab, css, wait }
 import ./gap_card { expect_card_to_fit }
-import ../viewer { brightness, card, look, open_world }
+import ../viewer { account, brightness, card, click_pixel, listed_moons, look, open_world, run_for }
 
 with test_tabs
 
@@ -144,34 +144,22 @@ test "G leaves one moon's labels and fills the followed one, and Escape brings t
   expect tab.count(labels) == 10 and tab.count(followed) == 0
 }
 
-fn click_at(tab: BrowserTab, x: F64, y: F64) {
-  tab.point_at(css("canvas"), x, y)
-  tab.pointer_down()
-  tab.pointer_up()
-}
-
 test "a click on a label follows its gap and pours nothing, and the card counts the laps" {
   set_time_limit(48m)
   tab = open_world()
-  (labels, total) = (css(".labels li"), css(".accounts .total dd"))
+  labels = css(".labels li")
   tab.press("p")
-  wait(400ms)
-  (poured, (x, y)) = (tab.texts(total), dot_of(tab, "Mimas 2:1"))
+  (poured, (x, y)) = (account(tab).poured, dot_of(tab, "Mimas 2:1"))
   expect tab.has_text(css(".title p"), "Press a label to follow its gap.")
-  click_at(tab, x + 40.0, y)
+  click_pixel(tab, x + 40.0, y)
   expect card(tab) == "Mimas 2:1, 272, 432, 0, 0"
   expect tab.is_visible("Ice here makes 2 laps while Mimas makes 1.")
   expect tab.texts(labels) == ["Mimas 2:1", "Mimas 3:1", "Mimas 5:3", "Mimas 3:2"]
-  expect tab.texts(total) == poured and dot_of(tab, "Mimas 2:1") == (x, y)
+  expect account(tab).poured == poured and dot_of(tab, "Mimas 2:1") == (x, y)
 
   // These come to 26, 27 and 53 seconds.
   for (fast, normal, laps) in [(8s, 2s, "0, 0"), (0s, 1s, "1, 0"), (8s, 2s, "2, 1")] {
-    for (key, time) in [("f", fast), ("f", normal)] {
-      tab.press(key)
-      wait(time)
-    }
-
-    tab.press("p")
+    run_for(tab, fast, normal: normal)
     expect card(tab) == "Mimas 2:1, 272, 432, {laps}"
   }
 
@@ -204,15 +192,10 @@ test "the hint offers a label just where it's drawn, and a hidden label is ice l
     }
   }
 
-  (poured, (x, y)) = (tab.texts(css(".accounts .total dd")), dot_of(tab, "Mimas 2:1"))
+  (poured, (x, y)) = (account(tab).poured, dot_of(tab, "Mimas 2:1"))
   tab.press("l")
-  click_at(tab, x, y)
-  wait(200ms)
-  expect card(tab) == "" and tab.texts(css(".accounts .total dd")) != poured
-}
-
-fn orbits(tab: BrowserTab) -> List<Text> {
-  tab.texts(css(".moon b")).map(name => tab.value("Orbit of {name}"))
+  click_pixel(tab, x, y)
+  expect card(tab) == "" and account(tab).poured != poured
 }
 
 test "on a phone, a pinch on a label only zooms, and a shaky tap follows its gap" {
@@ -221,7 +204,7 @@ test "on a phone, a pinch on a label only zooms, and a shaky tap follows its gap
   tab.press("p")
   tab.resize(390, 780)
   viewer.fill_sky(tab)
-  (canvas, before, (x, y)) = (css("canvas"), orbits(tab), dot_of(tab, "Mimas 2:1"))
+  (canvas, before, (x, y)) = (css("canvas"), listed_moons(tab), dot_of(tab, "Mimas 2:1"))
   tab.finger_down(canvas, x, y)
   wait(100ms)
   tab.finger_down(canvas, 290.0, 440.0, finger: 2)
@@ -229,7 +212,7 @@ test "on a phone, a pinch on a label only zooms, and a shaky tap follows its gap
   tab.finger_move(canvas, 290.0, 500.0, finger: 2)
   tab.finger_up()
   tab.finger_up(finger: 2)
-  expect card(tab) == "" and orbits(tab) == before and dot_of(tab, "Mimas 2:1") != (x, y)
+  expect card(tab) == "" and listed_moons(tab) == before and dot_of(tab, "Mimas 2:1") != (x, y)
 
   tab.press_in(canvas, "0")
   wait(200ms)
@@ -241,7 +224,7 @@ test "on a phone, a pinch on a label only zooms, and a shaky tap follows its gap
   expect_card_to_fit(tab, 390, 780)
   expect_card_to_fit(tab, 780, 360)
   tab.tap("Close")
-  expect card(tab) == "" and orbits(tab) == before
+  expect card(tab) == "" and listed_moons(tab) == before
 }
 
 test "the heading keeps its size whatever the hint says, so no label moves as it's pointed at" {
@@ -262,8 +245,7 @@ test "dragging a label carries its gap as far as an orbit can, and never removes
   set_time_limit(48m)
   tab = open_world()
   tab.press("p")
-  wait(400ms)
-  (poured, (x, y)) = (tab.texts(css(".accounts .total dd")), dot_of(tab, "Mimas 2:1"))
+  (poured, (x, y)) = (account(tab).poured, dot_of(tab, "Mimas 2:1"))
   tab.point_at(css("canvas"), x, y)
   tab.pointer_down()
   viewer.point(tab, 250.5, 0.93)
@@ -277,8 +259,8 @@ test "dragging a label carries its gap as far as an orbit can, and never removes
   expect card(tab) == "Mimas 2:1, 327, 520, 0, 0"
   viewer.point(tab, 0.0, 0.0)
   tab.pointer_up()
-  expect card(tab) == "Mimas 2:1, 160, 254, 0, 0" and orbits(tab) == ["254", "232"]
-  expect tab.texts(css(".accounts .total dd")) == poured
+  expect card(tab) == "Mimas 2:1, 160, 254, 0, 0" and listed_moons(tab) == "Mimas 254 3, Pan 232 2"
+  expect account(tab).poured == poured
 }
 
 test "a finger that rests on a label doesn't press the button that the card puts under it" {

@@ -1,5 +1,5 @@
 import test_tabs { BrowserTab, css, wait }
-import ../viewer { brightness_across, fill_sky, look, open_world }
+import ../viewer { account, brightness_across, fill_sky, listed_moons, look, open_world }
 
 with test_tabs
 
@@ -62,8 +62,7 @@ test "each control shows its effect in the same way, with or without the GPU" {
   }
 
   tab.click("Start with no ice")
-  wait(400ms)
-  expect tab.texts(css(".accounts .total dd")) == ["0"]
+  expect account(tab).poured == 0
 }
 
 test "a folded list counts the moons, and leaves its room to the pointer and the labels" {
@@ -84,13 +83,12 @@ test "a folded list counts the moons, and leaves its room to the pointer and the
   }
 
   // The amber band passes here, under where the list was.
-  (canvas, total, x, y) = (css("canvas"), css(".accounts .total dd"), 500.0, 225.0)
+  (canvas, x, y) = (css("canvas"), 500.0, 225.0)
   expect x > open.x and y > open.y
-  before = tab.texts(total)
+  before = account(tab).poured
   tab.finger_down(canvas, x, y)
   tab.finger_up()
-  wait(400ms)
-  expect tab.texts(total) != before
+  expect account(tab).poured != before
 
   // Mimas is dropped on the planet.
   tab.finger_down(canvas, 684.0, 129.0)
@@ -179,13 +177,6 @@ fn open_on_phone() -> BrowserTab {
 
 const untouched_sky = "Mimas 432 3, Pan 232 2, Janus 400 2"
 
-fn sky(tab: BrowserTab) -> Text {
-  wait(200ms)
-  tab.texts(css(".moon b"))
-    .map(name => "{name} {tab.value("Orbit of {name}")} {tab.value("Mass of {name}")}")
-    .join(", ")
-}
-
 // A slider doesn't show a new value while a finger is on it, but the labels do.
 fn labels(tab: BrowserTab) -> List<Text> {
   wait(200ms)
@@ -209,7 +200,7 @@ test "a swipe up from Pan's orbit or mass slider only scrolls the list" {
   land(tab, x, 623.0)
   swipe_to(tab, x, 557.0)
   tab.finger_up()
-  expect more(tab) == ["1 more above"] and sky(tab) == untouched_sky
+  expect more(tab) == ["1 more above"] and listed_moons(tab) == untouched_sky
 }
 
 test "a finger sets a slider by dragging its knob sideways, or by a tap" {
@@ -224,7 +215,7 @@ test "a finger sets a slider by dragging its knob sideways, or by a tap" {
   // The gaps follow before the finger lifts.
   expect labels(tab).has("Pan 2:1")
   tab.finger_up()
-  dragged = sky(tab)
+  dragged = listed_moons(tab)
   orbit = tab.value("Orbit of Pan").to_int() else never
   expect orbit > 350 and dragged == "Mimas 432 3, Pan {orbit} 2, Janus 400 2"
 
@@ -233,7 +224,7 @@ test "a finger sets a slider by dragging its knob sideways, or by a tap" {
     land(tab, slider.x + x, 623.0)
     wait(delay)
     tab.finger_up()
-    expect sky(tab) == "Mimas 432 3, Pan {expected} 2, Janus 400 2"
+    expect listed_moons(tab) == "Mimas 432 3, Pan {expected} 2, Janus 400 2"
   }
 }
 
@@ -265,7 +256,7 @@ test "no swipe that scrolls the list changes a moon, wherever it begins and howe
         }
 
         tab.finger_up()
-        expect more(tab) == [hidden] and sky(tab) == untouched_sky
+        expect more(tab) == [hidden] and listed_moons(tab) == untouched_sky
       }
     }
   }
@@ -276,15 +267,15 @@ test "a finger that joins a swipe or is interrupted sets no slider, and the keys
   tab = open_on_phone()
   land(tab, 259.0, 623.0)
   tab.cancel_touch()
-  expect sky(tab) == untouched_sky
+  expect listed_moons(tab) == untouched_sky
 
   land(tab, 90.0, 623.0)
   swipe_to(tab, 90.0, 557.0)
   land(tab, 259.0, 590.0, finger: 2)
   tab.finger_up(finger: 2)
   tab.finger_up()
-  expect more(tab) == ["1 more above"] and sky(tab) == untouched_sky
+  expect more(tab) == ["1 more above"] and listed_moons(tab) == untouched_sky
 
   tab.press_in("Orbit of Pan", "right")
-  expect sky(tab) == "Mimas 432 3, Pan 233 2, Janus 400 2"
+  expect listed_moons(tab) == "Mimas 432 3, Pan 233 2, Janus 400 2"
 }

@@ -1,5 +1,8 @@
 import test_tabs { BrowserTab, css, wait }
-import ../viewer { arc, color, look, open_world, point, slide, touch }
+import ../viewer {
+  Account, account, arc, click_at, color, cross_section, hint, listed_moons, look, open_world,
+  point, slide, touch,
+}
 
 with test_tabs
 
@@ -7,9 +10,11 @@ fn press_times(tab: BrowserTab, key: Str, times: Int) {
   for _ in 0..times { tab.press(key) }
 }
 
-fn poured(tab: BrowserTab) -> List<Text> {
-  wait(400ms)
-  tab.texts(css(".accounts .total dd"))
+// What the panels show, which tells one gesture's work from another's.
+data Outcome { account: Account, outline: Text, moons: Text }
+
+fn outcome(tab: BrowserTab) -> Outcome {
+  Outcome { account: account(tab), outline: cross_section(tab), moons: listed_moons(tab) }
 }
 
 // The world is paused, and the keys' pointer is at (480, 300), on the planet.
@@ -24,19 +29,19 @@ fn open_by_keys() -> BrowserTab {
 test "the keyboard pours where its crosshair is shown, for as long as the space bar is held" {
   set_time_limit(48m)
   tab = open_by_keys()
-  before = poured(tab)
+  before = account(tab).poured
 
   // This comes to (240, 350), in the amber band.
   press_times(tab, "left", 24)
   press_times(tab, "down", 5)
   crosshair = tab.bounding_box(css(".crosshair"))
   expect (crosshair.x, crosshair.y) == (240.0, 350.0)
-  expect poured(tab) == before
+  expect account(tab).poured == before
   tab.key_down("space")
   wait(300ms)
   tab.key_up("space")
-  after = poured(tab)
-  expect after != before and poured(tab) == after
+  after = account(tab).poured
+  expect after != before and account(tab).poured == after
 
   look(tab)
   patch = color(tab, 246.0, 0.5)
@@ -86,12 +91,12 @@ test "the keys do every other thing that a pointer does: zoom, pan, place, carry
 test "a press by the space bar ends when the focus moves on" {
   set_time_limit(48m)
   tab = open_by_keys()
-  before = poured(tab)
+  before = account(tab).poured
   press_times(tab, "left", 24)
   tab.key_down("space")
   tab.press("tab")
-  after = poured(tab)
-  expect after != before and poured(tab) == after
+  after = account(tab).poured
+  expect after != before and account(tab).poured == after
 }
 
 test "a stroke pours nothing while the GPU is away and there's no picture to aim at" {
@@ -101,10 +106,10 @@ test "a stroke pours nothing while the GPU is away and there's no picture to aim
   tab.pointer_down()
   wait(200ms)
   tab.lose_gpu(missing_for: 5s)
-  before = poured(tab)
+  before = account(tab).poured
   point(tab, 330.0, 0.4)
   tab.pointer_up()
-  expect poured(tab) == before
+  expect account(tab).poured == before
 }
 
 // ## Fingers
@@ -129,7 +134,7 @@ test "a pinch on the ring zooms and pours nothing, even if one finger stays down
   slide(tab, 250.0, 0.7)
   wait(400ms)
   tab.finger_up()
-  expect poured(tab) == ["0"] and first_label(tab).0 > home.0 + 50.0
+  expect account(tab).poured == 0 and first_label(tab).0 > home.0 + 50.0
 }
 
 test "a pinch that begins on a moon, and slips, leaves it where it was" {
@@ -155,17 +160,10 @@ test "a pinch that begins on a moon, and slips, leaves it where it was" {
     == before.map(color => color.r > 200)
 }
 
-// The account, and each moon's name and orbit.
-fn figures(tab: BrowserTab) -> List<Text> {
-  wait(300ms)
-  tab.texts(css(".accounts dd"))
-    + tab.texts(css(".moon b")).map(name => "{name} {tab.value("Orbit of {name}")}")
-}
-
 test "a pinch changes only the view, whatever it begins on and however it ends" {
   set_time_limit(48m)
   tab = open_by_touch()
-  (before, home) = (figures(tab), first_label(tab))
+  (before, home) = (outcome(tab), first_label(tab))
 
   // The first finger is on the ring, a moon, the sky, the space inside the ring or the planet.
   for (radius, angle) in [(250.0, 0.5), (432.0, 0.99), (420.0, 0.5), (145.0, 0.5), (60.0, 0.5)] {
@@ -179,9 +177,9 @@ test "a pinch changes only the view, whatever it begins on and however it ends" 
 
       // The finger that's left rests on the planet, where a moon that it held would be removed.
       slide(tab, 0.0, 0.0, finger: lifts_last)
-      expect figures(tab) == before
+      expect outcome(tab) == before
       tab.finger_up(finger: lifts_last)
-      expect figures(tab) == before and first_label(tab) != home
+      expect outcome(tab) == before and first_label(tab) != home
       tab.press_in(css("canvas"), "0")
       expect first_label(tab) == home
     }
@@ -193,7 +191,7 @@ test "a pinch with either finger on a panel pours nothing, but a later finger th
   tab = open_by_touch()
   tab.click("Start with no ice")
   for (is_panel_first, delay) in [(true, 100ms), (false, 100ms), (true, 300ms), (false, 300ms)] {
-    before = poured(tab)
+    before = account(tab).poured
     if is_panel_first {
       tab.finger_down(css(".accounts"), 100.0, 20.0, finger: 2)
     } else {
@@ -207,19 +205,23 @@ test "a pinch with either finger on a panel pours nothing, but a later finger th
       tab.finger_down(css(".accounts"), 100.0, 20.0, finger: 2)
     }
 
-    landed = poured(tab)
+    landed = account(tab).poured
     slide(tab, 330.0, if is_panel_first { 0.1 } else { 0.9 })
     tab.finger_up(finger: 2)
     tab.finger_up()
-    expect if delay == 100ms { poured(tab) == before } else { poured(tab) != landed }
+    expect if delay == 100ms {
+      account(tab).poured == before
+    } else {
+      account(tab).poured != landed
+    }
   }
 
   // One finger after another is no pinch, however quick they are.
-  before = poured(tab)
+  before = account(tab).poured
   tab.tap("Rose ice")
   touch(tab, 250.0, 0.5)
   tab.finger_up()
-  expect poured(tab) != before
+  expect account(tab).poured != before
 }
 
 test "a quick tap pours, and a quick stroke pours from where the finger landed" {
@@ -250,12 +252,12 @@ test "a second finger that comes late ends the stroke, and what was poured stays
   touch(tab, 250.0, 0.5)
   wait(210ms)
   touch(tab, 250.0, 0.0, finger: 2)
-  after = poured(tab)
+  after = account(tab).poured
   slide(tab, 330.0, 0.5)
   tab.finger_up(finger: 2)
   slide(tab, 250.0, 0.7)
   tab.finger_up()
-  expect after != ["0"] and poured(tab) == after
+  expect after > 0 and account(tab).poured == after
 }
 
 test "a finger that stays down acts before it lifts, but not while the GPU is away" {
@@ -269,46 +271,35 @@ test "a finger that stays down acts before it lifts, but not while the GPU is aw
   expect tab.value("Orbit of Mimas") == "400"
   tab.finger_up()
 
-  before = poured(tab)
+  before = account(tab).poured
   tab.lose_gpu(missing_for: 5s)
   touch(tab, 250.0, 0.5)
   wait(300ms)
   tab.finger_up()
-  expect poured(tab) == before
+  expect account(tab).poured == before
 }
 
 // ## Between the planet and the ring
-
-fn hint(tab: BrowserTab) -> Text {
-  wait(200ms)
-  tab.texts(css(".title p")).join("")
-}
-
-fn click_at(tab: BrowserTab, radius: F64) {
-  point(tab, radius, 0.5)
-  tab.pointer_down()
-  tab.pointer_up()
-  wait(200ms)
-}
 
 test "a tap between the planet and the ring places a moon, and one at the ring's edge pours" {
   set_time_limit(48m)
   tab = open_world()
   tab.press("p")
-  before = poured(tab)
+  before = account(tab).poured
   point(tab, 145.0, 0.5)
   expect hint(tab).starts_with("Tap to place a moon here.")
-  click_at(tab, 145.0)
-  expect (tab.value("Orbit of Janus"), tab.value("Mass of Janus")) == ("145", "3")
+  click_at(tab, 145.0, 0.5)
+  expect listed_moons(tab) == "Mimas 432 3, Pan 232 2, Janus 145 3"
   expect tab.texts(css(".labels li", showing: "Janus")) == ["Janus 3:4", "Janus 2:3", "Janus 1:2"]
 
   tab.click("Remove Janus")
-  click_at(tab, 132.0)
-  expect tab.value("Orbit of Janus") == "140" and poured(tab) == before
+  click_at(tab, 132.0, 0.5)
+  expect listed_moons(tab) == "Mimas 432 3, Pan 232 2, Janus 140 3"
+    and account(tab).poured == before
 
   tab.click("Remove Janus")
-  click_at(tab, 156.0)
-  expect tab.texts(css(".moon b")) == ["Mimas", "Pan"] and poured(tab) != before
+  click_at(tab, 156.0, 0.5)
+  expect listed_moons(tab) == "Mimas 432 3, Pan 232 2" and account(tab).poured != before
 }
 
 test "with six moons, a tap on either side of the ring does nothing, and the hint says why" {
@@ -316,11 +307,11 @@ test "with six moons, a tap on either side of the ring does nothing, and the hin
   tab = open_world()
   tab.press("p")
   viewer.fill_sky(tab)
-  before = figures(tab)
+  before = outcome(tab)
   for radius in [145.0, 400.0] {
-    click_at(tab, radius)
+    click_at(tab, radius, 0.5)
     expect hint(tab) == "The sky is full. Drop a moon on the planet to make room for another."
-    expect figures(tab) == before
+    expect outcome(tab) == before
   }
 }
 
@@ -329,15 +320,9 @@ test "with six moons, a tap on either side of the ring does nothing, and the hin
 fn place_janus(radius: F64, angle: F64) -> BrowserTab {
   tab = open_world()
   tab.press("p")
-  point(tab, radius, angle)
-  tab.pointer_down()
-  tab.pointer_up()
+  click_at(tab, radius, angle)
   wait(200ms)
   tab
-}
-
-fn janus(tab: BrowserTab) -> Text {
-  figures(tab).first_where(figure => figure.starts_with("Janus")) else "no Janus"
 }
 
 test "a held moon stays when the view tilts" {
@@ -347,7 +332,7 @@ test "a held moon stays when the view tilts" {
   tab.press("v")
   wait(2s)
   tab.pointer_up()
-  expect janus(tab) == "Janus 148"
+  expect listed_moons(tab) == "Mimas 432 3, Pan 232 2, Janus 148 3"
 }
 
 test "a held moon stays when the view zooms out" {
@@ -371,7 +356,7 @@ test "a held moon stays when the view zooms out" {
   tab.pointer_down()
   for _ in 0..15 { tab.scroll_by(canvas, 0.0, 100.0) }
   tab.pointer_up()
-  expect janus(tab) == "Janus 380"
+  expect listed_moons(tab) == "Mimas 432 3, Pan 232 2, Janus 380 3"
 }
 
 // ## Two pointers at once
@@ -398,7 +383,7 @@ test "a mouse that isn't pressed neither pours a finger's ice nor drops its moon
   wait(300ms)
   point(tab, 0.0, 0.0)
   tab.finger_up()
-  expect figures(tab).has("Mimas 432")
+  expect listed_moons(tab) == "Mimas 432 3, Pan 232 2"
 }
 
 // All that another pointer can do without pressing on the picture.
@@ -428,11 +413,6 @@ fn meddle(tab: BrowserTab, meddling: Meddling) {
   }
 }
 
-// The figures and the cross-section, which tell one gesture's work from another's.
-fn outcome(tab: BrowserTab) -> List<Text> {
-  figures(tab) + [tab.attribute(css(".accounts polygon:first-child"), "points") else never]
-}
-
 test "a finger's or the mouse's gesture does the same, whatever another pointer does meanwhile" {
   set_time_limit(48m)
   tab = open_by_touch()
@@ -446,7 +426,7 @@ test "a finger's or the mouse's gesture does the same, whatever another pointer 
 
   // These sweep, carry Mimas, and place a moon.
   for (from, to, angle) in [(250.0, 300.0, 0.5), (432.0, 400.0, 0.987), (420.0, 420.0, 0.5)] {
-    var outcomes = List<List<Text>>()
+    var outcomes = List<Outcome>()
     for meddling in meddlings {
       tab.click("Start over")
       before = outcome(tab)
@@ -472,7 +452,7 @@ test "the space bar's gesture does the same, whatever a mouse that isn't pressed
   set_time_limit(48m)
   tab = open_by_keys()
   tab.press("5")
-  var outcomes = List<List<Text>>()
+  var outcomes = List<Outcome>()
   for meddling in [Meddling.nothing, :roam, :leave, :right_click] {
     tab.press_in("Start over", "enter")
     tab.focus(css("canvas"))

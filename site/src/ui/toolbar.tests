@@ -1,5 +1,5 @@
 import test_tabs { css, wait }
-import ../viewer { brightness, brightness_across, color, look, open_world, point }
+import ../viewer { brightness, brightness_across, click_at, color, look, open_world }
 
 with test_tabs
 
@@ -10,9 +10,7 @@ test "an emptied ring casts no shadow, and takes the chosen ice while paused" {
   tab.click("Start with no ice")
   tab.click("Rose ice")
   expect tab.texts(css("[aria-pressed=true]")).size == 4
-  point(tab, 300.0, 0.5)
-  tab.pointer_down()
-  tab.pointer_up()
+  click_at(tab, 300.0, 0.5)
   wait(3s)
   look(tab)
   poured = color(tab, 300.0, 0.5)
