@@ -36,6 +36,26 @@ test "moons are added, moved and weighed from the list" {
   expect tab.is_disabled("Add moon")
 }
 
+fn are_lanes_of_mimas_traced(tab: BrowserTab) -> Bool {
+  look(tab)
+  level = brightness_across(tab, 271.5, 0.5, step: 0.25)
+  expect level < 45 or level > 80
+  level > 80
+}
+
+test "a moon's lanes are traced while its row is pointed at, or has the focus" {
+  set_time_limit(48m)
+  tab = open_world()
+  tab.press("p")
+  tab.press("l")
+  tab.hover(css(".moon b", text: "Mimas"))
+  expect are_lanes_of_mimas_traced(tab)
+  tab.hover(css(".accounts"))
+  expect not are_lanes_of_mimas_traced(tab)
+  tab.focus("Orbit of Mimas")
+  expect are_lanes_of_mimas_traced(tab)
+}
+
 test "a moon that's removed while the GPU is away leaves the list and the labels at once" {
   set_time_limit(48m)
   tab = open_world()

@@ -112,6 +112,27 @@ test "a stroke pours nothing while the GPU is away and there's no picture to aim
   expect account(tab).poured == before
 }
 
+test "Start over ends a press that's pouring, but Start with no ice doesn't" {
+  set_time_limit(48m)
+  tab = open_world()
+  tab.press("p")
+  tab.press("l")
+  button = each("Start over", "Start with no ice")
+  first = account(tab).poured
+  point(tab, 300.0, 0.5)
+  tab.pointer_down()
+  expect account(tab).poured > first
+  tab.press_in(button, "enter")
+  begun = account(tab).poured
+  point(tab, 250.0, 0.5)
+  later = account(tab).poured
+  expect if button == "Start over" {
+    begun == later == 4_529_815_040
+  } else {
+    begun < later < 1_000_000_000
+  }
+}
+
 // ## Fingers
 
 // Time stands still, with Mimas at the angle 0.991 and Pan at 0.775.
@@ -384,6 +405,24 @@ test "a mouse that isn't pressed neither pours a finger's ice nor drops its moon
   point(tab, 0.0, 0.0)
   tab.finger_up()
   expect listed_moons(tab) == "Mimas 432 3, Pan 232 2"
+}
+
+test "a press by the mouse ends a finger's stroke, and neither pours again" {
+  set_time_limit(48m)
+  tab = open_by_touch()
+  tab.press("l")
+  tab.click("Start with no ice")
+  touch(tab, 300.0, 0.5)
+  expect account(tab).poured > 0
+  point(tab, 300.0, 0.0)
+  tab.pointer_down()
+  poured = account(tab).poured
+  slide(tab, 250.0, 0.5)
+  expect account(tab).poured == poured
+  tab.pointer_up()
+  expect account(tab).poured == poured
+  tab.finger_up()
+  expect account(tab).poured == poured
 }
 
 // All that another pointer can do without pressing on the picture.
