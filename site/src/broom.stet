@@ -130,7 +130,7 @@ fn Track.fill_one_side(self, edit ring: Ring, spoke: Spoke, lane: Lane, way: Way
     invariant clearing.has_filled_one_side(way, distance, ring)
 
     ahead = lane + way.step * distance
-    if not spoke.is_in_patch(ahead) and @is_bare(ring, spoke.cell(ahead)) { return true }
+    if @is_bare(ring, spoke.cell(ahead)) and not spoke.is_in_patch(ahead) { return true }
     @heap(edit ring, spoke, lane, ahead)
     if ring.depth(from) == 0 { break }
   }
