@@ -21,17 +21,24 @@ pub data Settings {
   spotlight: Name? = none,
 }
 
-// The places here are in the window. A `drag` is one pointer moving while it's pressed, and a
-// `zoom` is a pinch or a turn of the wheel. A `touch` is a press by a finger, and a `tick` says
-// that no second finger had landed by then. Their times are the page's, in milliseconds.
+// The places here are in the window, and the times are the page's, in milliseconds.
 pub type Command =
+  // The pointer has moved, whether it's pressed or not.
   | hover(Vec2)
+  // The mouse, a pen or the space bar presses.
   | press(Vec2)
+  // A finger presses, and may be the first of a pinch.
   | touch(at: Vec2, time: F64)
+  // No second finger had landed by this time.
   | tick(time: F64)
   | release
-  | leave
+  // There's no longer one pointer to follow: a pinch has begun, or the pointer has left the picture
+  // or been interrupted. Any press ends without its release, so it places and removes no moon, and
+  // what a waiting finger has kept back is dropped.
+  | call_off
+  // One pointer has moved while it's pressed, which pans if the press has nothing else to do.
   | drag(from: Vec2, to: Vec2)
+  // This is a pinch, a turn of the wheel or a key.
   | zoom(from: Vec2, to: Vec2, factor: F32)
   | add_moon
   | set_orbit(Name, Orbit)

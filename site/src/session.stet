@@ -55,7 +55,7 @@ pub fn Session.obey(edit self, command: Command, settings: Settings) {
       @stop_waiting(settings.ice)
     }
     :release => @release(settings.ice)
-    :leave => (@pointer, @press) = (none, none)
+    :call_off => (@pointer, @press) = (none, none)
     :add_moon => @world.moons.add_next()
     :set_orbit(name, orbit) => @world.moons.change(name, moon => Moon { ..moon, orbit })
     :set_mass(name, mass) => @world.moons.change(name, moon => Moon { ..moon, mass })

@@ -126,7 +126,7 @@ test "the markers stay in line while their moon is held, and go on from where it
 }
 
 test "a finger's tap on the moon lines the markers up, but a pinch that begins there doesn't" {
-  (ending, seconds) = each((Command.release, 0.0), (Command.leave, 0.4))
+  (ending, seconds) = each((Command.release, 0.0), (Command.call_off, 0.4))
   var session = following("Mimas 2:1")
   session.frame(0.3)
   session.send([:touch(pixel_of_mimas(session), 300.0)])
@@ -185,7 +185,7 @@ test "a second press on the followed label, or a pinch on another, doesn't distu
   var session = following("Mimas 2:1")
   session.frame(0.3)
   (same, other) = (dot_of(edit session, "Mimas 2:1"), dot_of(edit session, "Mimas 3:1"))
-  session.send([:press(same), :release, :touch(other, 0.0), :tick(200.0), :leave, :release])
+  session.send([:press(same), :release, :touch(other, 0.0), :tick(200.0), :call_off, :release])
   expect followed(session) == "Mimas 2:1" and seconds_since_lining_up(session) == 0.3
 }
 
@@ -234,7 +234,7 @@ test "a moon goes on circling while its gap is carried, and only a new orbit lin
 
 test "a drag moves nothing more once its gap is no longer followed" {
   commands: List<Command> =
-    each([:stop_following], [:next_gap], [:remove(:mimas), :add_moon], [:start_over], [:leave])
+    each([:stop_following], [:next_gap], [:remove(:mimas), :add_moon], [:start_over], [:call_off])
   var session = Session(window)
   session.send([:press(dot_of(edit session, "Mimas 2:1"))])
   session.send(commands)

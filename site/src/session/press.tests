@@ -9,7 +9,7 @@ test "a finger pours once a fifth of a second has passed, and the mouse at once"
   expect poured > 0 and session.is_pouring()
 
   // A second finger that comes now ends the stroke, and takes nothing back.
-  session.send([:leave])
+  session.send([:call_off])
   session.frame(0.1)
   expect session.poured(:aqua) == poured
   session.press_at(300, 0.5)
@@ -86,7 +86,7 @@ test "a world that's pinched as it runs goes on just as one that's left alone" (
     var pinched = copy first
     pinched.send([:touch(first.pixel_for(start), 0.0)])
     pinched.visit(before, Settings {})
-    pinched.send([:leave])
+    pinched.send([:call_off])
     pinched.send([:zoom(window / 2, window / 2, 2)])
     pinched.let_go()
     pinched.visit(after, Settings {})

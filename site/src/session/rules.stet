@@ -190,11 +190,11 @@ spec fn keeps_to_one_gesture(
 
   // A stroke goes on until its press ends, and a tick changes no gesture at all.
   goes_on = if was.gesture() is some(:pour | :sweep) or command is :tick(_) {
-    command is :press(_) | :touch(_, _) | :release | :leave | :start_over
+    command is :press(_) | :touch(_, _) | :release | :call_off | :start_over
       or now.gesture() == was.gesture()
   }
 
-  ends = if command is :release | :leave { now.gesture() is none }
+  ends = if command is :release | :call_off { now.gesture() is none }
   begins and goes_on and ends
 }
 
@@ -215,7 +215,7 @@ spec fn waits_for_a_pinch(was: Session, command: Command, now: Session) -> Bool 
   // A second finger ends the gesture. Neither finger changes the world, and nor does any move or
   // lift that comes between or after them.
   changes_nothing = match command {
-    :touch(_, _) | :leave | :drag(_, _) | :zoom(_, _, _) => identical(now.world, was.world)
+    :touch(_, _) | :call_off | :drag(_, _) | :zoom(_, _, _) => identical(now.world, was.world)
     :hover(_) | :tick(_) | :release if was.must_wait(command) or was.gesture() is none =>
       identical(now.world, was.world)
     else => true

@@ -294,7 +294,7 @@ test "a pinch with the broom moves no ice, then or at the next press" (
   var untouched = copy pinched
   pinched.send([:touch(pinched.pixel_at(294, 0.4), 0.0)], settings: with_broom)
   pinched.sweep_about(moves)
-  pinched.send([:leave, :release], settings: with_broom)
+  pinched.send([:call_off, :release], settings: with_broom)
   pinched.sweep_about(moves)
   expect pinched.world.ring == untouched.world.ring
   pinched.click_at(294, 0.9, settings: with_broom)

@@ -23,7 +23,7 @@ var last_landing: F64? = none
 // One finger of a pinch may be on a panel, where the canvas doesn't hear of it.
 pub fn notice_landing(event: PointerEvent) {
   if not event.touch { return }
-  if @last_landing is some(time) and event.time_stamp - time <= pinch_delay { play.send(:leave) }
+  if @last_landing is some(time) and event.time_stamp - time <= pinch_delay { play.send(:call_off) }
   @last_landing = event.time_stamp
 }
 
@@ -54,7 +54,7 @@ pub view Stage() {
       )
     } else {
       play.send(:tick(event.time_stamp))
-      play.send(:leave)
+      play.send(:call_off)
     }
   }
 
@@ -83,7 +83,7 @@ pub view Stage() {
   }
 
   fn put_crosshair_away() {
-    if @crosshair is not none { play.send(:leave) }
+    if @crosshair is not none { play.send(:call_off) }
     (@crosshair, @is_space_down) = (none, false)
   }
 
@@ -132,9 +132,9 @@ pub view Stage() {
     on.touchend={if play.intent is :follow(_) | :carry_gap(_) { event.prevent_default() }}
     on.pointercancel={
       @pointers.cancel(event)
-      end(event, :leave)
+      end(event, :call_off)
     }
-    on.pointerleave={steer(event, :leave)}
+    on.pointerleave={steer(event, :call_off)}
     on.wheel.prevent={follow(gestures.wheel(event, always_zooms: true))}
     on.keydown={key_down(event)}
     on.keyup={key_up(event)}
