@@ -8,6 +8,7 @@ import ./ring { Ring }
 import ./session { Session }
 import ./ui/accounts { Accounts }
 import ./ui/actions
+import ./ui/finger_watch
 import ./ui/gap_card { GapCard }
 import ./ui/labels { Labels }
 import ./ui/moon_list { MoonList }
@@ -27,9 +28,9 @@ view Page() {
 
   <main
     class="dark"
-    on.pointerdown={stage.notice_landing(event)}
-    on.pointerup={stage.notice_lift(event)}
-    on.pointercancel={stage.notice_lift(event)}
+    on.pointerdown={finger_watch.notice_landing(event)}
+    on.pointerup={finger_watch.notice_lift(event)}
+    on.pointercancel={finger_watch.notice_lift(event)}
     on.keydown={if @keys.press(event, actions.commands) is some(action) { actions.perform(action) }}
     // A tooltip that's showing keeps Escape's keydown to itself.
     on.keyup={if event.key == "Escape" { actions.perform(:close) }}

@@ -1,116 +1,40 @@
-// The canvas, which turns pointers, the wheel and keys into commands.
+// The canvas, which turns pointers and the wheel into commands, and hands keys to the crosshair.
 import browser
 import shading { Vec2, vec2 }
 import extra/gestures { Motion }
 import ../controls { Command }
 import ../play
-import ../session { pinch_delay }
-
-// An arrow key moves the crosshair this many pixels.
-const stride: F32 = 10
-
-table arrow(key: Str) -> Vec2? {
-  "ArrowLeft"  => vec2(-1, 0)
-  "ArrowRight" => vec2(1, 0)
-  "ArrowUp"    => vec2(0, -1)
-  "ArrowDown"  => vec2(0, 1)
-  else         => none
-}
-
-// When the latest finger landed anywhere on the page, unless one has lifted since.
-var last_landing: F64? = none
-
-// One finger of a pinch may be on a panel, where the canvas doesn't hear of it.
-pub fn notice_landing(event: PointerEvent) {
-  if not event.touch { return }
-  if @last_landing is some(time) and event.time_stamp - time <= pinch_delay { play.send(:call_off) }
-  @last_landing = event.time_stamp
-}
-
-pub fn notice_lift(event: PointerEvent) {
-  if event.touch { @last_landing = none }
-}
+import ./crosshair { Crosshair }
+import ./owner
 
 pub view Stage() {
   var pointers = gestures.Pointers.new()
 
-  // The id of the pointer that began the present gesture.
-  var owner: Int? = none
-
-  // The crosshair is the keyboard's pointer, and the space bar is its button.
-  var crosshair: Vec2? = none
-  var is_space_down = false
-
-  // A second finger makes a pinch, which ends whatever the first one was doing. Its own time says
-  // whether it came soon enough for that to be forgotten, since a frame may be slow to come.
+  // A second finger makes a pinch, which calls off whatever the first one was doing. Its own time
+  // says whether it came soon enough for that to be forgotten, since a frame may be slow to come.
   fn press(event: PointerEvent) {
     if event.button != 0 { return }
-    put_crosshair_away()
+    crosshair.put_away()
     @pointers.press(event)
-    if @pointers.count() == 1 {
-      @owner = event.id
-      play.send(
-        if event.touch { :touch(pixel(event), event.time_stamp) } else { :press(pixel(event)) }
-      )
-    } else {
+    owner.give_to(owner.current.after_press(event.id, @pointers.count()))
+    if owner.current is :pinch(_) {
       play.send(:tick(event.time_stamp))
       play.send(:call_off)
+    } else if event.touch {
+      play.send(:touch(pixel(event), event.time_stamp))
+    } else {
+      play.send(:press(pixel(event)))
     }
   }
 
-  // While a pointer or the space bar has a gesture, no other pointer may steer it or end it.
-  fn steer(event: PointerEvent, command: Command) {
-    if not @is_space_down and (@owner is none or @owner == event.id) { play.send(command) }
-  }
-
   fn move(event: PointerEvent) {
-    if @pointers.count() <= 1 { steer(event, :hover(pixel(event))) }
-    if @pointers.move(event) is some(motion) { follow(motion) }
+    steer(event, :hover(pixel(event)))
+    if @pointers.move(event) is some(motion) { move_view(motion) }
   }
 
   fn end(event: PointerEvent, command: Command) {
     steer(event, command)
-    if @owner == event.id { @owner = none }
-  }
-
-  fn move_crosshair(step: Vec2) -> Vec2 {
-    (width, height) = Window.size()
-    window = vec2(F32(width), F32(height))
-    to = ((@crosshair else window / 2) + step).max(Vec2.zero()).min(window)
-    @crosshair = to
-    play.send(:hover(to))
-    to
-  }
-
-  fn put_crosshair_away() {
-    if @crosshair is not none { play.send(:call_off) }
-    (@crosshair, @is_space_down) = (none, false)
-  }
-
-  fn key_down(event: KeyEvent) {
-    if event.ctrl or event.alt or event.meta or @pointers.count() > 0 { return }
-    if arrow(event.key) is some(way) {
-      from = move_crosshair(Vec2.zero())
-      to = move_crosshair(way * stride)
-      if @is_space_down { play.send(:drag(from, to)) }
-    } else if event.key == " " {
-      if not @is_space_down { play.send(:press(move_crosshair(Vec2.zero()))) }
-      @is_space_down = true
-    } else {
-      zoom = gestures.key(event, 0.0, 0.0) else return
-      at = move_crosshair(Vec2.zero())
-      play.send(:zoom(at, at, F32(zoom.scale)))
-    }
-
-    event.prevent_default()
-  }
-
-  fn key_up(event: KeyEvent) {
-    if event.key == "Tab" and @pointers.count() == 0 { _ = move_crosshair(Vec2.zero()) }
-    if event.key == " " and @is_space_down {
-      @is_space_down = false
-      play.send(:release)
-    }
+    owner.give_to(owner.current.after_lift(event.id, @pointers.count()))
   }
 
   <canvas
@@ -135,19 +59,19 @@ pub view Stage() {
       end(event, :call_off)
     }
     on.pointerleave={steer(event, :call_off)}
-    on.wheel.prevent={follow(gestures.wheel(event, always_zooms: true))}
-    on.keydown={key_down(event)}
-    on.keyup={key_up(event)}
-    on.blur={put_crosshair_away()}
+    on.wheel.prevent={move_view(gestures.wheel(event, always_zooms: true))}
+    on.keydown={crosshair.key_down(event)}
+    on.keyup={crosshair.key_up(event)}
+    on.blur={crosshair.put_away()}
   ></canvas>
-  if @crosshair is some(at) {
-    <p class="crosshair" style.left="{at.x}px" style.top="{at.y}px">
-      <span>"Arrows move, Space presses, + and − zoom"</span>
-    </p>
-  }
+  <Crosshair/>
 }
 
-fn follow(motion: Motion) {
+fn steer(event: PointerEvent, command: Command) {
+  if owner.current.admits_pointer(event.id) { play.send(command) }
+}
+
+fn move_view(motion: Motion) {
   to = vec2(F32(motion.x), F32(motion.y))
   from = to - vec2(F32(motion.dx), F32(motion.dy))
   play.send(
