@@ -17,6 +17,26 @@ test "the ring has bands of color, and a dark gap at a moon's 2:1 lane" {
   expect tab.browser_messages().is_empty()
 }
 
+test "as README.md shows, a new moon opens a gap in six seconds, which fills once it's removed" {
+  set_time_limit(48m)
+  tab = open_world()
+  (hollow, solid) = (css(".labels li.forming"), css(".labels li:not(.forming)"))
+  tab.press("p")
+  tab.click("Add moon")
+  expect viewer.listed_moons(tab).ends_with("Janus 400 2") and tab.texts(hollow).has("Janus 2:1")
+  tab.press("p")
+  wait(6s)
+  look(tab)
+  expect tab.texts(solid).has("Janus 2:1") and brightness(color(tab, 251.5, 0.5)) < 50
+
+  tab.click("Remove Janus")
+  wait(100ms)
+  expect tab.count(css(".labels li", showing: "Janus")) == 0
+  wait(15s)
+  look(tab)
+  expect brightness(color(tab, 251.5, 0.5)) > 100
+}
+
 test "a browser with no GPU is told why there's no picture" {
   tab = open_blank_tab()
   tab.visit("/")
