@@ -82,6 +82,7 @@ fn Session.deed_at(self, pixel: Vec2, settings: Settings) -> Deed {
   }
 }
 
+// This and `release` claim their share of the rules, so that the proof of `obey` needn't open them.
 fn Session.move_pointer(edit self, pixel: Vec2, ice: Ice) {
   claim removes_only_on_purpose(old self, :hover(pixel), self)
   claim changes_only_its_moon(old self, :hover(pixel), self)
