@@ -90,6 +90,7 @@ pub fn Gap.carried_to(self, wanted: Lane) -> Gap {
 
   var best = self
   for orbit in nearest_orbit..=farthest_orbit {
+    // `best` is this gap at the best orbit that has been tried so far.
     invariant best.ratio == @ratio
       and identical(best.moon, Moon { ..@moon, orbit: best.moon.orbit })
     invariant best.beats_orbits_under(orbit, wanted)
